@@ -1,0 +1,146 @@
+// Works out from a meter's log how much water passed it in a period.
+import ./local_time { LocalTime, Period }
+import ./units { Accuracy, Liters, Measured }
+
+pub type Entry =
+  | reading(Liters)
+  | replaced(Liters)  // The first reading of a new, repaired or reset meter.
+  | failed            // The meter can't be trusted until it's replaced.
+
+pub data Row { time: LocalTime, entry: Entry }
+
+// Why the water that passed a meter is unknown.
+pub type Fault =
+  | never_read
+  | first_read_late(LocalTime)
+  | last_read_early(LocalTime)
+  | reported_failed(LocalTime)
+  | ran_backward(LocalTime)
+  | no_final_reading(LocalTime)
+
+// The failure for a log that says two different things about one moment.
+pub data Conflict { time: LocalTime }
+
+pub type Passed = liters(Liters) | unknown(Fault)
+
+// The time from one row of the log to the next.
+data Span { start: LocalTime, end: LocalTime, passed: Passed }
+
+pub type History {
+  spans: List<Span>,
+  pub readonly first: LocalTime?,
+  pub readonly last: LocalTime?,
+}
+
+// The rows may be in any order, and may be repeated.
+pub fn History.new(take rows: List<Row>) -> History {
+  rows.sort_by(row => (row.time, rank(row.entry)))
+  rows.dedup()
+  for at in 1..rows.size {
+    before = rows[at - 1]
+    if before.time == rows[at].time and rank(before.entry) == rank(rows[at].entry) {
+      fail Conflict { time: before.time }
+    }
+  }
+
+  History { spans: spans_of(rows), first: rows.first()?.time, last: rows.last()?.time }
+}
+
+// Orders the rows of one moment, so that the old meter's come before the new one's.
+table rank(entry: Entry) -> Int {
+  :reading(_)  => 0
+  :failed      => 1
+  :replaced(_) => 2
+}
+
+fn Entry.dial(self) -> Liters? {
+  match self {
+    :reading(liters) | :replaced(liters) => liters
+    :failed => none
+  }
+}
+
+fn spans_of(rows: [Row]) -> List<Span> {
+  var spans = List<Span>(), failed_at: LocalTime? = none
+  for at in 1..rows.size {
+    (before, after) = (rows[at - 1], rows[at])
+    if before.entry is :replaced(_) { failed_at = none }
+    if before.entry is :failed { failed_at = failed_at else before.time }
+    passed: Passed = if failed_at is some(time) {
+      :unknown(:reported_failed(time))
+    } else {
+      passed_before(rows, at)
+    }
+
+    spans.push(Span { start: before.time, end: after.time, passed })
+  }
+
+  spans
+}
+
+// Returns the water that passed between the row at `at` and the row before it.
+fn passed_before(rows: [Row], at: Size) -> Passed {
+  require 1 <= at < rows.size
+
+  (before, after) = (rows[at - 1], rows[at])
+  start = before.entry.dial() else return :unknown(:reported_failed(before.time))
+  end = match after.entry {
+    :reading(liters) => liters
+    :replaced(_) => return :unknown(:no_final_reading(after.time))
+    :failed => return :unknown(:reported_failed(after.time))
+  }
+
+  if end < start { return :unknown(:ran_backward(after.time)) }
+
+  // When a dial falls, either reading may be the wrong one, so neither is used on its other side.
+  if falls_at(rows, at - 1) { return :unknown(:ran_backward(before.time)) }
+  if falls_at(rows, at + 1) { return :unknown(:ran_backward(rows[at + 1].time)) }
+
+  :liters(end - start)
+}
+
+fn falls_at(rows: [Row], at: Int) -> Bool {
+  1 <= at < rows.size
+    and rows[at - 1].entry.dial() is some(start)
+    and rows[at].entry is :reading(end)
+    and end < start
+}
+
+// Fails with a Fault unless trusted readings cover all of the period.
+pub fn History.measure(self, period: Period, accuracy: Accuracy) -> Measured {
+  (some(first), some(last)) = (@first, @last) else fail Fault.never_read
+  if first > period.start { fail Fault.first_read_late(first) }
+  if last < period.end { fail Fault.last_read_early(last) }
+
+  later = @spans[@spans.partition_point(span => span.end <= period.start)..]
+  add_up(later[..later.partition_point(span => span.start < period.end)], period, accuracy)
+}
+
+fn add_up(spans: [Span], period: Period, accuracy: Accuracy) -> Measured {
+  var liters = 0, doubt = 0
+  for span in spans {
+    if span.start >= span.end { continue }  // No water passes during an instant replacement.
+    passed = match span.passed {
+      :liters(known) => known
+      :unknown(fault) => fail fault
+    }
+
+    if period.start <= span.start and span.end <= period.end {
+      liters += passed
+    } else {
+      // The flow is taken to be steady, though all or none of it may have been in the period.
+      share = span.share_by(period.end, passed) - span.share_by(period.start, passed)
+      liters += share
+      doubt += max(share, passed - share)
+    }
+  }
+
+  Measured { liters, tolerance: doubt + units.error_of(liters + doubt, accuracy) }
+}
+
+// Returns how much of `passed` a steady flow would have delivered by `time`.
+fn Span.share_by(self, time: LocalTime, passed: Liters) -> Liters {
+  if time <= @start { return 0 }
+  if time >= @end { return passed }
+  passed.mul_div(Int(time - @start), Int(@end - @start), :floor) else panic("it's a share")
+}

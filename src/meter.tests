@@ -1,0 +1,101 @@
+import ./helpers { hour, hours }
+
+fn log(rows: [(Int, Entry)]) -> History {
+  History.new(rows.map(((at, entry)) => Row { time: hour(at), entry }))
+}
+
+test "use is the difference between readings, in any order and with repeats" {
+  history = log([(2, :reading(1500)), (0, :reading(500)), (1, :reading(600)), (0, :reading(500))])
+  expect history.measure(hours(0, 2), 2) == Measured { liters: 1000, tolerance: 20 }
+  expect history.measure(hours(0, 1), 2) == Measured { liters: 100, tolerance: 2 }
+}
+
+test "two different readings at one time are refused" {
+  expect log([(1, :reading(5)), (1, :reading(6))]) fails Conflict { time: hour(1) }
+  expect log([(1, :replaced(5)), (1, :replaced(6))]) fails Conflict { time: hour(1) }
+}
+
+test "readings have to cover the period" {
+  history = log([(1, :reading(0)), (3, :reading(10))])
+  expect history.measure(hours(0, 3), 0) fails :first_read_late(hour(1))
+  expect history.measure(hours(1, 4), 0) fails :last_read_early(hour(3))
+  expect log([]).measure(hours(0, 1), 0) fails :never_read
+}
+
+test "a period that cuts between readings gets an estimate, and a tolerance to cover it" {
+  history = log([(0, :reading(0)), (4, :reading(400)), (8, :reading(1400))])
+  expect history.measure(hours(1, 8), 0) == Measured { liters: 1300, tolerance: 300 }
+  expect history.measure(hours(0, 5), 1) == Measured { liters: 650, tolerance: 750 + 14 }
+  expect history.measure(hours(1, 2), 0) == Measured { liters: 100, tolerance: 300 }
+}
+
+test "a replacement isn't use, whatever the new dial starts at" (start: u32) {
+  history = log([
+    (0, :reading(5000)),
+    (1, :replaced(start)),
+    (1, :reading(5100)),
+    (2, :reading(Int(start) + 30)),
+  ])
+  expect history.measure(hours(0, 2), 0).liters == 130
+  expect history.measure(hours(0, 1), 0).liters == 100
+  expect history.measure(hours(1, 2), 0).liters == 30
+}
+
+test "without the old meter's final reading, the time before a replacement is unknown" {
+  history = log([(0, :reading(50)), (1, :replaced(9000)), (2, :reading(9030))])
+  expect history.measure(hours(0, 2), 0) fails :no_final_reading(hour(1))
+  expect history.measure(hours(1, 2), 0).liters == 30
+}
+
+test "a failure lasts from the reading before it until a replacement" {
+  history = log([
+    (0, :reading(0)),
+    (1, :reading(10)),
+    (2, :failed),
+    (3, :reading(12)),
+    (4, :reading(13)),
+    (4, :replaced(0)),
+    (5, :reading(7)),
+  ])
+  start = each(1..4)
+  expect history.measure(hours(start, start + 1), 0) fails :reported_failed(hour(2))
+  expect history.measure(hours(0, 1), 0).liters == 10
+  expect history.measure(hours(4, 5), 0).liters == 7
+}
+
+test "a stray reading, high or low, is never counted" {
+  dials: List<Liters> = [100, 110, 120, each(0, 9000), 140, 150, 160]
+  history = History.new(List.filled_by(7, at => Row { time: hour(at), entry: :reading(dials[at]) }))
+  expect history.measure(each(hours(2, 3), hours(3, 4)), 0) fails :ran_backward(_)
+  expect history.measure(hours(0, 1), 0).liters == 10
+  expect history.measure(hours(5, 6), 0).liters == 10
+}
+
+data Step { flow: u16, is_read: Bool, new_dial: u32? }
+
+test "a measurement covers what really passed, and two periods add up" (
+  steps: List<Step>,
+  cut: u8,
+) {
+  var rows: List<(Int, Entry)> = [(0, :reading(0))], dial = 0
+  for at, step in steps {
+    dial += step.flow
+    if step.is_read or step.new_dial is not none or at == steps.size - 1 {
+      rows.push((at + 1, :reading(dial)))
+    }
+
+    if step.new_dial is some(start) {
+      dial = start
+      rows.push((at + 1, :replaced(dial)))
+    }
+  }
+
+  if steps.size < 2 { return }
+  history = log(rows)
+  middle = 1 + Int(cut) % (steps.size - 1)
+  early = history.measure(hours(0, middle), 0)
+  late = history.measure(hours(middle, steps.size), 0)
+  expect early.liters + late.liters == steps.sum(step => Int(step.flow))
+  expect (early.liters - steps[..middle].sum(step => Int(step.flow))).abs() <= early.tolerance
+  expect (late.liters - steps[middle..].sum(step => Int(step.flow))).abs() <= late.tolerance
+}

@@ -37,3 +37,6 @@ pub data Period { start: LocalTime, end: LocalTime } where start < end
 pub fn Period.seconds(self) -> Int { Int(@end - @start) }
 
 pub fn Period.includes(self, other: Period) -> Bool { @start <= other.start and other.end <= @end }
+
+// The failure for a log that says two different things about one moment.
+pub data Conflict { time: LocalTime }

@@ -1,5 +1,5 @@
 // Works out from a meter's log how much water passed it in a period.
-import ./local_time { LocalTime, Period }
+import ./local_time { Conflict, LocalTime, Period }
 import ./units { Accuracy, Liters, Measured }
 
 pub type Entry =
@@ -17,9 +17,6 @@ pub type Fault =
   | reported_failed(LocalTime)
   | ran_backward(LocalTime)
   | no_final_reading(LocalTime)
-
-// The failure for a log that says two different things about one moment.
-pub data Conflict { time: LocalTime }
 
 pub type Passed = liters(Liters) | unknown(Fault)
 

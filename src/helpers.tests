@@ -1,6 +1,50 @@
+import ./campus { Campus, Delivery, Kind, Meter, Place, PlaceId, Tank }
 import ./local_time { LocalTime, Period }
+import ./meter
+import ./tank
+import ./units { Accuracy, Liters, Rupees }
 
 // Counts from midnight on 1970-01-01.
 pub fn hour(count: Int) -> LocalTime { LocalTime(count * 3600) }
 
 pub fn hours(start: Int, end: Int) -> Period { Period { start: hour(start), end: hour(end) } }
+
+// The meters and tanks that are added to this campus are read at the two ends of `hours(0, 24)`.
+pub fn campus_of(kinds: [Kind]) -> Campus {
+  places = List.filled_by(kinds.size, at => Place { name: "place {at}", kind: kinds[at] })
+  Campus { places, meters: [], tanks: [], deliveries: [] }
+}
+
+// The meter fails if `liters` is none.
+pub fn add_meter(
+  edit site: Campus,
+  from: PlaceId,
+  to: PlaceId,
+  liters: Liters?,
+  accuracy: Accuracy = 2,
+) {
+  history = meter.History.new([
+    meter.Row { time: hour(0), entry: :reading(0) },
+    meter.Row { time: hour(24), entry: if liters is some(n) { :reading(n) } else { :failed } },
+  ])
+  site.meters.push(Meter { name: "meter {site.meters.size}", from, to, accuracy, history })
+}
+
+pub fn add_tank(edit site: Campus, zone: PlaceId, start: Liters, end: Liters) {
+  gauge = tank.Gauge.new(100_000, 50, [
+    tank.Level { time: hour(0), liters: start },
+    tank.Level { time: hour(24), liters: end },
+  ])
+  site.tanks.push(Tank { name: "tank {site.tanks.size}", zone, gauge })
+}
+
+pub fn add_delivery(
+  edit site: Campus,
+  from: PlaceId,
+  to: PlaceId,
+  liters: Liters,
+  at: Int = 12,
+  cost: Rupees = 0,
+) {
+  site.deliveries.push(Delivery { time: hour(at), from, to, liters, accuracy: 5, cost })
+}

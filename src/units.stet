@@ -5,6 +5,8 @@ pub const max_liters = 1_000_000_000_000
 
 pub type Liters = Int where 0 <= it <= max_liters
 
+pub type Rupees = Decimal(2)
+
 // How far a measurement may be from the truth, as a percentage of the measurement.
 pub type Accuracy = Decimal(2) where 0 <= it <= 100
 

@@ -1,0 +1,69 @@
+// The pipe network, with all that has been recorded about it.
+import ./local_time { LocalTime }
+import ./meter
+import ./tank
+import ./units { Accuracy, Liters, Rupees }
+
+pub type Role = source | zone | outlet
+
+// A recycled zone is part of the network for recycled water, which fresh water may top up.
+pub table Kind    | role: Role | is_recycled: Bool {
+  well            | :source    | false
+  tanker          | :source    | false
+  treatment_plant | :source    | true
+  zone            | :zone      | false
+  recycled_zone   | :zone      | true
+  building        | :outlet    | false
+  drain           | :outlet    | false
+}
+
+// A position in `Campus.places`.
+pub type PlaceId = Size
+
+pub data Place { name: Text, kind: Kind }
+
+pub data Meter {
+  name: Text,
+  from: PlaceId,
+  to: PlaceId,
+  accuracy: Accuracy,
+  history: meter.History,
+}
+
+pub data Tank { name: Text, zone: PlaceId, gauge: tank.Gauge }
+
+pub data Delivery {
+  time: LocalTime,
+  from: PlaceId,
+  to: PlaceId,
+  liters: Liters,
+  accuracy: Accuracy,
+  cost: Rupees,
+}
+
+pub data Campus {
+  places: List<Place>,
+  meters: List<Meter>,
+  tanks: List<Tank>,
+  deliveries: List<Delivery>,  // These are in order of time.
+}
+
+pub fn Campus.kind(self, place: PlaceId) -> Kind { @places[place].kind }
+
+pub fn Campus.is_zone(self, place: PlaceId) -> Bool { @kind(place).role == :zone }
+
+// Says why water can't go from one kind of place to another, or returns none if it can.
+pub fn route_problem(from: Kind, to: Kind) -> Str? {
+  if from.role == :outlet { return "water can't come from a building or a drain" }
+  if to.role == :source {
+    return "water can't go to a well, a tanker or a treatment plant"
+  }
+
+  if from.is_recycled and to == :zone { return "recycled water can't go to a fresh zone" }
+  none
+}
+
+test "recycled water stays out of fresh zones, but fresh water may top up recycled ones" {
+  expect route_problem(each(Kind.treatment_plant, Kind.recycled_zone), :zone) is not none
+  expect route_problem(each(Kind.well, Kind.tanker, Kind.zone), :recycled_zone) is none
+}

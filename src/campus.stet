@@ -2,7 +2,7 @@
 import ./local_time { LocalTime }
 import ./meter
 import ./tank
-import ./units { Accuracy, Liters, Rupees }
+import ./units { Accuracy, Liters, Price }
 
 pub type Role = source | zone | outlet
 
@@ -20,7 +20,8 @@ pub table Kind    | role: Role | is_recycled: Bool {
 // A position in `Campus.places`.
 pub type PlaceId = Size
 
-pub data Place { name: Text, kind: Kind }
+// `price` is for a kiloliter that's metered out of a well or a treatment plant.
+pub data Place { name: Text, kind: Kind, price: Price = 0 }
 
 pub data Meter {
   name: Text,
@@ -38,7 +39,7 @@ pub data Delivery {
   to: PlaceId,
   liters: Liters,
   accuracy: Accuracy,
-  cost: Rupees,
+  cost: Price,
 }
 
 pub data Campus {

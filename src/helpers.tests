@@ -2,7 +2,7 @@ import ./campus { Campus, Delivery, Kind, Meter, Place, PlaceId, Tank }
 import ./local_time { LocalTime, Period }
 import ./meter
 import ./tank
-import ./units { Accuracy, Liters, Rupees }
+import ./units { Accuracy, Liters, Price }
 
 // Counts from midnight on 1970-01-01.
 pub fn hour(count: Int) -> LocalTime { LocalTime(count * 3600) }
@@ -44,7 +44,7 @@ pub fn add_delivery(
   to: PlaceId,
   liters: Liters,
   at: Int = 12,
-  cost: Rupees = 0,
+  cost: Price = 0,
 ) {
   site.deliveries.push(Delivery { time: hour(at), from, to, liters, accuracy: 5, cost })
 }

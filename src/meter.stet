@@ -103,6 +103,11 @@ fn falls_at(rows: [Row], at: Int) -> Bool {
     and end < start
 }
 
+// Adds up all the water that's known to have passed.
+pub fn History.total(self) -> i128 {
+  @spans.sum(span => if span.passed is :liters(known) { i128(known) } else { 0 })
+}
+
 // Fails with a Fault unless trusted readings cover all of the period.
 pub fn History.measure(self, period: Period, accuracy: Accuracy) -> Measured {
   (some(first), some(last)) = (@first, @last) else fail Fault.never_read

@@ -4,7 +4,7 @@ import ./units { Liters, Measured }
 
 pub data Level { time: LocalTime, liters: Liters }
 
-pub type Gauge { capacity: Liters, accuracy: Liters, levels: List<Level> }
+pub type Gauge { pub readonly capacity: Liters, pub readonly accuracy: Liters, levels: List<Level> }
 
 // The levels may be in any order, and may be repeated.
 pub fn Gauge.new(capacity: Liters, accuracy: Liters, take levels: List<Level>) -> Gauge {

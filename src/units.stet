@@ -6,6 +6,7 @@ pub const max_liters = 1_000_000_000_000
 pub type Liters = Int where 0 <= it <= max_liters
 
 pub type Rupees = Decimal(2)
+pub type Price = Rupees where it >= 0
 
 // How far a measurement may be from the truth, as a percentage of the measurement.
 pub type Accuracy = Decimal(2) where 0 <= it <= 100

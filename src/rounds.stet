@@ -1,0 +1,25 @@
+// Chooses the period to balance when the operator doesn't give one.
+import ./campus { Campus }
+import ./local_time { LocalTime, Period }
+
+// How long it may take to walk around the campus and read every meter.
+const round_length = LocalTime(3 * 3600)
+
+// The period runs from the end of the first round of readings to the start of the last, so that
+// those rounds cover it. Going by the middle meter keeps one that's new or dead from shortening it.
+// Returns none if that leaves no time.
+pub fn choose_period(site: Campus, from: LocalTime?, to: LocalTime?) -> Period? {
+  start = from else try end_of_first_round(site.meters.filter_map(pipe => pipe.history.first))
+  end = to else try start_of_last_round(site.meters.filter_map(pipe => pipe.history.last))
+  if start < end { Period { start, end } } else { none }
+}
+
+fn end_of_first_round(firsts: [LocalTime]) -> LocalTime? {
+  middle = try firsts.sorted().get((firsts.size - 1) / 2)
+  firsts.filter(time => time <= middle + round_length).max()
+}
+
+fn start_of_last_round(lasts: [LocalTime]) -> LocalTime? {
+  middle = try lasts.sorted().get(lasts.size / 2)
+  lasts.filter(time => time >= middle - round_length).min()
+}

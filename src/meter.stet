@@ -108,14 +108,20 @@ pub fn History.total(self) -> i128 {
   @spans.sum(span => if span.passed is :liters(known) { i128(known) } else { 0 })
 }
 
+pub fn History.was_read_at(self, time: LocalTime) -> Bool {
+  @last == time or @spans.get(@spans.partition_point(span => span.start < time))?.start == time
+}
+
 // Fails with a Fault unless trusted readings cover all of the period.
 pub fn History.measure(self, period: Period, accuracy: Accuracy) -> Measured {
+  later = @spans[@spans.partition_point(span => span.end <= period.start)..]
+  water = add_up(later[..later.partition_point(span => span.start < period.end)], period, accuracy)
+
+  // These come second, since a failure explains more than the missing readings that follow it.
   (some(first), some(last)) = (@first, @last) else fail Fault.never_read
   if first > period.start { fail Fault.first_read_late(first) }
   if last < period.end { fail Fault.last_read_early(last) }
-
-  later = @spans[@spans.partition_point(span => span.end <= period.start)..]
-  add_up(later[..later.partition_point(span => span.start < period.end)], period, accuracy)
+  water
 }
 
 fn add_up(spans: [Span], period: Period, accuracy: Accuracy) -> Measured {

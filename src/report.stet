@@ -1,0 +1,132 @@
+// Writes the report for people to read.
+import unicode
+import ./balance { Area, Verdict }
+import ./campus { Campus }
+import ./local_time { Period }
+import ./meter { Fault }
+import ./survey { Survey }
+
+pub fn write(site: Campus, period: Period) -> Text {
+  readings = Survey.new(site, period)
+  area_of = balance.join_zones(site, readings.gaps)
+  areas = balance.ranked_areas(site, readings, area_of)
+  sections: List<Text> = [
+    "Water balance from {period.start} to {period.end}\n",
+    losses_section(site, areas),
+    zones_section(site, areas),
+    warnings_section(site, period, readings),
+  ]
+  sections.filter(section => not section.is_empty()).join("\n")
+}
+
+fn losses_section(site: Campus, areas: [Area]) -> Text {
+  var rows: List<List<Text>> = [["Rank", "Zone", "Loss", "Tolerance", "Lost at least"]]
+  for area in areas {
+    if area.balance.verdict() != :flagged { continue }
+    rows.push([
+      "{rows.size}",
+      name_of(site, area),
+      area.balance.unexplained().with_commas(),
+      area.balance.tolerance.with_commas(),
+      area.balance.excess().with_commas(),
+    ])
+  }
+
+  var text = "LOSSES BEYOND METER ERROR (liters)\n"
+  text.add(if rows.size == 1 { "None found.\n" } else { grid(rows, words: [1]) })
+  unchecked =
+    areas.filter(area => area.balance.verdict() == :unchecked).sum(area => area.zones.size)
+  if unchecked > 0 {
+    text.add("{unchecked.with_noun("zone", "zones")} couldn't be checked. See the warnings.\n")
+  }
+
+  text
+}
+
+fn zones_section(site: Campus, areas: [Area]) -> Text {
+  var rows: List<List<Text>> = [
+    ["Zone", "Inflow", "Outflow", "Storage change", "Unexplained", "Tolerance", "Result"],
+  ]
+  for area in areas {
+    sums = area.balance
+    rows.push([
+      name_of(site, area),
+      sums.inflow.with_commas(),
+      sums.outflow.with_commas(),
+      sums.storage_change.with_commas(),
+      sums.unexplained().with_commas(),
+      sums.tolerance.with_commas(),
+      verdict_text(sums.verdict()),
+    ])
+  }
+
+  "ZONES (liters)\n" + grid(rows, words: [0, 6])
+}
+
+table verdict_text(verdict: Verdict) -> Str {
+  :flagged          => "FLAGGED"
+  :surplus          => "surplus: check meters and slips"
+  :unchecked        => "unchecked"
+  :within_tolerance => "within tolerance"
+}
+
+fn warnings_section(site: Campus, period: Period, readings: Survey) -> Text {
+  var lines = List<Text>()
+  for gap in readings.gaps {
+    (from, to) = (site.places[gap.from].name, site.places[gap.to].name)
+    effect = if site.is_zone(gap.from) and site.is_zone(gap.to) {
+      "{from} and {to} are balanced as one"
+    } else {
+      "The water from {from} to {to} isn't counted"
+    }
+
+    lines.push("Meter {site.meters[gap.meter].name} {fault_text(gap.fault)}. {effect}.")
+  }
+
+  for pipe in site.meters {
+    water = pipe.history.measure(period, pipe.accuracy) catch _ { continue }  // It's listed above.
+    if water.liters == 0 {
+      lines.push("Meter {pipe.name} didn't move. If it's stuck, record that it failed.")
+    }
+
+    if not (pipe.history.was_read_at(period.start) and pipe.history.was_read_at(period.end)) {
+      lines.push("Meter {pipe.name} {estimated}")
+    }
+  }
+
+  for tank in site.tanks {
+    if not (tank.gauge.was_read_at(period.start) and tank.gauge.was_read_at(period.end)) {
+      lines.push("Tank {tank.name} {estimated}")
+    }
+  }
+
+  if lines.is_empty() { "" } else { "WARNINGS\n" + grid(lines.map(line => [line]), words: [0]) }
+}
+
+const estimated =
+  "wasn't read at both ends of the period, so it's estimated, with a wider tolerance."
+
+fn fault_text(fault: Fault) -> Text {
+  match fault {
+    :never_read => "has no readings"
+    :first_read_late(time) => "wasn't read until {time}"
+    :last_read_early(time) => "wasn't read after {time}"
+    :reported_failed(time) => "was reported failed at {time}"
+    :ran_backward(time) => "ran backward at {time}"
+    :no_final_reading(time) => "was replaced at {time} without a final reading"
+  }
+}
+
+fn name_of(site: Campus, area: Area) -> Text {
+  area.zones.map(zone => site.places[zone].name).join(" + ")
+}
+
+// Lines up the columns: those listed in `words` on the left, and the numbers on the right. All
+// names are printed through this, since it also replaces their control characters.
+fn grid(rows: [List<Text>], words: [Int]) -> Text {
+  alignments = List.filled_by(rows[0].size, column => {
+    if words.has(column) { unicode.Align.left } else { unicode.Align.right }
+  })
+
+  unicode.format_table(rows, alignments)
+}

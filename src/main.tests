@@ -41,6 +41,8 @@ test "the report says what was estimated, what stood still and what's missing" w
     text = run_command("campus --from 2026-12-01T02:00 --to 2026-12-01T03:00").stdout
     expect text.contains("None found.\n1 zone couldn't be checked.")
     expect text.contains("Meter spare has no readings. The water from North loop to Tower B isn't")
+    expect text.contains("leave out the water of a failed meter")
+    expect text.contains("Tower B (incomplete)")
     expect text.contains("Meter overflow didn't move.")
     expect text.contains("Meter well wasn't read at both ends")
     expect text.contains("Tank Sump wasn't read at both ends")

@@ -5,15 +5,19 @@ import ./campus { Campus }
 import ./local_time { Period }
 import ./meter { Fault }
 import ./survey { Survey }
+import ./usage { Blend, Building, Totals }
 
 pub fn write(site: Campus, period: Period) -> Text {
   readings = Survey.new(site, period)
   area_of = balance.join_zones(site, readings.gaps)
   areas = balance.ranked_areas(site, readings, area_of)
+  buildings = usage.buildings(site, readings)
   sections: List<Text> = [
     "Water balance from {period.start} to {period.end}\n",
     losses_section(site, areas),
     zones_section(site, areas),
+    campus_section(site, readings, buildings),
+    buildings_section(site, buildings),
     warnings_section(site, period, readings),
   ]
   sections.filter(section => not section.is_empty()).join("\n")
@@ -69,6 +73,48 @@ table verdict_text(verdict: Verdict) -> Str {
   :unchecked        => "unchecked"
   :within_tolerance => "within tolerance"
 }
+
+fn campus_section(site: Campus, readings: Survey, buildings: [Building]) -> Text {
+  totals = Totals.new(site, readings)
+  rows: List<List<Text>> = [
+    ["New supply", totals.new_supply().with_commas()],
+    ["  from wells", totals.wells.with_commas()],
+    ["  from tankers", totals.tankers.with_commas()],
+    ["Recycled", totals.recycled.with_commas()],
+    ["Inflow", totals.inflow().with_commas()],
+    ["  used by buildings", totals.used.with_commas()],
+    ["  drained", totals.drained.with_commas()],
+    ["  storage change", totals.storage_change.with_commas()],
+    ["  unexplained", totals.unexplained().with_commas()],
+    ["Reuse share", share_text(usage.total_use(buildings))],
+  ]
+  var text = "CAMPUS (liters)\n" + grid(rows, words: [0])
+  if readings.gaps.any(gap => site.kind(gap.from) != site.kind(gap.to)) {
+    text.add(
+      "These figures and those below leave out the water of a failed meter. See the warnings.\n"
+    )
+  }
+
+  text
+}
+
+fn buildings_section(site: Campus, buildings: [Building]) -> Text {
+  var rows: List<List<Text>> = [["Building", "Used", "Fresh", "Recycled", "Reuse share"]]
+  for building in buildings {
+    water = building.water
+    rows.push([
+      site.places[building.place].name + if building.has_gap { " (incomplete)" } else { "" },
+      water.total().with_commas(),
+      water.fresh.with_commas(),
+      water.recycled.with_commas(),
+      share_text(water),
+    ])
+  }
+
+  "BUILDINGS (liters)\n" + grid(rows, words: [0])
+}
+
+fn share_text(water: Blend) -> Text { water.reuse_share().map(share => "{share}%") else "-" }
 
 fn warnings_section(site: Campus, period: Period, readings: Survey) -> Text {
   var lines = List<Text>()

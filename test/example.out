@@ -12,5 +12,23 @@ South loop + Food court line  145,850  132,889               0       12,961     
 Main sump                     287,039  302,267         -16,000          772     14,227  within tolerance
 Flush ring                    132,295  126,442           4,500        1,353      8,161  within tolerance
 
+CAMPUS (liters)
+New supply           287,039
+  from wells         143,039
+  from tankers       144,000
+Recycled             120,207
+Inflow               407,246
+  used by buildings  371,326
+  drained                890
+  storage change     -11,500
+  unexplained         46,530
+Reuse share            30.7%
+
+BUILDINGS (liters)
+Building       Used    Fresh  Recycled  Reuse share
+Tower A     185,842  119,551    66,291        35.7%
+Tower B     135,594   87,805    47,789        35.2%
+Food court   49,890   49,890         0         0.0%
+
 WARNINGS
 Meter food-line was reported failed at 2026-12-03 00:00. South loop and Food court line are balanced as one.

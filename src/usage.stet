@@ -1,0 +1,101 @@
+// Adds up the campus's fresh and recycled water: where it came from, and which buildings used it.
+import ./campus { Campus, Kind, PlaceId }
+import ./survey { Flow, Survey }
+
+pub data Totals {
+  wells: Int,
+  tankers: Int,
+  recycled: Int,
+  used: Int,
+  drained: Int,
+  storage_change: Int,
+}
+
+pub fn Totals.new(site: Campus, readings: Survey) -> Totals {
+  Totals {
+    wells: liters_from(site, readings.flows, :well),
+    tankers: liters_from(site, readings.flows, :tanker),
+    recycled: liters_from(site, readings.flows, :treatment_plant),
+    used: liters_to(site, readings.flows, :building),
+    drained: liters_to(site, readings.flows, :drain),
+    storage_change: readings.stored.sum(tank => tank.water.liters),
+  }
+}
+
+pub fn Totals.new_supply(self) -> Int { @wells + @tankers }
+
+pub fn Totals.inflow(self) -> Int { @new_supply() + @recycled }
+
+pub fn Totals.unexplained(self) -> Int { @inflow() - @used - @drained - @storage_change }
+
+fn liters_from(site: Campus, flows: [Flow], kind: Kind) -> Int {
+  flows.sum(flow => if site.kind(flow.from) == kind { flow.water.liters } else { 0 })
+}
+
+fn liters_to(site: Campus, flows: [Flow], kind: Kind) -> Int {
+  flows.sum(flow => if site.kind(flow.to) == kind { flow.water.liters } else { 0 })
+}
+
+// An amount of water, by where it came from.
+pub data Blend { fresh: Int = 0, recycled: Int = 0 }
+
+pub fn Blend.total(self) -> Int { @fresh + @recycled }
+
+// Returns the water that entered the recycled zones, which are taken to share one blend.
+pub fn recycled_network_intake(site: Campus, flows: [Flow]) -> Blend {
+  var intake = Blend {}
+  for flow in flows {
+    if site.kind(flow.to) != :recycled_zone { continue }
+    from = site.kind(flow.from)
+    if from == :treatment_plant { intake.recycled += flow.water.liters }
+    if not from.is_recycled { intake.fresh += flow.water.liters }
+  }
+
+  intake
+}
+
+// Splits `liters` that came out of a place of this kind. Fresh water that topped up the recycled
+// zones is still fresh when it leaves them.
+pub fn blend_from(kind: Kind, liters: Int, intake: Blend) -> Blend {
+  if not kind.is_recycled { return Blend { fresh: liters } }
+  if kind == :treatment_plant or intake.fresh == 0 { return Blend { recycled: liters } }
+  recycled = liters.mul_div(intake.recycled, intake.total(), :half_even) else panic("it's a share")
+  Blend { fresh: liters - recycled, recycled }
+}
+
+// Returns the water that was measured going into each place, in the order of `site.places`.
+pub fn received(site: Campus, flows: [Flow]) -> List<Blend> {
+  intake = recycled_network_intake(site, flows)
+  var blends = List.filled(site.places.size, Blend {})
+  for flow in flows {
+    blend = blend_from(site.kind(flow.from), flow.water.liters, intake)
+    blends[flow.to].fresh += blend.fresh
+    blends[flow.to].recycled += blend.recycled
+  }
+
+  blends
+}
+
+// `has_gap` means that a meter into the building failed, so it may have used more.
+pub data Building { place: PlaceId, water: Blend, has_gap: Bool }
+
+pub fn buildings(site: Campus, readings: Survey) -> List<Building> {
+  behind_gaps = Set.of(readings.gaps.map(gap => gap.to))
+  var found = List<Building>()
+  for place, water in received(site, readings.flows) {
+    if site.kind(place) == :building {
+      found.push(Building { place, water, has_gap: behind_gaps.has(place) })
+    }
+  }
+
+  found
+}
+
+pub type Percent = Decimal(1)
+
+// Returns none if no water was used.
+pub fn Blend.reuse_share(self) -> Percent? { Percent(100).mul_div(@recycled, @total(), :half_even) }
+
+pub fn total_use(all: [Building]) -> Blend {
+  Blend { fresh: all.sum(each => each.water.fresh), recycled: all.sum(each => each.water.recycled) }
+}

@@ -2,6 +2,7 @@
 import cli
 import io
 import system
+import ./cost
 import ./input
 import ./local_time { LocalTime }
 import ./report
@@ -47,7 +48,11 @@ fn run(options: Options) {
     message: "there's no period to balance: it takes two rounds of readings, or --from before --to",
   }
 
-  io.write_stdout(report.write(site, period)) catch e {
+  text = report.write(site, period) catch cost.TooCostly(_) {
+    fail Failure { exit: :bad_data, message: "the costs are too large to add up" }
+  }
+
+  io.write_stdout(text) catch e {
     fail Failure { exit: :output_lost, message: "the report is incomplete: {e}" }
   }
 }

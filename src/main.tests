@@ -65,6 +65,8 @@ test "each way to fail has its message and exit code" with scenarios {
       "there's no period to balance: it takes two rounds of readings, or --from before --to",
     )
     expect run_command("campus --from yesterday").exit_code == 2
+    change_file("deliveries.csv", "1500.00", "90000000000000000")
+    expect run_command("campus") == failure(1, "the costs are too large to add up")
     change_file("meters.csv", "Borewell", "Bore well")
     expect run_command("campus")
       == failure(1, `meters.csv, line 2: "Bore well" isn't in places.csv`)

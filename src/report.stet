@@ -2,9 +2,11 @@
 import unicode
 import ./balance { Area, Verdict }
 import ./campus { Campus }
+import ./cost { Bills }
 import ./local_time { Period }
 import ./meter { Fault }
 import ./survey { Survey }
+import ./units { Rupees }
 import ./usage { Blend, Building, Totals }
 
 pub fn write(site: Campus, period: Period) -> Text {
@@ -12,19 +14,24 @@ pub fn write(site: Campus, period: Period) -> Text {
   area_of = balance.join_zones(site, readings.gaps)
   areas = balance.ranked_areas(site, readings, area_of)
   buildings = usage.buildings(site, readings)
+  bills = Bills.new(site, readings.flows)
+  intake = usage.recycled_network_intake(site, readings.flows)
   sections: List<Text> = [
     "Water balance from {period.start} to {period.end}\n",
-    losses_section(site, areas),
+    losses_section(site, areas, bills, intake),
     zones_section(site, areas),
     campus_section(site, readings, buildings),
-    buildings_section(site, buildings),
+    buildings_section(site, buildings, bills),
+    cost_section(buildings, bills),
     warnings_section(site, period, readings),
   ]
   sections.filter(section => not section.is_empty()).join("\n")
 }
 
-fn losses_section(site: Campus, areas: [Area]) -> Text {
-  var rows: List<List<Text>> = [["Rank", "Zone", "Loss", "Tolerance", "Lost at least"]]
+fn losses_section(site: Campus, areas: [Area], bills: Bills, intake: Blend) -> Text {
+  var rows: List<List<Text>> = [
+    ["Rank", "Zone", "Loss", "Tolerance", "Lost at least", "Cost of loss (Rs)"],
+  ]
   for area in areas {
     if area.balance.verdict() != :flagged { continue }
     rows.push([
@@ -33,6 +40,7 @@ fn losses_section(site: Campus, areas: [Area]) -> Text {
       area.balance.unexplained().with_commas(),
       area.balance.tolerance.with_commas(),
       area.balance.excess().with_commas(),
+      rupees_text(bills.cost_of(lost_water(site, area, intake))),
     ])
   }
 
@@ -45,6 +53,16 @@ fn losses_section(site: Campus, areas: [Area]) -> Text {
   }
 
   text
+}
+
+// A loss is priced as fresh water unless all of its zones are recycled ones.
+fn lost_water(site: Campus, area: Area, intake: Blend) -> Blend {
+  is_recycled = area.zones.all(zone => site.kind(zone).is_recycled)
+  usage.blend_from(
+    if is_recycled { :recycled_zone } else { :zone },
+    area.balance.unexplained(),
+    intake,
+  )
 }
 
 fn zones_section(site: Campus, areas: [Area]) -> Text {
@@ -98,8 +116,10 @@ fn campus_section(site: Campus, readings: Survey, buildings: [Building]) -> Text
   text
 }
 
-fn buildings_section(site: Campus, buildings: [Building]) -> Text {
-  var rows: List<List<Text>> = [["Building", "Used", "Fresh", "Recycled", "Reuse share"]]
+fn buildings_section(site: Campus, buildings: [Building], bills: Bills) -> Text {
+  var rows: List<List<Text>> = [
+    ["Building", "Used", "Fresh", "Recycled", "Reuse share", "Cost (Rs)"],
+  ]
   for building in buildings {
     water = building.water
     rows.push([
@@ -108,10 +128,29 @@ fn buildings_section(site: Campus, buildings: [Building]) -> Text {
       water.fresh.with_commas(),
       water.recycled.with_commas(),
       share_text(water),
+      rupees_text(bills.cost_of(water)),
     ])
   }
 
   "BUILDINGS (liters)\n" + grid(rows, words: [0])
+}
+
+fn cost_section(buildings: [Building], bills: Bills) -> Text {
+  charged = bills.charged(buildings.map(building => building.water))
+  rows: List<List<Text>> = [
+    ["Fresh water", rupees_text(bills.fresh.rupees), price_text(bills.fresh)],
+    ["Recycled water", rupees_text(bills.recycled.rupees), price_text(bills.recycled)],
+    ["Total", rupees_text(bills.total())],
+    ["  charged to buildings", rupees_text(charged)],
+    ["  lost, drained, stored or unmetered", rupees_text(bills.total() - charged)],
+  ]
+  "COST (Rs)\n" + grid(rows, words: [0])
+}
+
+fn price_text(bill: cost.Bill) -> Text { "{rupees_text(bill.cost_of(1000))} per kL" }
+
+fn rupees_text(amount: Rupees?) -> Text {
+  amount.map(rupees => rupees.text().with_commas()) else "-"
 }
 
 fn share_text(water: Blend) -> Text { water.reuse_share().map(share => "{share}%") else "-" }

@@ -2,10 +2,10 @@
 import ./campus { Campus, Delivery, Meter, PlaceId, Tank }
 import ./local_time { Period }
 import ./meter { Fault }
-import ./units { Measured }
+import ./units { Measured, Rupees }
 
 // Water that a meter or a slip measured.
-pub data Flow { from: PlaceId, to: PlaceId, water: Measured }
+pub data Flow { from: PlaceId, to: PlaceId, water: Measured, slip_cost: Rupees? = none }
 
 // A pipe whose flow is unknown. `meter` is a position in `Campus.meters`.
 pub data Gap { from: PlaceId, to: PlaceId, meter: Size, fault: Fault }
@@ -29,7 +29,7 @@ pub fn Survey.new(site: Campus, period: Period) -> Survey {
 
   for slip in deliveries_in(site, period) {
     water = Measured { liters: slip.liters, tolerance: units.error_of(slip.liters, slip.accuracy) }
-    survey.flows.push(Flow { from: slip.from, to: slip.to, water })
+    survey.flows.push(Flow { from: slip.from, to: slip.to, water, slip_cost: slip.cost })
   }
 
   survey.stored =

@@ -29,14 +29,16 @@ pub fn LocalTime.at(date: time.Date, clock: time.TimeOfDay) -> LocalTime {
 
 pub fn LocalTime.date(self) -> time.Date { time.date(@moment()) }
 
+pub fn LocalTime.since(self, earlier: LocalTime) -> Duration { @moment() - earlier.moment() }
+
+pub fn LocalTime.plus(self, length: Duration) -> LocalTime { self + LocalTime(length.seconds()) }
+
 fn LocalTime.moment(self) -> Moment { Moment.from_seconds(Int(self)) }
 
 // A period includes its start and not its end, so that two in a row share nothing.
 pub data Period { start: LocalTime, end: LocalTime } where start < end
 
 pub fn Period.seconds(self) -> Int { Int(@end - @start) }
-
-pub fn Period.includes(self, other: Period) -> Bool { @start <= other.start and other.end <= @end }
 
 // The failure for a log that says two different things about one moment.
 pub data Conflict { time: LocalTime }

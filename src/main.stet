@@ -1,10 +1,11 @@
-// water-balance FOLDER [--from TIME] [--to TIME]
+// water-balance FOLDER [--from TIME] [--to TIME] [--night HOURS]
 import cli
 import io
 import system
 import ./cost
 import ./input
 import ./local_time { LocalTime }
+import ./night
 import ./report
 import ./rounds
 
@@ -13,10 +14,13 @@ import ./rounds
 data Options {
   folder: cli.File,
   from: LocalTime?,  // start here, as in 2026-12-01T06:00, and not at the first round of readings
-  to: LocalTime?,    // end here, and not at the last round
+  to: LocalTime?,  // end here, and not at the last round
+  night: night.Hours = night.usual_hours,  // when to measure the baseline flow
 }
 
-Options is cli.Cli { folder as "FOLDER", from as "--from TIME", to as "--to TIME" }
+Options is cli.Cli {
+  folder as "FOLDER", from as "--from TIME", to as "--to TIME", night as "--night HOURS"
+}
 
 table Exit    | code: u8 {
   bad_data    | 1
@@ -48,7 +52,7 @@ fn run(options: Options) {
     message: "there's no period to balance: it takes two rounds of readings, or --from before --to",
   }
 
-  text = report.write(site, period) catch cost.TooCostly(_) {
+  text = report.write(site, period, options.night) catch cost.TooCostly(_) {
     fail Failure { exit: :bad_data, message: "the costs are too large to add up" }
   }
 

@@ -49,6 +49,14 @@ test "the report says what was estimated, what stood still and what's missing" w
   })
 }
 
+test "the operator may choose the night's hours" with scenarios {
+  with_example(() => {
+    text = run_command("campus --night 00:00-04:00").stdout
+    expect text.contains("OVERNIGHT BASELINE, 00:00-04:00")
+    expect run_command("campus --night 4").exit_code == 2
+  })
+}
+
 test "a name can't send control codes to the terminal" with scenarios {
   with_example(() => {
     for name in ["places.csv", "meters.csv"] { change_file(name, "South loop", "South\u{1b}[2J") }

@@ -108,8 +108,14 @@ pub fn History.total(self) -> i128 {
   @spans.sum(span => if span.passed is :liters(known) { i128(known) } else { 0 })
 }
 
-pub fn History.was_read_at(self, time: LocalTime) -> Bool {
-  @last == time or @spans.get(@spans.partition_point(span => span.start < time))?.start == time
+pub fn History.was_read_at(self, time: LocalTime) -> Bool { @was_read_around(time, 0s) }
+
+// Says whether it was read at `time`, or else on both sides of it, at most `interval` apart.
+pub fn History.was_read_around(self, time: LocalTime, interval: Duration) -> Bool {
+  span = @spans.get(@spans.partition_point(span => span.end < time)) else return @last == time
+  time == span.start
+    or time == span.end
+    or (span.start < time and span.end.since(span.start) <= interval)
 }
 
 // Fails with a Fault unless trusted readings cover all of the period.

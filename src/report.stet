@@ -5,21 +5,24 @@ import ./campus { Campus }
 import ./cost { Bills }
 import ./local_time { Period }
 import ./meter { Fault }
+import ./night { Baseline }
 import ./survey { Survey }
 import ./units { Rupees }
 import ./usage { Blend, Building, Totals }
 
-pub fn write(site: Campus, period: Period) -> Text {
+pub fn write(site: Campus, period: Period, hours: night.Hours) -> Text {
   readings = Survey.new(site, period)
   area_of = balance.join_zones(site, readings.gaps)
   areas = balance.ranked_areas(site, readings, area_of)
   buildings = usage.buildings(site, readings)
   bills = Bills.new(site, readings.flows)
   intake = usage.recycled_network_intake(site, readings.flows)
+  baselines = night.baselines(site, period, hours, area_of)
   sections: List<Text> = [
     "Water balance from {period.start} to {period.end}\n",
     losses_section(site, areas, bills, intake),
     zones_section(site, areas),
+    night_section(site, hours, areas, buildings, baselines),
     campus_section(site, readings, buildings),
     buildings_section(site, buildings, bills),
     cost_section(buildings, bills),
@@ -90,6 +93,30 @@ table verdict_text(verdict: Verdict) -> Str {
   :surplus          => "surplus: check meters and slips"
   :unchecked        => "unchecked"
   :within_tolerance => "within tolerance"
+}
+
+fn night_section(
+  site: Campus,
+  hours: night.Hours,
+  areas: [Area],
+  buildings: [Building],
+  baselines: [Baseline?],
+) -> Text {
+  var rows: List<List<Text>> = [["Zone or building", "Flow", "Tolerance", "Nights"]]
+  for area in areas {
+    rows.push(night_row(name_of(site, area), baselines[area.number]))
+  }
+
+  for building in buildings {
+    rows.push(night_row(site.places[building.place].name, baselines[building.place]))
+  }
+
+  "OVERNIGHT BASELINE, {hours} (liters an hour)\n" + grid(rows, words: [0])
+}
+
+fn night_row(name: Str, baseline: Baseline?) -> List<Text> {
+  found = baseline else return [name, "-", "-", "0"]
+  [name, found.hourly.liters.with_commas(), found.hourly.tolerance.with_commas(), "{found.nights}"]
 }
 
 fn campus_section(site: Campus, readings: Survey, buildings: [Building]) -> Text {

@@ -3,7 +3,7 @@ import ./campus { Campus }
 import ./local_time { LocalTime, Period }
 
 // How long it may take to walk around the campus and read every meter.
-const round_length = LocalTime(3 * 3600)
+const round_length = 3h
 
 // The period runs from the end of the first round of readings to the start of the last, so that
 // those rounds cover it. Going by the middle meter keeps one that's new or dead from shortening it.
@@ -16,10 +16,10 @@ pub fn choose_period(site: Campus, from: LocalTime?, to: LocalTime?) -> Period? 
 
 fn end_of_first_round(firsts: [LocalTime]) -> LocalTime? {
   middle = try firsts.sorted().get((firsts.size - 1) / 2)
-  firsts.filter(time => time <= middle + round_length).max()
+  firsts.filter(time => time.since(middle) <= round_length).max()
 }
 
 fn start_of_last_round(lasts: [LocalTime]) -> LocalTime? {
   middle = try lasts.sorted().get(lasts.size / 2)
-  lasts.filter(time => time >= middle - round_length).min()
+  lasts.filter(time => middle.since(time) <= round_length).min()
 }

@@ -26,7 +26,13 @@ pub fn Gauge.change(self, period: Period) -> Measured {
   Measured { liters: end.liters - start.liters, tolerance: start.tolerance + end.tolerance }
 }
 
-pub fn Gauge.was_read_at(self, time: LocalTime) -> Bool { @around(time).1?.time == time }
+pub fn Gauge.was_read_at(self, time: LocalTime) -> Bool { @was_read_around(time, 0s) }
+
+// Says whether it was read at `time`, or else on both sides of it, at most `interval` apart.
+pub fn Gauge.was_read_around(self, time: LocalTime, interval: Duration) -> Bool {
+  (before, some(after)) = @around(time) else return false
+  after.time == time or (before is some(level) and after.time.since(level.time) <= interval)
+}
 
 // Returns the last level before `time`, and the first that isn't before it.
 fn Gauge.around(self, time: LocalTime) -> (Level?, Level?) {

@@ -12,6 +12,16 @@ South loop + Food court line  145,850  132,889               0       12,961     
 Main sump                     287,039  302,267         -16,000          772     14,227  within tolerance
 Flush ring                    132,295  126,442           4,500        1,353      8,161  within tolerance
 
+OVERNIGHT BASELINE, 02:00-04:00 (liters an hour)
+Zone or building              Flow  Tolerance  Nights
+North loop                     534         11       3
+South loop + Food court line   321          7       3
+Main sump                      -19        558       3
+Flush ring                     120        301       3
+Tower A                        186          5       3
+Tower B                          -          -       0
+Food court                       -          -       0
+
 CAMPUS (liters)
 New supply           287,039
   from wells         143,039

@@ -1,0 +1,77 @@
+import ./campus { Meter, Tank }
+import ./helpers { add_tank, campus_of, hour, hours }
+import ./meter
+import ./tank
+
+// Adds an exact meter that's read every `interval` minutes for three days. `flow` gives the liters
+// that pass in each minute of an hour.
+fn add_logger(edit site: Campus, from: PlaceId, to: PlaceId, interval: Int, flow: fn(Int) -> Int) {
+  var rows = List<meter.Row>(), dial = 0
+  for minute in 0..=72 * 60 {
+    if minute % interval == 0 {
+      rows.push(meter.Row { time: LocalTime(minute * 60), entry: :reading(dial) })
+    }
+
+    dial += flow(minute / 60)
+  }
+
+  site.meters.push(Meter { name: "", from, to, accuracy: 0, history: meter.History.new(rows) })
+}
+
+fn busy_by_day(at: Int, quiet: Int) -> Int {
+  if 6 <= at % 24 < 22 { 100 } else { quiet }
+}
+
+// Returns the liters an hour and the number of nights.
+fn baseline_of(site: Campus, area: PlaceId) -> (Int, Int)? {
+  area_of = balance.join_zones(site, Survey.new(site, hours(0, 72)).gaps)
+  found = try baselines(site, hours(0, 72), usual_hours, area_of)[area]
+  (found.hourly.liters, found.nights)
+}
+
+test "a zone's baseline is its own use and loss, without what it passes to other zones" {
+  var site = campus_of([:well, :zone, :zone, :building])
+  add_logger(edit site, 0, 1, 60, at => busy_by_day(at, 10))
+  add_logger(edit site, 1, 2, 60, at => busy_by_day(at, 3))
+  add_logger(edit site, 2, 3, 60, at => busy_by_day(at, 1))
+  expect [1, 2, 3].map(area => baseline_of(site, area)) == [(420, 3), (180, 3), (60, 3)]
+}
+
+test "one busy night doesn't move the baseline" {
+  var site = campus_of([:well, :zone])
+  add_logger(edit site, 0, 1, 60, at => if at < 24 { 500 } else { 2 })
+  expect baseline_of(site, 1) == (120, 3)
+}
+
+test "filling a tank isn't baseline flow" {
+  var site = campus_of([:well, :zone])
+  add_logger(edit site, 0, 1, 60, _ => 10)
+  levels = List.filled_by(73, at => tank.Level { time: hour(at), liters: at * 500 })
+  site.tanks.push(Tank { name: "", zone: 1, gauge: tank.Gauge.new(50_000, 0, levels) })
+  expect baseline_of(site, 1) == (100, 3)
+
+  add_tank(edit site, 1, 0, 0)  // This one is only read at midnight.
+  expect baseline_of(site, 1) is none
+}
+
+test "daily readings give no baseline, but a building's don't hide its zone's" {
+  var site = campus_of([:well, :zone, :building])
+  add_logger(edit site, 0, 1, 45, at => busy_by_day(at, 10))
+  add_logger(edit site, 1, 2, 24 * 60, at => busy_by_day(at, 1))
+  expect baseline_of(site, 1) == (600, 3)
+  expect baseline_of(site, 2) is none
+}
+
+test "joined zones share a baseline" {
+  var site = campus_of([:well, :zone, :zone])
+  add_logger(edit site, 0, 1, 60, _ => 5)
+  helpers.add_meter(edit site, 1, 2, none)
+  expect baseline_of(site, 1) == (300, 3)
+}
+
+test "only whole nights count, and they may run past midnight" {
+  expect usual_hours.nights_in(hours(3, 52)) == [hours(26, 28), hours(50, 52)]
+  late = Hours.read("23:00-01:00") else panic("those are hours")
+  expect late.nights_in(hours(0, 48)) == [hours(23, 25)]
+  expect Hours.read(each("", "02:00", "02:00-02:00", "2-4", "02:00:01-04:00")) is none
+}

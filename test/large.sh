@@ -1,0 +1,34 @@
+#!/bin/sh
+# A year of hourly readings from 200 meters, which is 1.7 million rows. Zone z loses z liters an hour.
+set -eu
+
+mkdir campus
+awk 'BEGIN {
+  zones = 100
+  print "place,kind,rupees_per_kl,slip_accuracy_percent\nwell,well,10," > "campus/places.csv"
+  print "meter,from,to,accuracy_percent" > "campus/meters.csv"
+  print "meter,time,liters,event" > "campus/readings.csv"
+  print "tank,zone,capacity_liters,accuracy_liters" > "campus/tanks.csv"
+  print "tank,time,liters" > "campus/levels.csv"
+  print "slip,time,from,to,liters,rupees" > "campus/deliveries.csv"
+  for (z = 1; z <= zones; z++) {
+    print "zone" z ",zone,,\nhall" z ",building,," > "campus/places.csv"
+    print "in" z ",well,zone" z ",2\nout" z ",zone" z ",hall" z ",2" > "campus/meters.csv"
+  }
+
+  split("31 28 31 30 31 30 31 31 30 31 30 31", days)
+  for (m = 1; m <= 12; m++) for (d = 1; d <= days[m]; d++) for (h = 0; h < 24; h++) {
+    time = sprintf("2026-%02d-%02d %02d:00", m, d, h)
+    for (z = 1; z <= zones; z++) {
+      printf "in%d,%s,%d,\nout%d,%s,%d,\n", z, time, n * (1000 + z), z, time, n * 1000 > "campus/readings.csv"
+    }
+    n++
+  }
+}'
+
+"$PROGRAM" campus > out
+
+# Zone z is flagged if z > 2% of (2000 + z), which holds from 41 on.
+[ "$(grep -c FLAGGED out)" = 60 ]
+grep -Eq '^ +1 +zone100 +875,900 +367,878 +508,022 +8,759.00$' out
+grep -Eq '^zone100 +1,100 +22 +365$' out

@@ -2,7 +2,8 @@
 // one because the meters between them failed. It's numbered by the first of its places.
 import graph
 import ./campus { Campus, PlaceId }
-import ./survey { Flow, Gap, Survey }
+import ./survey { Flow, Gap, Stored, Survey }
+import ./units { Measured }
 
 pub data Balance {
   inflow: Int = 0,
@@ -22,10 +23,16 @@ pub fn Balance.unexplained(self) -> Int {
 pub type Verdict = flagged | surplus | unchecked | within_tolerance
 
 pub fn Balance.verdict(self) -> Verdict {
+  claim (result == :flagged) == (not @has_gap and exceeds_tolerance(self))
+
   if @has_gap { return :unchecked }
   if @unexplained() > @tolerance { return :flagged }
   if @unexplained() < -@tolerance { return :surplus }
   :within_tolerance
+}
+
+spec fn exceeds_tolerance(sums: Balance) -> Bool {
+  sums.inflow - sums.outflow - sums.storage_change > sums.tolerance
 }
 
 // The loss that meter error can't account for.
@@ -33,16 +40,37 @@ pub fn Balance.excess(self) -> Int { @unexplained() - @tolerance }
 
 // Returns each place's area. A place that isn't a zone is always by itself.
 pub fn join_zones(site: Campus, gaps: [Gap]) -> List<PlaceId> {
+  claim result.size == site.places.size
+  claim every gap in gaps {
+    if is_between_zones(site, gap) { result[gap.from] == result[gap.to] }
+  }
+
   var sets = graph.UnionFind.new()
-  for gap in gaps {
+  for at, gap in gaps {
+    invariant every done in gaps[..at] {
+      if is_between_zones(site, done) {
+        sets.smallest_in_set(done.from) == sets.smallest_in_set(done.to)
+      }
+    }
+
     if site.is_zone(gap.from) and site.is_zone(gap.to) { _ = sets.union(gap.from, gap.to) }
   }
 
   sets.labels(site.places.size)
 }
 
+spec fn is_between_zones(site: Campus, gap: Gap) -> Bool {
+  gap.from < site.places.size
+    and gap.to < site.places.size
+    and site.places[gap.from].kind is :zone | :recycled_zone
+    and site.places[gap.to].kind is :zone | :recycled_zone
+}
+
 // Returns the balances by area number. A meter inside an area adds neither water nor tolerance.
 pub fn balances(readings: Survey, area_of: [PlaceId]) -> List<Balance> {
+  claim result.size == area_of.size
+  claim every area, sums in result { is_balance_of(sums, readings, area_of, area) }
+
   var ledger = List.filled(area_of.size, Balance {})
   for flow in readings.flows {
     (from, to) = (area_of[flow.from], area_of[flow.to])
@@ -66,6 +94,109 @@ pub fn balances(readings: Survey, area_of: [PlaceId]) -> List<Balance> {
   }
 
   ledger
+}
+
+spec fn is_balance_of(sums: Balance, readings: Survey, area_of: [PlaceId], area: Int) -> Bool {
+  sums.inflow == inflow_of(readings.flows, area_of, area)
+    and sums.outflow == outflow_of(readings.flows, area_of, area)
+    and sums.storage_change == stored_in(readings.stored, area_of, area)
+    and sums.tolerance
+      == flow_tolerance(readings.flows, area_of, area)
+        + tank_tolerance(readings.stored, area_of, area)
+    and sums.has_gap == any gap in readings.gaps { crosses(gap.from, gap.to, area_of, area) }
+}
+
+spec fn is_in(place: Int, area_of: [PlaceId], area: Int) -> Bool {
+  0 <= place < area_of.size and area_of[place] == area
+}
+
+spec fn enters(from: Int, to: Int, area_of: [PlaceId], area: Int) -> Bool {
+  is_in(to, area_of, area) and not is_in(from, area_of, area)
+}
+
+spec fn crosses(from: Int, to: Int, area_of: [PlaceId], area: Int) -> Bool {
+  is_in(from, area_of, area) != is_in(to, area_of, area)
+}
+
+spec fn inflow_of(flows: [Flow], area_of: [PlaceId], area: Int) -> Int {
+  flows.sum(flow => if enters(flow.from, flow.to, area_of, area) { flow.water.liters } else { 0 })
+}
+
+spec fn outflow_of(flows: [Flow], area_of: [PlaceId], area: Int) -> Int {
+  flows.sum(flow => if enters(flow.to, flow.from, area_of, area) { flow.water.liters } else { 0 })
+}
+
+spec fn flow_tolerance(flows: [Flow], area_of: [PlaceId], area: Int) -> Int {
+  flows.sum(flow => if crosses(flow.from, flow.to, area_of, area) {
+    flow.water.tolerance
+  } else {
+    0
+  })
+}
+
+spec fn stored_in(tanks: [Stored], area_of: [PlaceId], area: Int) -> Int {
+  tanks.sum(tank => if is_in(tank.zone, area_of, area) { tank.water.liters } else { 0 })
+}
+
+spec fn tank_tolerance(tanks: [Stored], area_of: [PlaceId], area: Int) -> Int {
+  tanks.sum(tank => if is_in(tank.zone, area_of, area) { tank.water.tolerance } else { 0 })
+}
+
+// Nobody digs up a sound pipe. Pair each measurement with the true amount. If all are within their
+// tolerances, and all the water that really entered an area left it or was stored, it isn't
+// flagged.
+pub proof fn sound_area_is_never_flagged(
+  sums: Balance,
+  readings: Survey,
+  area_of: [PlaceId],
+  area: PlaceId,
+  flows: [(Flow, Int)],
+  tanks: [(Stored, Int)],
+) {
+  require is_balance_of(sums, readings, area_of, area)
+  require readings.flows == flows.map(pair => pair.0), readings.stored == tanks.map(pair => pair.0)
+  require every pair in flows { covers(pair.0.water, pair.1) }
+  require every pair in tanks { covers(pair.0.water, pair.1) }
+  require flows.sum(pair => gain(pair.0, pair.1, area_of, area))
+    == tanks.sum(pair => if is_in(pair.0.zone, area_of, area) { pair.1 } else { 0 })
+  claim not exceeds_tolerance(sums)
+
+  flow_errors_are_covered(flows, area_of, area)
+  tank_errors_are_covered(tanks, area_of, area)
+}
+
+proof fn flow_errors_are_covered(flows: [(Flow, Int)], area_of: [PlaceId], area: PlaceId) {
+  require every pair in flows { covers(pair.0.water, pair.1) }
+
+  spec measured = flows.map(pair => pair.0)
+  claim inflow_of(measured, area_of, area) - outflow_of(measured, area_of, area)
+    <= flows.sum(pair => gain(pair.0, pair.1, area_of, area))
+      + flow_tolerance(measured, area_of, area)
+
+  if flows.size > 0 {
+    flow_errors_are_covered(flows[..flows.size - 1], area_of, area)
+  }
+}
+
+proof fn tank_errors_are_covered(tanks: [(Stored, Int)], area_of: [PlaceId], area: PlaceId) {
+  require every pair in tanks { covers(pair.0.water, pair.1) }
+
+  spec measured = tanks.map(pair => pair.0)
+  claim tanks.sum(pair => if is_in(pair.0.zone, area_of, area) { pair.1 } else { 0 })
+    <= stored_in(measured, area_of, area) + tank_tolerance(measured, area_of, area)
+
+  if tanks.size > 0 {
+    tank_errors_are_covered(tanks[..tanks.size - 1], area_of, area)
+  }
+}
+
+spec fn covers(water: Measured, truth: Int) -> Bool {
+  -water.tolerance <= water.liters - truth <= water.tolerance
+}
+
+spec fn gain(flow: Flow, liters: Int, area_of: [PlaceId], area: Int) -> Int {
+  (if is_in(flow.to, area_of, area) { liters } else { 0 })
+    - (if is_in(flow.from, area_of, area) { liters } else { 0 })
 }
 
 pub data Area { number: PlaceId, zones: List<PlaceId>, balance: Balance }

@@ -30,6 +30,13 @@ pub fn Bills.total(self) -> Rupees { add(@fresh.rupees, @recycled.rupees) }
 
 // Returns none if there's no price, because none of this sort of water came in.
 pub fn Bill.cost_of(self, liters: Int) -> Rupees? {
+  claim if succeeds { (result is none) == (liters != 0 and @liters <= 0) }
+
+  // It's the average price, to within half a paisa.
+  claim if succeeds and result is some(charge) and @liters > 0 {
+    -@liters <= 2 * (charge.units * @liters - @rupees.units * liters) <= @liters
+  }
+
   if liters == 0 { return 0 }
   if @liters <= 0 { return none }
   share(@rupees, liters, @liters)

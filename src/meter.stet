@@ -58,6 +58,15 @@ fn Entry.dial(self) -> Liters? {
 }
 
 fn spans_of(rows: [Row]) -> List<Span> {
+  // Water is only counted as the rise of one dial from one row to the next. The step to a new
+  // meter's first reading never counts.
+  claim result.size == max(rows.size - 1, 0)
+  claim every at, span in result {
+    span.start == rows[at].time
+      and span.end == rows[at + 1].time
+      and if span.passed is :liters(used) { is_rise(rows[at].entry, rows[at + 1].entry, used) }
+  }
+
   var spans = List<Span>(), failed_at: LocalTime? = none
   for at in 1..rows.size {
     (before, after) = (rows[at - 1], rows[at])
@@ -73,6 +82,13 @@ fn spans_of(rows: [Row]) -> List<Span> {
   }
 
   spans
+}
+
+spec fn is_rise(before: Entry, after: Entry, liters: Int) -> Bool {
+  match (before, after) {
+    (:reading(start) | :replaced(start), :reading(end)) => liters == end - start
+    else => false
+  }
 }
 
 // Returns the water that passed between the row at `at` and the row before it.
@@ -131,6 +147,15 @@ pub fn History.measure(self, period: Period, accuracy: Accuracy) -> Measured {
 }
 
 fn add_up(spans: [Span], period: Period, accuracy: Accuracy) -> Measured {
+  // If the period begins and ends at readings, the answer is exactly the sum of the dials' rises.
+  claim if succeeds and spans.all(span => period.start <= span.start and span.end <= period.end) {
+    result.liters == spans.sum(span => {
+      if span.start < span.end and span.passed is :liters(used) { used } else { 0 }
+    })
+  }
+
+  claim fails == spans.any(span => span.start < span.end and span.passed is :unknown(_))
+
   var liters = 0, doubt = 0
   for span in spans {
     if span.start >= span.end { continue }  // No water passes during an instant replacement.

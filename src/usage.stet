@@ -12,6 +12,11 @@ pub data Totals {
 }
 
 pub fn Totals.new(site: Campus, readings: Survey) -> Totals {
+  // New supply is all the water from wells and tankers, and none from a treatment plant.
+  claim result.new_supply() == readings.flows.sum(flow => {
+    if site.places[flow.from].kind is :well | :tanker { flow.water.liters } else { 0 }
+  })
+
   Totals {
     wells: liters_from(site, readings.flows, :well),
     tankers: liters_from(site, readings.flows, :tanker),
@@ -26,7 +31,11 @@ pub fn Totals.new_supply(self) -> Int { @wells + @tankers }
 
 pub fn Totals.inflow(self) -> Int { @new_supply() + @recycled }
 
-pub fn Totals.unexplained(self) -> Int { @inflow() - @used - @drained - @storage_change }
+pub fn Totals.unexplained(self) -> Int {
+  claim @wells + @tankers + @recycled == @used + @drained + @storage_change + result
+
+  @inflow() - @used - @drained - @storage_change
+}
 
 fn liters_from(site: Campus, flows: [Flow], kind: Kind) -> Int {
   flows.sum(flow => if site.kind(flow.from) == kind { flow.water.liters } else { 0 })
@@ -57,6 +66,9 @@ pub fn recycled_network_intake(site: Campus, flows: [Flow]) -> Blend {
 // Splits `liters` that came out of a place of this kind. Fresh water that topped up the recycled
 // zones is still fresh when it leaves them.
 pub fn blend_from(kind: Kind, liters: Int, intake: Blend) -> Blend {
+  claim result.fresh + result.recycled == liters
+  claim if kind is :well | :tanker | :zone { result.recycled == 0 }
+
   if not kind.is_recycled { return Blend { fresh: liters } }
   if kind == :treatment_plant or intake.fresh == 0 { return Blend { recycled: liters } }
   recycled = liters.mul_div(intake.recycled, intake.total(), :half_even) else panic("it's a share")
@@ -65,6 +77,12 @@ pub fn blend_from(kind: Kind, liters: Int, intake: Blend) -> Blend {
 
 // Returns the water that was measured going into each place, in the order of `site.places`.
 pub fn received(site: Campus, flows: [Flow]) -> List<Blend> {
+  claim result.size == site.places.size
+  claim every place, water in result {
+    water.fresh + water.recycled
+      == flows.sum(flow => if flow.to == place { flow.water.liters } else { 0 })
+  }
+
   intake = recycled_network_intake(site, flows)
   var blends = List.filled(site.places.size, Blend {})
   for flow in flows {

@@ -105,6 +105,11 @@ fn passed_before(rows: [Row], at: Size) -> Passed {
 
   if end < start { return :unknown(:ran_backward(after.time)) }
 
+  // A logger's copy of a new meter's first reading would pass for the old meter's final one.
+  if end > start and rows.get(at + 1) == (Row { time: after.time, entry: :replaced(end) }) {
+    return :unknown(:no_final_reading(after.time))
+  }
+
   // When a dial falls, either reading may be the wrong one, so neither is used on its other side.
   if falls_at(rows, at - 1) { return :unknown(:ran_backward(before.time)) }
   if falls_at(rows, at + 1) { return :unknown(:ran_backward(rows[at + 1].time)) }

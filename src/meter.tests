@@ -36,13 +36,24 @@ test "a replacement isn't use, whatever the new dial starts at" (start: u32) {
     (1, :reading(5100)),
     (2, :reading(Int(start) + 30)),
   ])
+  expect history.measure(hours(1, 2), 0).liters == 30
+  if start == 5100 {
+    expect history.measure(hours(0, 2), 0) fails :no_final_reading(hour(1))
+    return
+  }
+
   expect history.measure(hours(0, 2), 0).liters == 130
   expect history.measure(hours(0, 1), 0).liters == 100
-  expect history.measure(hours(1, 2), 0).liters == 30
 }
 
 test "without the old meter's final reading, the time before a replacement is unknown" {
   history = log([(0, :reading(50)), (1, :replaced(9000)), (2, :reading(9030))])
+  expect history.measure(hours(0, 2), 0) fails :no_final_reading(hour(1))
+  expect history.measure(hours(1, 2), 0).liters == 30
+}
+
+test "a new meter's first reading isn't taken for the old meter's last when it's listed twice" {
+  history = log([(0, :reading(50)), (1, :reading(9000)), (1, :replaced(9000)), (2, :reading(9030))])
   expect history.measure(hours(0, 2), 0) fails :no_final_reading(hour(1))
   expect history.measure(hours(1, 2), 0).liters == 30
 }
@@ -84,7 +95,8 @@ test "a measurement covers what really passed, and two periods add up" (
       rows.push((at + 1, :reading(dial)))
     }
 
-    if step.new_dial is some(start) {
+    // A new dial that carries on from the old one's number needs no row of its own.
+    if step.new_dial is some(start) and start != dial {
       dial = start
       rows.push((at + 1, :replaced(dial)))
     }

@@ -49,6 +49,21 @@ test "the report says what was estimated, what stood still and what's missing" w
   })
 }
 
+test "water that has no price isn't charged for" with scenarios {
+  with_example(() => {
+    change_file(
+      "readings.csv",
+      "\nstp,2026-12-01 02:00",
+      "\nstp,2026-12-01 01:00,,failed\nstp,2026-12-01 02:00",
+    )
+    lines = run_command("campus --to 2026-12-01T04:00").stdout
+      .lines()
+      .map(line => line.words().list().join(" "))
+    expect lines.has("Recycled water 0.00 none measured")
+    expect lines.any(line => line.starts_with("Tower A") and line.ends_with("% -"))
+  })
+}
+
 test "the operator may choose the night's hours" with scenarios {
   with_example(() => {
     text = run_command("campus --night 00:00-04:00").stdout

@@ -174,7 +174,9 @@ fn cost_section(buildings: [Building], bills: Bills) -> Text {
   "COST (Rs)\n" + grid(rows, words: [0])
 }
 
-fn price_text(bill: cost.Bill) -> Text { "{rupees_text(bill.cost_of(1000))} per kL" }
+fn price_text(bill: cost.Bill) -> Text {
+  bill.cost_of(1000).map(price => "{rupees_text(price)} per kL") else "none measured"
+}
 
 fn rupees_text(amount: Rupees?) -> Text {
   amount.map(rupees => rupees.text().with_commas()) else "-"

@@ -22,3 +22,29 @@
 5. Zones are balanced as one when the meter between them fails, and no loss is blamed on a failed
    meter's water.
 6. A building is charged only for water that was measured going into it.
+
+## Other rules that a user would notice
+- A reading is taken to come before a delivery at the same time, so a slip at the period's start is
+  in the period, and one at its end isn't.
+- The default period starts at the latest first reading that's within three hours of the median
+  meter's first reading. Its end is chosen in the same way.
+- A meter's tolerance is its accuracy times its measured flow, rounded up to a liter. A tank's
+  accuracy counts twice, once for each end of the period.
+- A meter that's estimated at an end of the period is taken to flow steadily between readings. Its
+  tolerance grows to cover all or none of that water. An estimated tank's covers empty to full.
+- A meter that fails for any part of the period has failed for all of it.
+- When a dial falls without a replacement, neither reading is trusted, even on its other side.
+- A final reading that equals the new meter's first isn't trusted if the dial rose to it, since it
+  may be the new meter's reading listed twice.
+- A meter that doesn't move gets a warning, but still counts as working.
+- A repeated reading or level is ignored. Two different ones at one time are refused, and so is a
+  slip number that a supplier uses twice.
+- The baseline is the lower median of the nights that lie wholly in the period. A night counts if
+  each instrument was read at its ends, or on both sides of them at most an hour apart.
+- All recycled zones share one blend: recycled water and fresh top-ups, in the proportion that was
+  measured going in. With no top-up, it's all recycled.
+- A loss is priced as fresh water unless all of its zones are recycled ones.
+- Water has no price if none of its sort was measured coming in, and a building that used any then
+  shows no cost. The part of the bill that isn't charged is negative if tanks were drawn down by
+  more than was lost.
+- A number of liters is at most 10^12, and all of them together at most 10^15, so that sums fit.

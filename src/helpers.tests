@@ -48,3 +48,9 @@ pub fn add_delivery(
 ) {
   site.deliveries.push(Delivery { time: hour(at), from, to, liters, accuracy: 5, cost })
 }
+
+// Returns the lines under one of a report's headings, with single spaces between their words.
+pub fn section(report: Str, heading: Str) -> List<Text> {
+  found = report.split_text("\n\n").first_where(part => part.starts_with(heading)) else return []
+  found.lines()[1..].map(line => line.words().list().join(" "))
+}

@@ -55,6 +55,20 @@ test "neither a fresh top-up nor drained water counts as reuse" {
   expect total_use(all).reuse_share() == 30.8
 }
 
+test "a top-up is fresh, whether it comes from a zone, a well or a tanker" {
+  var site = empty_campus()
+  add_meter(edit site, plant, flush, 3000)
+  source = each(mains, well, tanker)
+  if source == tanker {
+    add_delivery(edit site, source, flush, 1000)
+  } else {
+    add_meter(edit site, source, flush, 1000)
+  }
+
+  add_meter(edit site, flush, office, 2000)
+  expect use_by_building(site)[0].water == Blend { fresh: 500, recycled: 1500 }
+}
+
 test "water from the recycled tanks is recycled, though none came in during the period" {
   var site = empty_campus()
   add_meter(edit site, flush, office, 800)

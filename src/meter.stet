@@ -106,7 +106,9 @@ fn passed_before(rows: [Row], at: Size) -> Passed {
   if end < start { return :unknown(:ran_backward(after.time)) }
 
   // A logger's copy of a new meter's first reading would pass for the old meter's final one.
-  if end > start and rows.get(at + 1) == (Row { time: after.time, entry: :replaced(end) }) {
+  // A `failed` row of the same moment may come between the two.
+  new_meter = Row { time: after.time, entry: :replaced(end) }
+  if end > start and (rows.get(at + 1) == new_meter or rows.get(at + 2) == new_meter) {
     return :unknown(:no_final_reading(after.time))
   }
 

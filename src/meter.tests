@@ -58,6 +58,18 @@ test "a new meter's first reading isn't taken for the old meter's last when it's
   expect history.measure(hours(1, 2), 0).liters == 30
 }
 
+test "nor is it when the old meter is recorded as failed at the same time" {
+  history = log([
+    (0, :reading(50)),
+    (1, :reading(9000)),
+    (1, :failed),
+    (1, :replaced(9000)),
+    (2, :reading(9030)),
+  ])
+  expect history.measure(hours(0, 2), 0) fails :no_final_reading(hour(1))
+  expect history.measure(hours(1, 2), 0).liters == 30
+}
+
 test "a failure lasts from the reading before it until a replacement" {
   history = log([
     (0, :reading(0)),

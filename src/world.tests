@@ -1,0 +1,231 @@
+// Makes up a campus, runs water through it hour by hour, and writes the files that its operators
+// would. It keeps the truth too, and works that out without the program's help.
+import random { Rng }
+import ./campus { Kind }
+import ./helpers { hour }
+import ./input { Files }
+
+const hour_count = 84
+
+// The hours from `start` up to `end`.
+pub data Stretch { start: Int, end: Int }
+
+pub data Spot { kind: Kind, paise_per_kl: Int = 0 }
+
+pub data Pipe {
+  from: Int,
+  to: Int,
+  passed: List<Int> = [],       // What really passed in each hour.
+  is_trusted: List<Bool> = [],  // The hour lies between two good readings of one dial.
+  read_at: Set<Int> = Set(),
+}
+
+pub data Load { from: Int, to: Int, at: Int, liters: Int, paise: Int }
+
+// Each zone has one tank, which holds whatever the zone gained and didn't leak.
+pub data Zone { leaks: List<Int>, levels: List<Int> = [], read_at: Set<Int> = Set() }
+
+// Zones come first in `places`, so a zone's number is also its place's. Place 3 is named p3.
+pub data World {
+  files: Files,
+  period: Stretch,
+  is_exact: Bool,  // The instruments are perfect, and are read at both ends of the period.
+  places: List<Spot> = [],
+  zones: List<Zone> = [],
+  pipes: List<Pipe> = [],
+  loads: List<Load> = [],
+}
+
+pub fn World.new(edit rng: Rng, is_exact: Bool) -> World {
+  start = if rng.chance(0.5) { rng.below(4) } else { rng.below(hour_count) }
+  end = if rng.chance(0.5) { hour_count } else { rng.between(start + 1, hour_count) }
+  var world = World {
+    files: Files {
+      places: "place,kind,rupees_per_kl,slip_accuracy_percent\n",
+      meters: "meter,from,to,accuracy_percent\n",
+      readings: "meter,time,liters,event\n",
+      tanks: "tank,zone,capacity_liters,accuracy_liters\n",
+      levels: "tank,time,liters\n",
+      deliveries: "slip,time,from,to,liters,rupees\n",
+    },
+    period: Stretch { start, end },
+    is_exact,
+  }
+
+  zone_count = rng.between(1, 6)
+  for _ in 0..zone_count {
+    world.add_place(edit rng, if rng.chance(0.5) { :zone } else { :recycled_zone })
+  }
+
+  for kind in [Kind.well, :well, :treatment_plant, :tanker, :building, :building, :drain] {
+    world.add_place(edit rng, kind)
+  }
+
+  for _ in 0..rng.between(1, 16) {
+    from = world.pick(edit rng, kind => kind is :zone | :recycled_zone | :well | :treatment_plant)
+    to = world.pick_outflow(edit rng, from)
+    if from != to { world.add_pipe(edit rng, from, to) }
+  }
+
+  for _ in 0..rng.below(8) { world.add_load(edit rng) }
+  for _ in 0..zone_count { world.add_zone(edit rng) }
+  world
+}
+
+pub fn rupees(paise: Int) -> Text {
+  "{if paise < 0 { "-" } else { "" }}{paise.abs() / 100}.{(paise.abs() % 100).zero_pad(2)}"
+}
+
+fn World.add_place(edit self, edit rng: Rng, kind: Kind) {
+  has_price = kind is :well | :treatment_plant
+  paise_per_kl = if has_price { rng.below(3000) } else { 0 }
+  price = if has_price { rupees(paise_per_kl) } else { "" }
+  @files.places.add("p{@places.size},{kind.name},{price},{if @is_exact { 0 } else { 5 }}\n")
+  @places.push(Spot { kind, paise_per_kl })
+}
+
+pub fn World.places_where(self, is_wanted: fn(Kind) -> Bool) -> List<Int> {
+  List.filled_by(@places.size, at => at).filter(at => is_wanted(@places[at].kind))
+}
+
+fn World.pick(self, edit rng: Rng, is_wanted: fn(Kind) -> Bool) -> Int {
+  rng.choice(@places_where(is_wanted)) else panic("there's a source and an outlet of each kind")
+}
+
+fn World.pick_outflow(self, edit rng: Rng, from: Int) -> Int {
+  is_fresh = @places[from].kind is :well | :tanker | :zone
+  @pick(edit rng, to => to is :recycled_zone | :building | :drain or (to == :zone and is_fresh))
+}
+
+// A logger reads every hour, and a person now and then.
+fn World.is_read(self, edit rng: Rng, at: Int, is_logged: Bool) -> Bool {
+  is_logged or rng.chance(0.4) or (@is_exact and (at == @period.start or at == @period.end))
+}
+
+// A meter that's wrong is as wrong as it's allowed to be. A faulty one may fail, miss its first or
+// last reading, or be replaced without a final reading that can be trusted.
+fn World.add_pipe(edit self, edit rng: Rng, from: Int, to: Int) {
+  name = "m{@pipes.size}"
+  percent = if @is_exact { 0 } else { rng.below(6) }
+  bias = percent * rng.between(-1, 1)
+  (is_logged, is_faulty) = (rng.chance(0.7), rng.chance(0.25))
+  @files.meters.add("{name},p{from},p{to},{percent}\n")
+
+  var pipe = Pipe { from, to, is_trusted: List.filled(hour_count, false) }
+  var dial = rng.below(100_000), is_dead = false, last_good: (Int, Int)? = none
+  for at in 0..=hour_count {
+    is_replaced = rng.chance(0.05)
+    new_dial = if is_faulty and rng.chance(0.2) { dial } else { rng.below(100_000) }
+    is_read = if is_replaced {
+      not (is_faulty and rng.chance(0.2))
+    } else {
+      @is_read(edit rng, at, is_logged) or (not is_faulty and (at == 0 or at == hour_count))
+    }
+
+    if is_read {
+      @files.readings.add("{name},{hour(at)},{dial},\n")
+      if last_good is some((since, shown)) and not (is_replaced and shown < dial == new_dial) {
+        for done in since..at { pipe.is_trusted[done] = true }
+      }
+
+      if not is_dead { last_good = (at, dial) }
+    }
+
+    if is_faulty and rng.chance(0.02) {
+      @files.readings.add("{name},{hour(at)},,failed\n")
+      (is_dead, last_good) = (true, none)
+    }
+
+    if is_replaced {
+      @files.readings.add("{name},{hour(at)},{new_dial},replaced\n")
+      (dial, is_dead, last_good) = (new_dial, false, (at, new_dial))
+    }
+
+    if is_read or is_replaced { pipe.read_at.add(at) }
+    shown = if @is_exact { rng.below(1000) } else { 100 * rng.below(10) }
+    dial += shown
+    pipe.passed.push(shown + shown * bias / 100)
+  }
+
+  @pipes.push(pipe)
+}
+
+fn World.add_load(edit self, edit rng: Rng) {
+  from = @pick(edit rng, kind => kind is :tanker | :treatment_plant)
+  to = @pick_outflow(edit rng, from)
+  at = if rng.chance(0.3) {
+    [@period.start, @period.end][rng.below(2)]
+  } else {
+    rng.below(hour_count)
+  }
+
+  paise = rng.below(200_000)
+  @files.deliveries.add("{@loads.size},{hour(at)},p{from},p{to},6000,{rupees(paise)}\n")
+  liters = if @is_exact { 6000 } else { 6000 + 300 * rng.between(-1, 1) }
+  @loads.push(Load { from, to, at, liters, paise })
+}
+
+fn World.add_zone(edit self, edit rng: Rng) {
+  number = @zones.size
+  worst_leak = if rng.chance(0.4) { rng.below(600) } else { 0 }
+  var zone = Zone { leaks: List.filled_by(hour_count, _ => rng.between(0, worst_leak)) }
+  var gains: List<Int> = [0]
+  for at in 0..hour_count {
+    during = Stretch { start: at, end: at + 1 }
+    gain = @carried(during, (_, to) => to == number) - @carried(during, (from, _) => from == number)
+    gains.push(gains[at] + gain - zone.leaks[at])
+  }
+
+  error = if @is_exact { 0 } else { 40 }
+  (lowest, highest) = (gains.min() else 0, gains.max() else 0)
+  zone.levels = gains.map(gain => gain - lowest + error)
+  @files.tanks.add("t{number},p{number},{highest - lowest + 2 * error},{error}\n")
+  (is_logged, is_ignored) = (rng.chance(0.8), not @is_exact and rng.chance(0.05))
+  for at, level in zone.levels {
+    if is_ignored or not @is_read(edit rng, at, is_logged) { continue }
+    @files.levels.add("t{number},{hour(at)},{level + error * rng.between(-1, 1)}\n")
+    zone.read_at.add(at)
+  }
+
+  @zones.push(zone)
+}
+
+pub fn Pipe.liters(self, during: Stretch) -> Int { @passed[during.start..during.end].sum() }
+
+pub fn Pipe.works(self, during: Stretch) -> Bool {
+  not @is_trusted[during.start..during.end].has(false)
+}
+
+pub fn Load.is_in(self, during: Stretch) -> Bool { during.start <= @at < during.end }
+
+// What really went along the chosen routes, by pipe and by road.
+pub fn World.carried(self, during: Stretch, is_route: fn(Int, Int) -> Bool) -> Int {
+  @pipes.sum(pipe => if is_route(pipe.from, pipe.to) { pipe.liters(during) } else { 0 })
+    + @loads.sum(load => {
+      if is_route(load.from, load.to) and load.is_in(during) { load.liters } else { 0 }
+    })
+}
+
+pub fn World.leak(self, zones: [Int], during: Stretch) -> Int {
+  zones.sum(zone => @zones[zone].leaks[during.start..during.end].sum())
+}
+
+// Groups the zones that failed meters connect, in the order of each group's first zone.
+pub fn World.areas(self) -> List<List<Int>> {
+  var first = List.filled_by(@zones.size, zone => zone)
+  for _ in 0..@zones.size {
+    for pipe in @pipes {
+      if pipe.works(@period) or max(pipe.from, pipe.to) >= @zones.size { continue }
+      lower = min(first[pipe.from], first[pipe.to])
+      first[pipe.from] = lower
+      first[pipe.to] = lower
+    }
+  }
+
+  List.filled_by(@zones.size, zone => zone).group_by(zone => first[zone]).values()
+}
+
+// Says whether water crossed the area's boundary through a failed meter.
+pub fn World.is_cut_off(self, zones: [Int]) -> Bool {
+  @pipes.any(pipe => zones.has(pipe.from) != zones.has(pipe.to) and not pipe.works(@period))
+}

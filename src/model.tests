@@ -1,0 +1,240 @@
+// Compares every figure of the printed report with a plain model, which works from what really
+// happened on a made-up campus. It calls none of the program's calculations.
+import random { Rng }
+import ./campus { Kind }
+import ./helpers { hours, section }
+import ./input
+import ./night
+import ./report
+import ./world { Stretch, World }
+
+// The report on a campus, and the nights that lie in its period.
+data Case { truth: World, nights: List<Stretch>, night_length: Int, text: Text }
+
+fn new_case(seed: u64, is_exact: Bool) -> Case {
+  var rng = random.new(seed)
+  truth = World.new(edit rng, is_exact)
+  (start, length) = (rng.below(24), rng.between(1, 5))
+  quiet = night.Hours.read("{start.zero_pad(2)}:00-{((start + length) % 24).zero_pad(2)}:00")
+    else panic("those are hours")
+  nights = List
+    .filled_by(4, day => Stretch { start: 24 * day + start, end: 24 * day + start + length })
+    .filter(each => truth.period.start <= each.start and each.end <= truth.period.end)
+  text = report.write(input.load(truth.files), hours(truth.period.start, truth.period.end), quiet)
+  Case { truth, nights, night_length: length, text }
+}
+
+fn name_of(places: [Int]) -> Text { places.map(place => "p{place}").join(" + ") }
+
+fn numbers(values: [Int]) -> Text { values.map(value => value.with_commas()).join(" ") }
+
+fn money(paise: Int?) -> Text {
+  paise.map(known => world.rupees(known).with_commas()) else "-"
+}
+
+fn part_of(amount: Int, part: Int, whole: Int) -> Int {
+  amount.mul_div(part, whole, :half_even) else panic("the whole isn't 0")
+}
+
+// Water that a working meter or a slip recorded in the period.
+data Transfer { from: Int, to: Int, liters: Int, paise: Int }
+
+fn World.transfers(self) -> List<Transfer> {
+  piped = @pipes.filter(pipe => pipe.works(@period)).map(pipe => {
+    liters = pipe.liters(@period)
+    paise = part_of(@places[pipe.from].paise_per_kl, liters, 1000)
+    Transfer { from: pipe.from, to: pipe.to, liters, paise }
+  })
+
+  piped + @loads.filter(load => load.is_in(@period)).map(load => {
+    Transfer { from: load.from, to: load.to, liters: load.liters, paise: load.paise }
+  })
+}
+
+fn World.recorded(self, is_route: fn(Int, Int) -> Bool) -> Int {
+  @transfers().filter(each => is_route(each.from, each.to)).sum(each => each.liters)
+}
+
+fn World.is_a(self, place: Int, kinds: [Kind]) -> Bool { kinds.has(@places[place].kind) }
+
+fn World.stored(self, zones: [Int]) -> Int {
+  zones.sum(zone => @zones[zone].levels[@period.end] - @zones[zone].levels[@period.start])
+}
+
+// The recycled part of some water that came out of the recycled zones.
+fn World.recycled_part(self, liters: Int) -> Int {
+  entered =
+    @recorded((from, to) => @is_a(to, [:recycled_zone]) and not @is_a(from, [:recycled_zone]))
+  treated = @recorded((from, to) => @is_a(to, [:recycled_zone]) and @is_a(from, [:treatment_plant]))
+  if treated == entered { liters } else { part_of(liters, treated, entered) }
+}
+
+fn World.reused_by(self, buildings: [Int]) -> Int {
+  @transfers().filter(each => buildings.has(each.to)).sum(each => match @places[each.from].kind {
+    :treatment_plant => each.liters
+    :recycled_zone => @recycled_part(each.liters)
+    else => 0
+  })
+}
+
+fn World.used_by(self, buildings: [Int]) -> Int { @recorded((_, to) => buildings.has(to)) }
+
+fn World.reuse_share(self, buildings: [Int]) -> Text {
+  if @used_by(buildings) == 0 { return "-" }
+  tenths = part_of(1000, @reused_by(buildings), @used_by(buildings))
+  "{tenths / 10}.{tenths % 10}%"
+}
+
+fn World.supplied(self, sources: [Kind]) -> Int { @recorded((from, _) => @is_a(from, sources)) }
+
+fn World.paid(self, sources: [Kind]) -> Int {
+  @transfers().filter(each => @is_a(each.from, sources)).sum(each => each.paise)
+}
+
+fn World.worth(self, liters: Int, sources: [Kind]) -> Int? {
+  if liters == 0 { return 0 }
+  if @supplied(sources) == 0 { none } else { part_of(@paid(sources), liters, @supplied(sources)) }
+}
+
+fn World.cost(self, liters: Int, recycled: Int) -> Int? {
+  (try @worth(liters - recycled, [:well, :tanker])) + (try @worth(recycled, [:treatment_plant]))
+}
+
+fn World.charge(self, building: Int) -> Int? { @cost(@used_by([building]), @reused_by([building])) }
+
+fn World.buildings(self) -> List<Int> { @places_where(kind => kind == :building) }
+
+// The largest leaks come first, then the areas that can't be checked, and then the sound ones.
+fn World.ranking(self) -> List<List<Int>> {
+  @areas().sorted_by(zones => {
+    leak = @leak(zones, @period)
+    if @is_cut_off(zones) { (1, 0) } else if leak > 0 { (0, -leak) } else { (2, 0) }
+  })
+}
+
+test "the ranked losses and the zones are the true ones" (seed: u64) {
+  Case { truth, text, .. } = new_case(seed, true)
+  var losses = List<Text>(), rows = List<Text>(), unchecked = 0
+  for zones in truth.ranking() {
+    inflow = truth.recorded((from, to) => zones.has(to) and not zones.has(from))
+    outflow = truth.recorded((from, to) => zones.has(from) and not zones.has(to))
+    (stored, leak) = (truth.stored(zones), truth.leak(zones, truth.period))
+    row = "{name_of(zones)} {numbers([inflow, outflow, stored, inflow - outflow - stored, 0])}"
+    if truth.is_cut_off(zones) {
+      rows.push("{row} unchecked")
+      unchecked += zones.size
+    } else if leak == 0 {
+      rows.push("{row} within tolerance")
+    } else {
+      rows.push("{row} FLAGGED")
+      has_fresh = zones.any(zone => truth.is_a(zone, [:zone]))
+      cost = truth.cost(leak, if has_fresh { 0 } else { truth.recycled_part(leak) })
+      losses.push("{losses.size + 1} {name_of(zones)} {numbers([leak, 0, leak])} {money(cost)}")
+    }
+  }
+
+  if unchecked > 0 {
+    losses.push("{unchecked.with_noun("zone", "zones")} couldn't be checked. See the warnings.")
+  }
+
+  expect section(text, "LOSSES")[1..] == losses
+  expect section(text, "ZONES")[1..] == rows
+}
+
+test "the campus's totals are the true ones" (seed: u64) {
+  Case { truth, text, .. } = new_case(seed, true)
+  inflow = truth.supplied([:well, :tanker, :treatment_plant])
+  used = truth.used_by(truth.buildings())
+  drained = truth.recorded((_, to) => truth.is_a(to, [:drain]))
+  stored = truth.stored(truth.areas().flat_map(zones => zones))
+  expect section(text, "CAMPUS")[..10] == [
+    "New supply {truth.supplied([:well, :tanker]).with_commas()}",
+    "from wells {truth.supplied([:well]).with_commas()}",
+    "from tankers {truth.supplied([:tanker]).with_commas()}",
+    "Recycled {truth.supplied([:treatment_plant]).with_commas()}",
+    "Inflow {inflow.with_commas()}",
+    "used by buildings {used.with_commas()}",
+    "drained {drained.with_commas()}",
+    "storage change {stored.with_commas()}",
+    "unexplained {(inflow - used - drained - stored).with_commas()}",
+    "Reuse share {truth.reuse_share(truth.buildings())}",
+  ]
+}
+
+test "each building's use, reuse share and cost are the true ones" (seed: u64) {
+  Case { truth, text, .. } = new_case(seed, true)
+  expect section(text, "BUILDINGS")[1..] == truth.buildings().map(place => {
+    (used, reused) = (truth.used_by([place]), truth.reused_by([place]))
+    is_whole = truth.pipes.all(pipe => pipe.to != place or pipe.works(truth.period))
+    "p{place}{if is_whole { "" } else { " (incomplete)" }} {numbers([used, used - reused, reused])}"
+      + " {truth.reuse_share([place])} {money(truth.charge(place))}"
+  })
+
+  total = truth.paid([:well, :tanker, :treatment_plant])
+  charged = truth.buildings().sum(place => truth.charge(place) else 0)
+  expect section(text, "COST") == [
+    "Fresh water {truth.bill([:well, :tanker])}",
+    "Recycled water {truth.bill([:treatment_plant])}",
+    "Total {money(total)}",
+    "charged to buildings {money(charged)}",
+    "lost, drained, stored or unmetered {money(total - charged)}",
+  ]
+}
+
+fn World.bill(self, sources: [Kind]) -> Text {
+  price = @worth(1000, sources).map(paise => "{money(paise)} per kL") else "none measured"
+  "{money(@paid(sources))} {price}"
+}
+
+// What an area or a building really took on each night that it could be measured.
+fn World.night_flows(self, places: [Int], nights: [Stretch]) -> List<Int> {
+  zones = places.filter(place => place < @zones.size)
+  boundary = @pipes.filter(pipe => {
+    places.has(pipe.from) != places.has(pipe.to)
+      and (zones.is_empty() or not @is_a(pipe.to, [:building]))
+  })
+
+  measured = nights.filter(each => {
+    ends = Set.of([each.start, each.end])
+    boundary.all(pipe => pipe.works(each) and pipe.read_at.has_all(ends))
+      and zones.all(zone => @zones[zone].read_at.has_all(ends))
+  })
+
+  measured.map(each => {
+    used = @carried(each, (from, to) => {
+      @is_a(to, [:building]) and (places.has(from) or places.has(to))
+    })
+
+    used + @leak(zones, each)
+  })
+}
+
+test "a baseline is the median night's true use and loss" (seed: u64) {
+  Case { truth, nights, night_length, text } = new_case(seed, true)
+  listed = truth.ranking() + truth.buildings().map(place => [place])
+  expect section(text, "OVERNIGHT")[1..] == listed.map(places => {
+    flows = truth.night_flows(places, nights).sorted()
+    if flows.is_empty() { return "{name_of(places)} - - 0" }
+    hourly = part_of(flows[(flows.size - 1) / 2], 1, night_length)
+    "{name_of(places)} {numbers([hourly, 0, flows.size])}"
+  })
+}
+
+test "with faulty instruments, a baseline is within its tolerance of a true night's" (seed: u64) {
+  Case { truth, nights, night_length, text } = new_case(seed, false)
+  lines = section(text.replace(",", ""), "OVERNIGHT")
+  rows = lines.map(line => line.words().list())
+  for places in truth.areas() + truth.buildings().map(place => [place]) {
+    row = rows.first_where(words => words[0] == "p{places[0]}") else panic("each has a row")
+    [flow, tolerance, count] = row.last_items(3).map(word => word.to_int() else 0)
+      else panic("a row ends with three figures")
+    flows = truth.night_flows(places, nights)
+    expect count == flows.size
+    if count == 0 { continue }
+
+    // The hourly flow is printed to the nearest liter, which may move it by half of one.
+    expect flows.any(
+      real => 2 * (flow * night_length - real).abs() <= (2 * tolerance + 1) * night_length
+    )
+  }
+}

@@ -27,20 +27,53 @@ pub type History {
   spans: List<Span>,
   pub readonly first: LocalTime?,
   pub readonly last: LocalTime?,
+  pub readonly rows: ProofOnly<List<Row>>,
 }
+  claim is_in_order(@rows), describes(@spans, @rows)
+  claim @first == @rows.first()?.time, @last == @rows.last()?.time
 
 // The rows may be in any order, and may be repeated.
 pub fn History.new(take rows: List<Row>) -> History {
+  // No row is lost or made up, and a log is refused only if it contradicts itself.
+  claim if succeeds {
+    every row: Row { result.rows.has(row) == (old rows).has(row) }
+  }
+
+  claim fails == any a in old rows {
+    any b in old rows { contradicts(a, b) }
+  }
+
   rows.sort_by(row => (row.time, rank(row.entry)))
   rows.dedup()
   for at in 1..rows.size {
+    invariant every i in 1..at { comes_before(rows[i - 1], rows[i]) }
+
     before = rows[at - 1]
     if before.time == rows[at].time and rank(before.entry) == rank(rows[at].entry) {
       fail Conflict { time: before.time }
     }
   }
 
-  History { spans: spans_of(rows), first: rows.first()?.time, last: rows.last()?.time }
+  History {
+    spans: spans_of(rows),
+    first: rows.first()?.time,
+    last: rows.last()?.time,
+    rows: proof_only(rows),
+  }
+}
+
+spec fn contradicts(a: Row, b: Row) -> Bool {
+  a.time == b.time and rank(a.entry) == rank(b.entry) and a != b
+}
+
+spec fn comes_before(a: Row, b: Row) -> Bool {
+  a.time < b.time or (a.time == b.time and rank(a.entry) < rank(b.entry))
+}
+
+spec fn is_in_order(rows: [Row]) -> Bool {
+  every j in 0..rows.size {
+    every i in 0..j { comes_before(rows[i], rows[j]) }
+  }
 }
 
 // Orders the rows of one moment, so that the old meter's come before the new one's.
@@ -58,17 +91,15 @@ fn Entry.dial(self) -> Liters? {
 }
 
 fn spans_of(rows: [Row]) -> List<Span> {
-  // Water is only counted as the rise of one dial from one row to the next. The step to a new
-  // meter's first reading never counts.
-  claim result.size == max(rows.size - 1, 0)
-  claim every at, span in result {
-    span.start == rows[at].time
-      and span.end == rows[at + 1].time
-      and if span.passed is :liters(used) { is_rise(rows[at].entry, rows[at + 1].entry, used) }
-  }
+  proved require is_in_order(rows)
+  claim describes(result, rows)
 
   var spans = List<Span>(), failed_at: LocalTime? = none
   for at in 1..rows.size {
+    invariant spans.size == at - 1
+    invariant every i, span in spans { is_span_to(span, rows, i + 1) }
+    invariant (failed_at is not none) == is_out_of_service(rows, at - 2)
+
     (before, after) = (rows[at - 1], rows[at])
     if before.entry is :replaced(_) { failed_at = none }
     if before.entry is :failed { failed_at = failed_at else before.time }
@@ -84,16 +115,60 @@ fn spans_of(rows: [Row]) -> List<Span> {
   spans
 }
 
-spec fn is_rise(before: Entry, after: Entry, liters: Int) -> Bool {
-  match (before, after) {
-    (:reading(start) | :replaced(start), :reading(end)) => liters == end - start
-    else => false
+spec fn describes(spans: [Span], rows: [Row]) -> Bool {
+  spans.size == max(rows.size - 1, 0) and every at, span in spans { is_span_to(span, rows, at + 1) }
+}
+
+spec fn is_span_to(span: Span, rows: [Row], at: Int) -> Bool {
+  1 <= at < rows.size
+    and span.start == rows[at - 1].time
+    and span.end == rows[at].time
+    and match span.passed {
+      :liters(used) => is_trusted(rows, at) and used == rise_to(rows, at)
+      :unknown(_) => not is_trusted(rows, at)
+    }
+}
+
+// How far one dial rose from the row before `at`. The step to a new meter's first reading is no
+// rise.
+pub spec fn rise_to(rows: [Row], at: Int) -> Int {
+  if at < 1 or at >= rows.size { return 0 }
+  match (rows[at - 1].entry, rows[at].entry) {
+    (:reading(start) | :replaced(start), :reading(end)) => end - start
+    else => 0
+  }
+}
+
+// The step to the row at `at` is trusted if it ends at a reading of a working meter, the dial falls
+// neither there nor next to it, and it didn't rise to what a new meter showed at that moment.
+pub spec fn is_trusted(rows: [Row], at: Int) -> Bool {
+  1 <= at < rows.size
+    and rows[at].entry is :reading(end)
+    and not is_out_of_service(rows, at - 1)
+    and rise_to(rows, at - 1) >= 0
+    and rise_to(rows, at) >= 0
+    and rise_to(rows, at + 1) >= 0
+    and not (rise_to(rows, at) > 0 and rows.has(Row { time: rows[at].time, entry: :replaced(end) }))
+}
+
+// As of the row at `at`, the meter has been recorded as failed, and not replaced since.
+spec fn is_out_of_service(rows: [Row], at: Int) -> Bool {
+  if at < 0 or at >= rows.size { return false }
+  match rows[at].entry {
+    :failed => true
+    :replaced(_) => false
+    :reading(_) => is_out_of_service(rows, at - 1)
   }
 }
 
 // Returns the water that passed between the row at `at` and the row before it.
 fn passed_before(rows: [Row], at: Size) -> Passed {
   require 1 <= at < rows.size
+  claim if is_in_order(rows) and not is_out_of_service(rows, at - 1) {
+    (result is :liters(_)) == is_trusted(rows, at)
+  }
+
+  claim if result is :liters(used) { used == rise_to(rows, at) }
 
   (before, after) = (rows[at - 1], rows[at])
   start = before.entry.dial() else return :unknown(:reported_failed(before.time))

@@ -3,7 +3,6 @@
 import graph
 import ./campus { Campus, PlaceId }
 import ./survey { Flow, Gap, Stored, Survey }
-import ./units { Measured }
 
 pub data Balance {
   inflow: Int = 0,
@@ -155,8 +154,8 @@ pub proof fn sound_area_is_never_flagged(
 ) {
   require is_balance_of(sums, readings, area_of, area)
   require readings.flows == flows.map(pair => pair.0), readings.stored == tanks.map(pair => pair.0)
-  require every pair in flows { covers(pair.0.water, pair.1) }
-  require every pair in tanks { covers(pair.0.water, pair.1) }
+  require every pair in flows { pair.0.water.covers(pair.1) }
+  require every pair in tanks { pair.0.water.covers(pair.1) }
   require flows.sum(pair => gain(pair.0, pair.1, area_of, area))
     == tanks.sum(pair => if is_in(pair.0.zone, area_of, area) { pair.1 } else { 0 })
   claim not exceeds_tolerance(sums)
@@ -166,7 +165,7 @@ pub proof fn sound_area_is_never_flagged(
 }
 
 proof fn flow_errors_are_covered(flows: [(Flow, Int)], area_of: [PlaceId], area: PlaceId) {
-  require every pair in flows { covers(pair.0.water, pair.1) }
+  require every pair in flows { pair.0.water.covers(pair.1) }
 
   spec measured = flows.map(pair => pair.0)
   claim inflow_of(measured, area_of, area) - outflow_of(measured, area_of, area)
@@ -179,7 +178,7 @@ proof fn flow_errors_are_covered(flows: [(Flow, Int)], area_of: [PlaceId], area:
 }
 
 proof fn tank_errors_are_covered(tanks: [(Stored, Int)], area_of: [PlaceId], area: PlaceId) {
-  require every pair in tanks { covers(pair.0.water, pair.1) }
+  require every pair in tanks { pair.0.water.covers(pair.1) }
 
   spec measured = tanks.map(pair => pair.0)
   claim tanks.sum(pair => if is_in(pair.0.zone, area_of, area) { pair.1 } else { 0 })
@@ -188,10 +187,6 @@ proof fn tank_errors_are_covered(tanks: [(Stored, Int)], area_of: [PlaceId], are
   if tanks.size > 0 {
     tank_errors_are_covered(tanks[..tanks.size - 1], area_of, area)
   }
-}
-
-spec fn covers(water: Measured, truth: Int) -> Bool {
-  -water.tolerance <= water.liters - truth <= water.tolerance
 }
 
 spec fn gain(flow: Flow, liters: Int, area_of: [PlaceId], area: Int) -> Int {

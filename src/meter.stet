@@ -1,4 +1,6 @@
 // Works out from a meter's log how much water passed it in a period.
+part proofs/meter
+
 import ./local_time { Conflict, LocalTime, Period }
 import ./units { Accuracy, Liters, Measured }
 
@@ -218,14 +220,102 @@ pub fn History.was_read_around(self, time: LocalTime, interval: Duration) -> Boo
 
 // Fails with a Fault unless trusted readings cover all of the period.
 pub fn History.measure(self, period: Period, accuracy: Accuracy) -> Measured {
+  claim succeeds == can_measure(@rows, period)
+  claim if succeeds { is_measure_of(result, @rows, period, accuracy) }
+
   later = @spans[@spans.partition_point(span => span.end <= period.start)..]
-  water = add_up(later[..later.partition_point(span => span.start < period.end)], period, accuracy)
+  during = later[..later.partition_point(span => span.start < period.end)]
+  spec skipped = @spans.size - later.size
+  prove every at, span in @spans {
+    overlaps(span.start, span.end, period)
+      == (span.start < span.end and skipped <= at < skipped + during.size)
+  }
+
+  proof spans_add_up(@spans, @rows, period, skipped, skipped + during.size)
+  water = add_up(during, period, accuracy)
 
   // These come second, since a failure explains more than the missing readings that follow it.
   (some(first), some(last)) = (@first, @last) else fail Fault.never_read
   if first > period.start { fail Fault.first_read_late(first) }
   if last < period.end { fail Fault.last_read_early(last) }
   water
+}
+
+// The log runs from the period's start to its end, and each step that overlaps it is trusted.
+pub spec fn can_measure(rows: [Row], period: Period) -> Bool {
+  rows.size > 0
+    and rows[0].time <= period.start
+    and period.end <= rows[rows.size - 1].time
+    and every at in 1..rows.size {
+      if overlaps(rows[at - 1].time, rows[at].time, period) { is_trusted(rows, at) }
+    }
+}
+
+pub spec fn is_measure_of(
+  water: Measured,
+  rows: [Row],
+  period: Period,
+  accuracy: Accuracy,
+) -> Bool {
+  is_estimate(
+    water,
+    rise_inside(rows, period, rows.size),
+    rise_around(rows, period, rows.size),
+    accuracy,
+  )
+}
+
+// The dials rose by between `least` and `most` in the period, which are equal if it begins and ends
+// at readings. The tolerance covers that range and the meter's error. It's at most the range's
+// width plus that error, so for an exact rise it's the meter's error alone, rounded up.
+spec fn is_estimate(water: Measured, least: Int, most: Int, accuracy: Accuracy) -> Bool {
+  doubt = most - least
+  0 <= least <= water.liters <= most
+    and (water.liters - water.tolerance) * 10_000 <= least * (10_000 - accuracy.units)
+    and (water.liters + water.tolerance) * 10_000 >= most * (10_000 + accuracy.units)
+    and (water.tolerance - doubt - 1) * 10_000 < (most + doubt) * accuracy.units
+}
+
+// Adds up the rises that lie wholly in the period, in the first `count` rows.
+spec fn rise_inside(rows: [Row], period: Period, count: Int) -> Int {
+  range_list(1, count).sum(at => {
+    if 1 <= at < rows.size and is_inside(rows[at - 1].time, rows[at].time, period) {
+      rise_to(rows, at)
+    } else {
+      0
+    }
+  })
+}
+
+// Adds up the rises that overlap the period, in the first `count` rows.
+spec fn rise_around(rows: [Row], period: Period, count: Int) -> Int {
+  range_list(1, count).sum(at => {
+    if 1 <= at < rows.size and overlaps(rows[at - 1].time, rows[at].time, period) {
+      rise_to(rows, at)
+    } else {
+      0
+    }
+  })
+}
+
+spec fn is_inside(start: LocalTime, end: LocalTime, period: Period) -> Bool {
+  period.start <= start < end <= period.end
+}
+
+spec fn overlaps(start: LocalTime, end: LocalTime, period: Period) -> Bool {
+  start < end and start < period.end and period.start < end
+}
+
+spec fn Span.known(self) -> Int {
+  if @passed is :liters(used) { used } else { 0 }
+}
+
+spec fn known_inside(spans: [Span], period: Period) -> Int {
+  spans.sum(span => if is_inside(span.start, span.end, period) { span.known() } else { 0 })
+}
+
+spec fn known_in_all(spans: [Span]) -> Int {
+  spans.sum(span => if span.start < span.end { span.known() } else { 0 })
 }
 
 fn add_up(spans: [Span], period: Period, accuracy: Accuracy) -> Measured {
@@ -237,9 +327,18 @@ fn add_up(spans: [Span], period: Period, accuracy: Accuracy) -> Measured {
   }
 
   claim fails == spans.any(span => span.start < span.end and span.passed is :unknown(_))
+  claim if succeeds {
+    is_estimate(result, known_inside(spans, period), known_in_all(spans), accuracy)
+  }
 
   var liters = 0, doubt = 0
-  for span in spans {
+  for at, span in spans {
+    spec least = known_inside(spans[..at], period)
+    spec most = known_in_all(spans[..at])
+
+    invariant 0 <= least <= liters <= most
+    invariant liters - doubt <= least and most <= liters + doubt and doubt <= most - least
+
     if span.start >= span.end { continue }  // No water passes during an instant replacement.
     passed = match span.passed {
       :liters(known) => known

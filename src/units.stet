@@ -14,6 +14,10 @@ pub type Accuracy = Decimal(2) where 0 <= it <= 100
 // An amount of water. The true amount is within `tolerance` liters of it.
 pub data Measured { liters: Int, tolerance: Int }
 
+pub spec fn Measured.covers(self, truth: Int) -> Bool {
+  -@tolerance <= @liters - truth <= @tolerance
+}
+
 // Returns the most that a measurement may be wrong by, rounded up to a whole liter.
 pub fn error_of(liters: Int, accuracy: Accuracy) -> Int {
   claim (result - 1) * 10_000 < liters * accuracy.units <= result * 10_000

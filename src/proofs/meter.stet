@@ -1,0 +1,117 @@
+// The reasons why a meter's measurement is right.
+part of meter
+
+// `passed_by` gives the water that had really passed by each time, which never runs backward. On
+// each trusted step of the log, the dial's rise is within the meter's accuracy of it.
+pub spec fn is_accurate(rows: [Row], accuracy: Accuracy, passed_by: fn(LocalTime) -> Int) -> Bool {
+  (every early: LocalTime {
+    every late: LocalTime {
+      if early <= late { passed_by(early) <= passed_by(late) }
+    }
+  })
+    and every at in 1..rows.size {
+      if is_trusted(rows, at) {
+        rise_to(rows, at) * (10_000 - accuracy.units)
+          <= (passed_by(rows[at].time) - passed_by(rows[at - 1].time)) * 10_000
+          <= rise_to(rows, at) * (10_000 + accuracy.units)
+      }
+    }
+}
+
+// An accurate meter's measurement covers the truth, however unevenly the water ran.
+pub proof fn measurement_covers_truth(
+  water: Measured,
+  history: History,
+  period: Period,
+  accuracy: Accuracy,
+  passed_by: fn(LocalTime) -> Int,
+) {
+  require can_measure(history.rows, period), is_measure_of(water, history.rows, period, accuracy)
+  require is_accurate(history.rows, accuracy, passed_by)
+  claim water.covers(passed_by(period.end) - passed_by(period.start))
+
+  first_rises_bound_truth(history.rows, period, accuracy, passed_by, history.rows.size)
+}
+
+proof fn first_rises_bound_truth(
+  rows: [Row],
+  period: Period,
+  accuracy: Accuracy,
+  passed_by: fn(LocalTime) -> Int,
+  count: Int,
+) {
+  require is_in_order(rows), can_measure(rows, period), is_accurate(rows, accuracy, passed_by)
+  require 1 <= count <= rows.size
+  decreases count
+
+  spec truth = passed_by(nearest_in(period, rows[count - 1].time)) - passed_by(period.start)
+  claim rise_inside(rows, period, count) * (10_000 - accuracy.units) <= truth * 10_000
+  claim truth * 10_000 <= rise_around(rows, period, count) * (10_000 + accuracy.units)
+
+  if count > 1 {
+    first_rises_bound_truth(rows, period, accuracy, passed_by, count - 1)
+    (start, end) = (rows[count - 2].time, rows[count - 1].time)
+    prove start <= end
+    prove rise_inside(rows, period, count)
+      == rise_inside(rows, period, count - 1)
+        + if is_inside(start, end, period) { rise_to(rows, count - 1) } else { 0 }
+    prove rise_around(rows, period, count)
+      == rise_around(rows, period, count - 1)
+        + if overlaps(start, end, period) { rise_to(rows, count - 1) } else { 0 }
+    if overlaps(start, end, period) {
+      prove is_trusted(rows, count - 1)
+      prove passed_by(start)
+        <= passed_by(nearest_in(period, start))
+        <= passed_by(nearest_in(period, end))
+        <= passed_by(end)
+    } else {
+      prove nearest_in(period, start) == nearest_in(period, end)
+    }
+  }
+}
+
+spec fn nearest_in(period: Period, time: LocalTime) -> LocalTime {
+  if time < period.start { period.start } else if time > period.end { period.end } else { time }
+}
+
+proof fn spans_add_up(spans: [Span], rows: [Row], period: Period, from: Int, to: Int) {
+  require describes(spans, rows), 0 <= from <= to <= spans.size
+  require every at, span in spans {
+    overlaps(span.start, span.end, period) == (span.start < span.end and from <= at < to)
+  }
+
+  claim if can_measure(rows, period) {
+    known_inside(spans[from..to], period) == rise_inside(rows, period, rows.size)
+      and known_in_all(spans[from..to]) == rise_around(rows, period, rows.size)
+  }
+
+  if can_measure(rows, period) {
+    first_spans_add_up(spans, rows, period, from, to, spans.size)
+  }
+}
+
+proof fn first_spans_add_up(
+  spans: [Span],
+  rows: [Row],
+  period: Period,
+  from: Int,
+  to: Int,
+  count: Int,
+) {
+  require describes(spans, rows), 0 <= from <= to <= spans.size, 0 <= count <= spans.size
+  require can_measure(rows, period)
+  require every at, span in spans {
+    overlaps(span.start, span.end, period) == (span.start < span.end and from <= at < to)
+  }
+
+  decreases count
+
+  spec done = spans[from..max(from, min(to, count))]
+  claim known_inside(done, period) == rise_inside(rows, period, count + 1)
+  claim known_in_all(done) == rise_around(rows, period, count + 1)
+
+  if count > 0 {
+    first_spans_add_up(spans, rows, period, from, to, count - 1)
+    prove is_span_to(spans[count - 1], rows, count)
+  }
+}

@@ -4,26 +4,86 @@ import ./units { Liters, Measured }
 
 pub data Level { time: LocalTime, liters: Liters }
 
-pub type Gauge { pub readonly capacity: Liters, pub readonly accuracy: Liters, levels: List<Level> }
+pub type Gauge {
+  pub readonly capacity: Liters,
+  pub readonly accuracy: Liters,
+  pub readonly levels: List<Level>,
+}
+  claim every j in 0..@levels.size {
+    every i in 0..j { @levels[i].time < @levels[j].time }
+  }
+  claim every level in @levels { level.liters <= @capacity }
 
 // The levels may be in any order, and may be repeated.
 pub fn Gauge.new(capacity: Liters, accuracy: Liters, take levels: List<Level>) -> Gauge {
   require levels.all(level => level.liters <= capacity)
 
+  // No level is lost or made up, and a log is refused only if it contradicts itself.
+  claim if succeeds { result.capacity == capacity and result.accuracy == accuracy }
+  claim if succeeds {
+    every level: Level { result.levels.has(level) == (old levels).has(level) }
+  }
+
+  claim fails == any a in old levels {
+    any b in old levels { a.time == b.time and a != b }
+  }
+
   levels.sort_by(level => level.time)
   levels.dedup()
   for at in 1..levels.size {
+    invariant every i in 1..at { levels[i - 1].time < levels[i].time }
+
     if levels[at - 1].time == levels[at].time { fail Conflict { time: levels[at].time } }
   }
 
+  prove every a in levels {
+    every b in levels { a.time != b.time or a == b }
+  }
+
+  prove every level in old levels { levels.has(level) }
   Gauge { capacity, accuracy, levels }
 }
 
 pub fn Gauge.change(self, period: Period) -> Measured {
+  claim @is_change(result, period)
+
   if @levels.is_empty() { return Measured { liters: 0, tolerance: @capacity } }
 
   (start, end) = (@level_at(period.start), @level_at(period.end))
   Measured { liters: end.liters - start.liters, tolerance: start.tolerance + end.tolerance }
+}
+
+pub spec fn Gauge.is_change(self, water: Measured, period: Period) -> Bool {
+  @is_covered_by(water, period) and @is_exact_if_read(water, period)
+}
+
+// The tolerance covers every change that the levels allow.
+spec fn Gauge.is_covered_by(self, water: Measured, period: Period) -> Bool {
+  every start: Liters {
+    every end: Liters {
+      if @may_have_held(start, period.start) and @may_have_held(end, period.end) {
+        water.covers(end - start)
+      }
+    }
+  }
+}
+
+// If the tank was read at both ends, the change is the difference, give or take two gauge errors.
+spec fn Gauge.is_exact_if_read(self, water: Measured, period: Period) -> Bool {
+  every first in @levels {
+    every last in @levels {
+      if first.time == period.start and last.time == period.end {
+        water.liters == last.liters - first.liters and water.tolerance == 2 * @accuracy
+      }
+    }
+  }
+}
+
+// The amount fits in the tank, and is within the gauge's accuracy of any level read at that time.
+pub spec fn Gauge.may_have_held(self, liters: Int, time: LocalTime) -> Bool {
+  0 <= liters <= @capacity and every level in @levels {
+    if level.time == time { -@accuracy <= level.liters - liters <= @accuracy }
+  }
 }
 
 pub fn Gauge.was_read_at(self, time: LocalTime) -> Bool { @was_read_around(time, 0s) }
@@ -41,6 +101,16 @@ fn Gauge.around(self, time: LocalTime) -> (Level?, Level?) {
 }
 
 fn Gauge.level_at(self, time: LocalTime) -> Measured {
+  claim every liters: Liters {
+    if @may_have_held(liters, time) { result.covers(liters) }
+  }
+
+  claim every level in @levels {
+    if level.time == time {
+      result.liters == level.liters and result.tolerance == @accuracy
+    }
+  }
+
   estimate = match @around(time) {
     (_, some(level)) if level.time == time => {
       return Measured { liters: level.liters, tolerance: @accuracy }

@@ -46,7 +46,19 @@ pub data Campus {
   places: List<Place>,
   meters: List<Meter>,
   tanks: List<Tank>,
-  deliveries: List<Delivery>,  // These are in order of time.
+  deliveries: List<Delivery>,
+}
+  where every at in 1..deliveries.size { deliveries[at - 1].time <= deliveries[at].time }
+    and every slip in deliveries { is_route(places, slip.from, slip.to) }
+    and every pipe in meters { is_route(places, pipe.from, pipe.to) }
+    and every each in tanks {
+      each.zone < places.size and places[each.zone].kind.role == :zone
+    }
+
+pub fn is_route(places: [Place], from: PlaceId, to: PlaceId) -> Bool {
+  from < places.size
+    and to < places.size
+    and route_problem(places[from].kind, places[to].kind) is none
 }
 
 pub fn Campus.kind(self, place: PlaceId) -> Kind { @places[place].kind }
@@ -55,6 +67,11 @@ pub fn Campus.is_zone(self, place: PlaceId) -> Bool { @kind(place).role == :zone
 
 // Says why water can't go from one kind of place to another, or returns none if it can.
 pub fn route_problem(from: Kind, to: Kind) -> Str? {
+  claim (result is none)
+    == (from is not :building | :drain
+      and to is not :well | :tanker | :treatment_plant
+      and not (from is :treatment_plant | :recycled_zone and to == :zone))
+
   if from.role == :outlet { return "water can't come from a building or a drain" }
   if to.role == :source {
     return "water can't go to a well, a tanker or a treatment plant"

@@ -16,8 +16,13 @@ pub data Stored { zone: PlaceId, water: Measured }
 pub data Survey { flows: List<Flow> = [], gaps: List<Gap> = [], stored: List<Stored> = [] }
 
 pub fn Survey.new(site: Campus, period: Period) -> Survey {
+  claim result.is_of(site, period)
+
   var survey = Survey {}
   for at, pipe in site.meters {
+    invariant are_meter_flows(survey.flows, working(site.meters[..at], period), period)
+    invariant are_gaps(survey.gaps, site.meters, failed(site.meters, period, at))
+
     (from, to) = (pipe.from, pipe.to)
     water = pipe.history.measure(period, pipe.accuracy) catch fault {
       survey.gaps.push(Gap { from, to, meter: at, fault })
@@ -27,7 +32,12 @@ pub fn Survey.new(site: Campus, period: Period) -> Survey {
     survey.flows.push(Flow { from, to, water })
   }
 
-  for slip in deliveries_in(site, period) {
+  spec metered = survey.flows
+  slips = deliveries_in(site, period)
+  for at, slip in slips {
+    invariant survey.flows.size == metered.size + at and survey.flows[..metered.size] == metered
+    invariant are_slip_flows(survey.flows[metered.size..], slips[..at])
+
     water = Measured { liters: slip.liters, tolerance: units.error_of(slip.liters, slip.accuracy) }
     survey.flows.push(Flow { from: slip.from, to: slip.to, water, slip_cost: slip.cost })
   }
@@ -37,7 +47,95 @@ pub fn Survey.new(site: Campus, period: Period) -> Survey {
   survey
 }
 
+// Each meter is handed on once, as a flow if it can be measured and otherwise as a gap. So is each
+// slip of the period, and each tank. Each has its own places and accuracy, and there's nothing
+// else.
+pub spec fn Survey.is_of(self, site: Campus, period: Period) -> Bool {
+  pipes = working(site.meters, period)
+  pipes.size <= @flows.size
+    and are_meter_flows(@flows[..pipes.size], pipes, period)
+    and are_slip_flows(@flows[pipes.size..], delivered(site.deliveries, period))
+    and are_gaps(@gaps, site.meters, failed(site.meters, period, site.meters.size))
+    and are_changes(@stored, site.tanks, period)
+}
+
+pub spec fn works(pipe: Meter, period: Period) -> Bool {
+  meter.can_measure(pipe.history.rows, period)
+}
+
+pub spec fn working(meters: [Meter], period: Period) -> [Meter] {
+  meters.filter(pipe => works(pipe, period))
+}
+
+// The positions of those of the first `count` meters that can't be measured.
+spec fn failed(meters: [Meter], period: Period, count: Int) -> [Int] {
+  range_list(0, count).filter(at => at < meters.size and at >= 0 and not works(meters[at], period))
+}
+
+pub spec fn delivered(slips: [Delivery], period: Period) -> [Delivery] {
+  slips.filter(slip => period.start <= slip.time < period.end)
+}
+
+spec fn are_meter_flows(flows: [Flow], pipes: [Meter], period: Period) -> Bool {
+  flows.size == pipes.size and every at, flow in flows {
+    flow.from == pipes[at].from
+      and flow.to == pipes[at].to
+      and flow.slip_cost is none
+      and meter.is_measure_of(flow.water, pipes[at].history.rows, period, pipes[at].accuracy)
+  }
+}
+
+spec fn are_slip_flows(flows: [Flow], slips: [Delivery]) -> Bool {
+  flows.size == slips.size and every at, flow in flows {
+    flow.from == slips[at].from
+      and flow.to == slips[at].to
+      and flow.slip_cost == slips[at].cost
+      and flow.water.liters == slips[at].liters
+      and (flow.water.tolerance - 1) * 10_000
+        < slips[at].liters * slips[at].accuracy.units
+        <= flow.water.tolerance * 10_000
+  }
+}
+
+spec fn are_gaps(gaps: [Gap], meters: [Meter], positions: [Int]) -> Bool {
+  gaps.size == positions.size and every at, gap in gaps {
+    gap.meter == positions[at]
+      and gap.meter < meters.size
+      and gap.from == meters[gap.meter].from
+      and gap.to == meters[gap.meter].to
+  }
+}
+
+spec fn are_changes(changes: [Stored], tanks: [Tank], period: Period) -> Bool {
+  changes.size == tanks.size and every at, change in changes {
+    change.zone == tanks[at].zone and tanks[at].gauge.is_change(change.water, period)
+  }
+}
+
 fn deliveries_in(site: Campus, period: Period) -> [Delivery] {
+  claim result == delivered(site.deliveries, period)
+
   later = site.deliveries[site.deliveries.partition_point(slip => slip.time < period.start)..]
-  later[..later.partition_point(slip => slip.time < period.end)]
+  during = later[..later.partition_point(slip => slip.time < period.end)]
+  spec skipped = site.deliveries.size - later.size
+  prove every j in 0..site.deliveries.size {
+    every i in 0..j { site.deliveries[i].time <= site.deliveries[j].time }
+  }
+
+  proof are_consecutive(site.deliveries, period, skipped, skipped + during.size)
+  during
+}
+
+proof fn are_consecutive(slips: [Delivery], period: Period, from: Int, to: Int) {
+  require 0 <= from <= to <= slips.size
+  require every at, slip in slips {
+    (period.start <= slip.time < period.end) == (from <= at < to)
+  }
+
+  claim delivered(slips, period) == slips[from..to]
+
+  if slips.size > 0 {
+    last = slips.size - 1
+    are_consecutive(slips[..last], period, min(from, last), min(to, last))
+  }
 }

@@ -39,9 +39,21 @@ pub fn Balance.excess(self) -> Int { @unexplained() - @tolerance }
 
 // Returns each place's area. A place that isn't a zone is always by itself.
 pub fn join_zones(site: Campus, gaps: [Gap]) -> List<PlaceId> {
-  claim result.size == site.places.size
+  claim is_grouping(site, result)
   claim every gap in gaps {
     if is_between_zones(site, gap) { result[gap.from] == result[gap.to] }
+  }
+
+  // Nothing else is joined. Draw any line through the campus that no failed meter between two zones
+  // crosses, and no area crosses it either.
+  claim every side: List<Bool> {
+    if no_gap_crosses(side, site, gaps) {
+      every a in 0..result.size {
+        every b in 0..result.size {
+          if result[a] == result[b] { side[a] == side[b] }
+        }
+      }
+    }
   }
 
   var sets = graph.UnionFind.new()
@@ -52,17 +64,43 @@ pub fn join_zones(site: Campus, gaps: [Gap]) -> List<PlaceId> {
       }
     }
 
+    invariant every place in 0..site.places.size {
+      may_be_area(site, place, sets.smallest_in_set(place))
+    }
+
+    invariant every side: List<Bool> {
+      if no_gap_crosses(side, site, gaps) {
+        every place in 0..side.size { side.get(sets.smallest_in_set(place)) == side[place] }
+      }
+    }
+
     if site.is_zone(gap.from) and site.is_zone(gap.to) { _ = sets.union(gap.from, gap.to) }
   }
 
   sets.labels(site.places.size)
 }
 
+spec fn is_zone_at(site: Campus, place: Int) -> Bool {
+  0 <= place < site.places.size and site.places[place].kind is :zone | :recycled_zone
+}
+
 spec fn is_between_zones(site: Campus, gap: Gap) -> Bool {
-  gap.from < site.places.size
-    and gap.to < site.places.size
-    and site.places[gap.from].kind is :zone | :recycled_zone
-    and site.places[gap.to].kind is :zone | :recycled_zone
+  is_zone_at(site, gap.from) and is_zone_at(site, gap.to)
+}
+
+spec fn is_grouping(site: Campus, area_of: [PlaceId]) -> Bool {
+  area_of.size == site.places.size
+    and every place, area in area_of { may_be_area(site, place, area) }
+}
+
+spec fn may_be_area(site: Campus, place: Int, area: Int) -> Bool {
+  if is_zone_at(site, place) { is_zone_at(site, area) } else { area == place }
+}
+
+spec fn no_gap_crosses(side: [Bool], site: Campus, gaps: [Gap]) -> Bool {
+  side.size == site.places.size and every gap in gaps {
+    if is_between_zones(site, gap) { side[gap.from] == side[gap.to] }
+  }
 }
 
 // Returns the balances by area number. A meter inside an area adds neither water nor tolerance.

@@ -236,15 +236,75 @@ pub data Area { number: PlaceId, zones: List<PlaceId>, balance: Balance }
 
 // Lists the flagged areas first, starting with the one whose loss is furthest beyond its tolerance.
 pub fn ranked_areas(site: Campus, readings: Survey, area_of: [PlaceId]) -> List<Area> {
+  claim are_areas_of(result, site, readings, area_of)
+
+  // An area that's listed before a flagged one is flagged too, and has lost at least as much.
+  claim every j in 0..result.size {
+    every i in 0..j { may_precede(result[i].balance, result[j].balance) }
+  }
+
   ledger = balances(readings, area_of)
   var members = Map<PlaceId, List<PlaceId>>()
   for place, number in area_of {
+    invariant every area, zones in members {
+      zones.size > 0 and zones == zones_of(site, area_of, area, place)
+    }
+
+    invariant every done in 0..place {
+      if is_zone_at(site, done) { members.has(area_of[done]) }
+    }
+
+    prove every area: Int {
+      zones_of(site, area_of, area, place + 1)
+        == zones_of(site, area_of, area, place)
+          + if is_zone_at(site, place) and area == number { [place] } else { [] }
+    }
+
+    prove if not members.has(number) { zones_of(site, area_of, number, place).size == 0 }
     if site.is_zone(place) { members.get_or_insert(number, []).push(place) }
   }
 
   var areas = members.map((number, zones) => Area { number, zones, balance: ledger[number] })
+  prove every number, _ in members { areas.count(area => area.number == number) == 1 }
   areas.sort_by(area => rank_key(area.balance))
   areas
+}
+
+// Every zone is in one area, which is listed once, with its own zones and its own balance.
+pub spec fn are_areas_of(
+  areas: [Area],
+  site: Campus,
+  readings: Survey,
+  area_of: [PlaceId],
+) -> Bool {
+  areas.all(area => is_area_of(area, site, readings, area_of)) and every place, number in area_of {
+    if is_zone_at(site, place) { areas.count(area => area.number == number) == 1 }
+  }
+}
+
+spec fn is_area_of(area: Area, site: Campus, readings: Survey, area_of: [PlaceId]) -> Bool {
+  area.zones.size > 0
+    and area.zones == zones_of(site, area_of, area.number, area_of.size)
+    and is_balance_of(area.balance, readings, area_of, area.number)
+}
+
+// Lists an area's zones among the first `count` places.
+spec fn zones_of(site: Campus, area_of: [PlaceId], area: Int, count: Int) -> [Int] {
+  range_list(0, count).filter(place => is_zone_at(site, place) and is_in(place, area_of, area))
+}
+
+spec fn may_precede(first: Balance, second: Balance) -> Bool {
+  if is_flagged(second) {
+    is_flagged(first) and excess_of(first) >= excess_of(second)
+  } else {
+    true
+  }
+}
+
+spec fn is_flagged(sums: Balance) -> Bool { not sums.has_gap and exceeds_tolerance(sums) }
+
+spec fn excess_of(sums: Balance) -> Int {
+  sums.inflow - sums.outflow - sums.storage_change - sums.tolerance
 }
 
 fn rank_key(balance: Balance) -> (Int, Int) {

@@ -1,8 +1,12 @@
 // Balances the zones, and ranks their losses. An area is a zone, or several that are balanced as
 // one because the meters between them failed. It's numbered by the first of its places.
+part proofs/balance
+
 import graph
 import ./campus { Campus, PlaceId }
+import ./local_time { Period }
 import ./survey { Flow, Gap, Stored, Survey }
+import ./usage { Totals }
 
 pub data Balance {
   inflow: Int = 0,
@@ -194,7 +198,7 @@ pub proof fn sound_area_is_never_flagged(
   require readings.flows == flows.map(pair => pair.0), readings.stored == tanks.map(pair => pair.0)
   require every pair in flows { pair.0.water.covers(pair.1) }
   require every pair in tanks { pair.0.water.covers(pair.1) }
-  require flows.sum(pair => gain(pair.0, pair.1, area_of, area))
+  require flows.sum(pair => gain(pair.0.from, pair.0.to, pair.1, area_of, area))
     == tanks.sum(pair => if is_in(pair.0.zone, area_of, area) { pair.1 } else { 0 })
   claim not exceeds_tolerance(sums)
 
@@ -207,7 +211,7 @@ proof fn flow_errors_are_covered(flows: [(Flow, Int)], area_of: [PlaceId], area:
 
   spec measured = flows.map(pair => pair.0)
   claim inflow_of(measured, area_of, area) - outflow_of(measured, area_of, area)
-    <= flows.sum(pair => gain(pair.0, pair.1, area_of, area))
+    <= flows.sum(pair => gain(pair.0.from, pair.0.to, pair.1, area_of, area))
       + flow_tolerance(measured, area_of, area)
 
   if flows.size > 0 {
@@ -225,11 +229,6 @@ proof fn tank_errors_are_covered(tanks: [(Stored, Int)], area_of: [PlaceId], are
   if tanks.size > 0 {
     tank_errors_are_covered(tanks[..tanks.size - 1], area_of, area)
   }
-}
-
-spec fn gain(flow: Flow, liters: Int, area_of: [PlaceId], area: Int) -> Int {
-  (if is_in(flow.to, area_of, area) { liters } else { 0 })
-    - (if is_in(flow.from, area_of, area) { liters } else { 0 })
 }
 
 pub data Area { number: PlaceId, zones: List<PlaceId>, balance: Balance }

@@ -17,6 +17,7 @@ pub data Survey { flows: List<Flow> = [], gaps: List<Gap> = [], stored: List<Sto
 
 pub fn Survey.new(site: Campus, period: Period) -> Survey {
   claim result.is_of(site, period)
+  claim result.fits(site)
 
   var survey = Survey {}
   for at, pipe in site.meters {
@@ -57,6 +58,12 @@ pub spec fn Survey.is_of(self, site: Campus, period: Period) -> Bool {
     and are_slip_flows(@flows[pipes.size..], delivered(site.deliveries, period))
     and are_gaps(@gaps, site.meters, failed(site.meters, period, site.meters.size))
     and are_changes(@stored, site.tanks, period)
+}
+
+// Its water takes only the routes that are allowed, and none of it runs backward.
+pub spec fn Survey.fits(self, site: Campus) -> Bool {
+  @flows.all(flow => campus.is_route(site.places, flow.from, flow.to) and flow.water.liters >= 0)
+    and @stored.all(tank => tank.zone < site.places.size and site.is_zone(tank.zone))
 }
 
 pub spec fn works(pipe: Meter, period: Period) -> Bool {

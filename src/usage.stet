@@ -17,6 +17,13 @@ pub fn Totals.new(site: Campus, readings: Survey) -> Totals {
     if site.places[flow.from].kind is :well | :tanker { flow.water.liters } else { 0 }
   })
 
+  claim result.wells == sent_by(site, readings.flows, :well)
+  claim result.tankers == sent_by(site, readings.flows, :tanker)
+  claim result.recycled == sent_by(site, readings.flows, :treatment_plant)
+  claim result.used == taken_by(site, readings.flows, :building)
+  claim result.drained == taken_by(site, readings.flows, :drain)
+  claim result.storage_change == readings.stored.sum(tank => tank.water.liters)
+
   Totals {
     wells: liters_from(site, readings.flows, :well),
     tankers: liters_from(site, readings.flows, :tanker),
@@ -25,6 +32,18 @@ pub fn Totals.new(site: Campus, readings: Survey) -> Totals {
     drained: liters_to(site, readings.flows, :drain),
     storage_change: readings.stored.sum(tank => tank.water.liters),
   }
+}
+
+pub spec fn is_kind(site: Campus, place: PlaceId, kind: Kind) -> Bool {
+  place < site.places.size and site.places[place].kind == kind
+}
+
+pub spec fn sent_by(site: Campus, flows: [Flow], kind: Kind) -> Int {
+  flows.sum(flow => if is_kind(site, flow.from, kind) { flow.water.liters } else { 0 })
+}
+
+pub spec fn taken_by(site: Campus, flows: [Flow], kind: Kind) -> Int {
+  flows.sum(flow => if is_kind(site, flow.to, kind) { flow.water.liters } else { 0 })
 }
 
 pub fn Totals.new_supply(self) -> Int { @wells + @tankers }

@@ -1,10 +1,11 @@
 // Balances the zones, and ranks their losses. An area is a zone, or several that are balanced as
 // one because the meters between them failed. It's numbered by the first of its places.
-part proofs/balance
+part proofs/totals, proofs/truth
 
 import graph
-import ./campus { Campus, PlaceId }
-import ./local_time { Period }
+import ./campus { Campus, Delivery, Meter, PlaceId, Tank }
+import ./local_time { LocalTime, Period }
+import ./meter
 import ./survey { Flow, Gap, Stored, Survey }
 import ./usage { Totals }
 
@@ -181,54 +182,6 @@ spec fn stored_in(tanks: [Stored], area_of: [PlaceId], area: Int) -> Int {
 
 spec fn tank_tolerance(tanks: [Stored], area_of: [PlaceId], area: Int) -> Int {
   tanks.sum(tank => if is_in(tank.zone, area_of, area) { tank.water.tolerance } else { 0 })
-}
-
-// Nobody digs up a sound pipe. Pair each measurement with the true amount. If all are within their
-// tolerances, and all the water that really entered an area left it or was stored, it isn't
-// flagged.
-pub proof fn sound_area_is_never_flagged(
-  sums: Balance,
-  readings: Survey,
-  area_of: [PlaceId],
-  area: PlaceId,
-  flows: [(Flow, Int)],
-  tanks: [(Stored, Int)],
-) {
-  require is_balance_of(sums, readings, area_of, area)
-  require readings.flows == flows.map(pair => pair.0), readings.stored == tanks.map(pair => pair.0)
-  require every pair in flows { pair.0.water.covers(pair.1) }
-  require every pair in tanks { pair.0.water.covers(pair.1) }
-  require flows.sum(pair => gain(pair.0.from, pair.0.to, pair.1, area_of, area))
-    == tanks.sum(pair => if is_in(pair.0.zone, area_of, area) { pair.1 } else { 0 })
-  claim not exceeds_tolerance(sums)
-
-  flow_errors_are_covered(flows, area_of, area)
-  tank_errors_are_covered(tanks, area_of, area)
-}
-
-proof fn flow_errors_are_covered(flows: [(Flow, Int)], area_of: [PlaceId], area: PlaceId) {
-  require every pair in flows { pair.0.water.covers(pair.1) }
-
-  spec measured = flows.map(pair => pair.0)
-  claim inflow_of(measured, area_of, area) - outflow_of(measured, area_of, area)
-    <= flows.sum(pair => gain(pair.0.from, pair.0.to, pair.1, area_of, area))
-      + flow_tolerance(measured, area_of, area)
-
-  if flows.size > 0 {
-    flow_errors_are_covered(flows[..flows.size - 1], area_of, area)
-  }
-}
-
-proof fn tank_errors_are_covered(tanks: [(Stored, Int)], area_of: [PlaceId], area: PlaceId) {
-  require every pair in tanks { pair.0.water.covers(pair.1) }
-
-  spec measured = tanks.map(pair => pair.0)
-  claim tanks.sum(pair => if is_in(pair.0.zone, area_of, area) { pair.1 } else { 0 })
-    <= stored_in(measured, area_of, area) + tank_tolerance(measured, area_of, area)
-
-  if tanks.size > 0 {
-    tank_errors_are_covered(tanks[..tanks.size - 1], area_of, area)
-  }
 }
 
 pub data Area { number: PlaceId, zones: List<PlaceId>, balance: Balance }

@@ -83,7 +83,7 @@ pub spec fn delivered(slips: [Delivery], period: Period) -> [Delivery] {
   slips.filter(slip => period.start <= slip.time < period.end)
 }
 
-spec fn are_meter_flows(flows: [Flow], pipes: [Meter], period: Period) -> Bool {
+pub spec fn are_meter_flows(flows: [Flow], pipes: [Meter], period: Period) -> Bool {
   flows.size == pipes.size and every at, flow in flows {
     flow.from == pipes[at].from
       and flow.to == pipes[at].to
@@ -92,7 +92,7 @@ spec fn are_meter_flows(flows: [Flow], pipes: [Meter], period: Period) -> Bool {
   }
 }
 
-spec fn are_slip_flows(flows: [Flow], slips: [Delivery]) -> Bool {
+pub spec fn are_slip_flows(flows: [Flow], slips: [Delivery]) -> Bool {
   flows.size == slips.size and every at, flow in flows {
     flow.from == slips[at].from
       and flow.to == slips[at].to
@@ -113,7 +113,7 @@ spec fn are_gaps(gaps: [Gap], meters: [Meter], positions: [Int]) -> Bool {
   }
 }
 
-spec fn are_changes(changes: [Stored], tanks: [Tank], period: Period) -> Bool {
+pub spec fn are_changes(changes: [Stored], tanks: [Tank], period: Period) -> Bool {
   changes.size == tanks.size and every at, change in changes {
     change.zone == tanks[at].zone and tanks[at].gauge.is_change(change.water, period)
   }
@@ -144,5 +144,28 @@ proof fn are_consecutive(slips: [Delivery], period: Period, from: Int, to: Int) 
   if slips.size > 0 {
     last = slips.size - 1
     are_consecutive(slips[..last], period, min(from, last), min(to, last))
+  }
+}
+
+pub proof fn gaps_are_the_failed_meters(readings: Survey, site: Campus, period: Period) {
+  require readings.is_of(site, period)
+  claim every pipe in site.meters {
+    works(pipe, period) or any gap in readings.gaps { gap.from == pipe.from and gap.to == pipe.to }
+  }
+
+  claim every gap in readings.gaps {
+    any pipe in site.meters {
+      not works(pipe, period) and gap.from == pipe.from and gap.to == pipe.to
+    }
+  }
+
+  positions = failed(site.meters, period, site.meters.size)
+  prove every at, pipe in site.meters {
+    works(pipe, period) or any gap in readings.gaps { gap.from == pipe.from and gap.to == pipe.to }
+  } by {
+    prove works(pipe, period) or positions.has(at)
+    if positions.find_where(each => each == at) is some(found) {
+      prove readings.gaps[found].meter == at
+    }
   }
 }

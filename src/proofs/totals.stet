@@ -1,4 +1,4 @@
-// What the areas' balances mean, from the campus's records to the ranked list.
+// Shows that the ranked areas add up to the campus's totals.
 part of balance
 
 // Every liter is accounted for. What the areas can't explain adds up to what the campus can't.

@@ -60,10 +60,14 @@ pub spec fn Survey.is_of(self, site: Campus, period: Period) -> Bool {
     and are_changes(@stored, site.tanks, period)
 }
 
-// Its water takes only the routes that are allowed, and none of it runs backward.
 pub spec fn Survey.fits(self, site: Campus) -> Bool {
-  @flows.all(flow => campus.is_route(site.places, flow.from, flow.to) and flow.water.liters >= 0)
+  are_routed(@flows, site)
     and @stored.all(tank => tank.zone < site.places.size and site.is_zone(tank.zone))
+}
+
+// The water takes only the routes that are allowed, and none of it runs backward.
+pub spec fn are_routed(flows: [Flow], site: Campus) -> Bool {
+  flows.all(flow => campus.is_route(site.places, flow.from, flow.to) and flow.water.liters >= 0)
 }
 
 pub spec fn works(pipe: Meter, period: Period) -> Bool {

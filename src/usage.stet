@@ -34,8 +34,8 @@ pub fn Totals.new(site: Campus, readings: Survey) -> Totals {
   }
 }
 
-pub spec fn is_kind(site: Campus, place: PlaceId, kind: Kind) -> Bool {
-  place < site.places.size and site.places[place].kind == kind
+pub spec fn is_kind(site: Campus, place: Int, kind: Kind) -> Bool {
+  0 <= place < site.places.size and site.places[place].kind == kind
 }
 
 pub spec fn sent_by(site: Campus, flows: [Flow], kind: Kind) -> Int {
@@ -71,6 +71,23 @@ pub fn Blend.total(self) -> Int { @fresh + @recycled }
 
 // Returns the water that entered the recycled zones, which are taken to share one blend.
 pub fn recycled_network_intake(site: Campus, flows: [Flow]) -> Blend {
+  // Only a treatment plant's water comes in recycled. A top-up is fresh wherever it comes from.
+  claim result.recycled == flows.sum(flow => {
+    if is_kind(site, flow.to, :recycled_zone) and is_kind(site, flow.from, :treatment_plant) {
+      flow.water.liters
+    } else {
+      0
+    }
+  })
+
+  claim result.fresh == flows.sum(flow => {
+    if is_kind(site, flow.to, :recycled_zone) and not may_be_recycled(site, flow) {
+      flow.water.liters
+    } else {
+      0
+    }
+  })
+
   var intake = Blend {}
   for flow in flows {
     if site.kind(flow.to) != :recycled_zone { continue }
@@ -82,11 +99,25 @@ pub fn recycled_network_intake(site: Campus, flows: [Flow]) -> Blend {
   intake
 }
 
+spec fn may_be_recycled(site: Campus, flow: Flow) -> Bool {
+  is_kind(site, flow.from, :treatment_plant) or is_kind(site, flow.from, :recycled_zone)
+}
+
 // Splits `liters` that came out of a place of this kind. Fresh water that topped up the recycled
 // zones is still fresh when it leaves them.
 pub fn blend_from(kind: Kind, liters: Int, intake: Blend) -> Blend {
   claim result.fresh + result.recycled == liters
   claim if kind is :well | :tanker | :zone { result.recycled == 0 }
+  claim if kind == :treatment_plant { result.fresh == 0 }
+  claim if liters >= 0 and intake.fresh >= 0 and intake.recycled >= 0 {
+    result.fresh >= 0 and result.recycled >= 0
+  }
+
+  // A recycled zone's water is blended as its intake was, to within half a liter.
+  spec whole = intake.fresh + intake.recycled
+  claim if kind == :recycled_zone and whole > 0 {
+    -whole <= 2 * (result.recycled * whole - liters * intake.recycled) <= whole
+  }
 
   if not kind.is_recycled { return Blend { fresh: liters } }
   if kind == :treatment_plant or intake.fresh == 0 { return Blend { recycled: liters } }
@@ -97,14 +128,18 @@ pub fn blend_from(kind: Kind, liters: Int, intake: Blend) -> Blend {
 // Returns the water that was measured going into each place, in the order of `site.places`.
 pub fn received(site: Campus, flows: [Flow]) -> List<Blend> {
   claim result.size == site.places.size
-  claim every place, water in result {
-    water.fresh + water.recycled
-      == flows.sum(flow => if flow.to == place { flow.water.liters } else { 0 })
+  claim every place, water in result { water.fresh + water.recycled == measured_into(place, flows) }
+  claim if survey.are_routed(flows, site) {
+    every place, water in result { is_blend_into(water, place, site, flows) }
   }
 
   intake = recycled_network_intake(site, flows)
   var blends = List.filled(site.places.size, Blend {})
-  for flow in flows {
+  for at, flow in flows {
+    invariant if survey.are_routed(flows, site) {
+      every place, water in blends { is_blend_into(water, place, site, flows[..at]) }
+    }
+
     blend = blend_from(site.kind(flow.from), flow.water.liters, intake)
     blends[flow.to].fresh += blend.fresh
     blends[flow.to].recycled += blend.recycled
@@ -113,10 +148,34 @@ pub fn received(site: Campus, flows: [Flow]) -> List<Blend> {
   blends
 }
 
+pub spec fn measured_into(place: Int, flows: [Flow]) -> Int {
+  flows.sum(flow => if flow.to == place { flow.water.liters } else { 0 })
+}
+
+// Neither part is negative, and no more is recycled than came from a plant or a recycled zone.
+spec fn is_blend_into(water: Blend, place: Int, site: Campus, flows: [Flow]) -> Bool {
+  water.fresh >= 0
+    and 0 <= water.recycled <= flows.sum(flow => {
+      if flow.to == place and may_be_recycled(site, flow) { flow.water.liters } else { 0 }
+    })
+}
+
 // `has_gap` means that a meter into the building failed, so it may have used more.
 pub data Building { place: PlaceId, water: Blend, has_gap: Bool }
 
 pub fn buildings(site: Campus, readings: Survey) -> List<Building> {
+  // Each building is listed once, with the water that was measured going into it.
+  claim result.map(each => Int(each.place))
+    == range_list(0, site.places.size).filter(place => is_kind(site, place, :building))
+  claim every each in result {
+    each.water.fresh + each.water.recycled == measured_into(each.place, readings.flows)
+      and each.has_gap == readings.gaps.any(gap => gap.to == each.place)
+  }
+
+  claim if readings.fits(site) {
+    every each in result { is_blend_into(each.water, each.place, site, readings.flows) }
+  }
+
   behind_gaps = Set.of(readings.gaps.map(gap => gap.to))
   var found = List<Building>()
   for place, water in received(site, readings.flows) {

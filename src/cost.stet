@@ -1,8 +1,9 @@
 // Prices water at what it cost the campus on average, with fresh and recycled water kept apart.
-import ./campus { Campus }
-import ./survey { Flow }
+import ./campus { Campus, Kind }
+import ./local_time { Period }
+import ./survey { Flow, Survey }
 import ./units { Rupees }
-import ./usage { Blend }
+import ./usage { Blend, Building }
 
 // The failure for an amount of money that's too large to work with.
 pub data TooCostly {}
@@ -13,8 +14,12 @@ pub data Bill { liters: Int = 0, rupees: Rupees = 0 }
 pub data Bills { fresh: Bill = Bill {}, recycled: Bill = Bill {} }
 
 pub fn Bills.new(site: Campus, flows: [Flow]) -> Bills {
+  claim if succeeds { are_bills_for(result, site, flows) }
+
   var bills = Bills {}
-  for flow in flows {
+  for at, flow in flows {
+    invariant are_bills_for(bills, site, flows[..at])
+
     source = site.places[flow.from]
     if source.kind.role != :source { continue }
     rupees = flow.slip_cost else share(source.price, flow.water.liters, 1000)
@@ -24,6 +29,35 @@ pub fn Bills.new(site: Campus, flows: [Flow]) -> Bills {
   }
 
   bills
+}
+
+// Recycled water is never on the bill for new supply.
+spec fn are_bills_for(bills: Bills, site: Campus, flows: [Flow]) -> Bool {
+  is_bill_for(bills.fresh, site, flows, [:well, :tanker])
+    and is_bill_for(bills.recycled, site, flows, [:treatment_plant])
+}
+
+// The bill has all the water from these kinds of source, at what its slips say or else at its
+// source's price, to within half a paisa for each meter.
+spec fn is_bill_for(bill: Bill, site: Campus, flows: [Flow], kinds: [Kind]) -> Bool {
+  liters = flows.sum(flow => if is_from(kinds, site, flow) { flow.water.liters } else { 0 })
+  exact = flows.sum(flow => if is_from(kinds, site, flow) { exact_cost(site, flow) } else { 0 })
+  meters = flows.count(flow => is_from(kinds, site, flow) and flow.slip_cost is none)
+  bill.liters == liters and -500 * meters <= 1000 * bill.rupees.units - exact <= 500 * meters
+}
+
+spec fn is_from(kinds: [Kind], site: Campus, flow: Flow) -> Bool {
+  flow.from < site.places.size and kinds.has(site.places[flow.from].kind)
+}
+
+// This is in thousandths of a paisa.
+spec fn exact_cost(site: Campus, flow: Flow) -> Int {
+  if flow.slip_cost is some(rupees) { return 1000 * rupees.units }
+  if flow.from < site.places.size {
+    site.places[flow.from].price.units * flow.water.liters
+  } else {
+    0
+  }
 }
 
 pub fn Bills.total(self) -> Rupees { add(@fresh.rupees, @recycled.rupees) }
@@ -43,7 +77,65 @@ pub fn Bill.cost_of(self, liters: Int) -> Rupees? {
 }
 
 pub fn Bills.cost_of(self, water: Blend) -> Rupees? {
+  claim if succeeds {
+    (result is none)
+      == ((water.fresh != 0 and @fresh.liters <= 0)
+        or (water.recycled != 0 and @recycled.liters <= 0))
+  }
+
+  claim if succeeds and result is some(charge) { @is_price_of(water, charge) }
+
   add(try @fresh.cost_of(water.fresh), try @recycled.cost_of(water.recycled))
+}
+
+// The charge is each sort of water at its bill's average price, to within a paisa in all. Both
+// sides are multiplied by the bills' liters, so that nothing is divided.
+spec fn Bills.is_price_of(self, water: Blend, charge: Rupees) -> Bool {
+  (fresh, recycled) = (max(@fresh.liters, 1), max(@recycled.liters, 1))
+  exact =
+    water.fresh * @fresh.rupees.units * recycled + water.recycled * @recycled.rupees.units * fresh
+  -fresh * recycled <= charge.units * fresh * recycled - exact <= fresh * recycled
+}
+
+// A building never pays for another's water or for a leak. It pays nothing if no water was measured
+// going into it. Take any `limit`, in paise for a kiloliter, that neither average price exceeds. It
+// pays at most a paisa more than its measured water would cost at that price.
+pub proof fn building_pays_only_for_its_water(
+  site: Campus,
+  period: Period,
+  readings: Survey,
+  building: Building,
+  bills: Bills,
+  charge: Rupees,
+  limit: Size,
+) {
+  require readings == Survey.new(site, period), usage.buildings(site, readings).has(building)
+  require bills.cost_of(building.water) returns some(found) and found == charge
+  require bills.fresh.is_at_most(limit), bills.recycled.is_at_most(limit)
+
+  spec liters = usage.measured_into(building.place, readings.flows)
+  claim if liters == 0 { charge == 0 }
+  claim 1000 * (charge.units - 1) <= limit * liters
+
+  if bills.fresh.cost_of(building.water.fresh) returns some(fresh) {
+    stays_under(bills.fresh, building.water.fresh, fresh, limit)
+  }
+
+  if bills.recycled.cost_of(building.water.recycled) returns some(recycled) {
+    stays_under(bills.recycled, building.water.recycled, recycled, limit)
+  }
+}
+
+spec fn Bill.is_at_most(self, limit: Int) -> Bool {
+  @liters <= 0 or 1000 * @rupees.units <= limit * @liters
+}
+
+proof fn stays_under(bill: Bill, liters: Int, charge: Rupees, limit: Size) {
+  require liters >= 0, bill.is_at_most(limit)
+  require (liters == 0 and charge == 0)
+    or (bill.liters > 0
+      and 2 * (charge.units * bill.liters - bill.rupees.units * liters) <= bill.liters)
+  claim 1000 * charge.units - 500 <= limit * liters
 }
 
 // Returns what the buildings were charged. Water that has no price isn't charged for.

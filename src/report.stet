@@ -60,6 +60,9 @@ fn losses_section(site: Campus, areas: [Area], bills: Bills, intake: Blend) -> T
 
 // A loss is priced as fresh water unless all of its zones are recycled ones.
 fn lost_water(site: Campus, area: Area, intake: Blend) -> Blend {
+  claim result.fresh + result.recycled == area.balance.unexplained()
+  claim if area.zones.any(zone => usage.is_kind(site, zone, :zone)) { result.recycled == 0 }
+
   is_recycled = area.zones.all(zone => site.kind(zone).is_recycled)
   usage.blend_from(
     if is_recycled { :recycled_zone } else { :zone },

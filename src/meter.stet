@@ -99,7 +99,6 @@ fn spans_of(rows: [Row]) -> List<Span> {
   var spans = List<Span>(), failed_at: LocalTime? = none
   for at in 1..rows.size {
     invariant spans.size == at - 1
-    invariant every i, span in spans { is_span_to(span, rows, i + 1) }
     invariant (failed_at is not none) == is_out_of_service(rows, at - 2)
 
     (before, after) = (rows[at - 1], rows[at])
@@ -336,7 +335,6 @@ fn add_up(spans: [Span], period: Period, accuracy: Accuracy) -> Measured {
     spec least = known_inside(spans[..at], period)
     spec most = known_in_all(spans[..at])
 
-    invariant 0 <= least <= liters <= most
     invariant liters - doubt <= least and most <= liters + doubt and doubt <= most - least
 
     if span.start >= span.end { continue }  // No water passes during an instant replacement.

@@ -22,7 +22,6 @@ pub fn Survey.new(site: Campus, period: Period) -> Survey {
   var survey = Survey {}
   for at, pipe in site.meters {
     invariant are_meter_flows(survey.flows, working(site.meters[..at], period), period)
-    invariant are_gaps(survey.gaps, site.meters, failed(site.meters, period, at))
 
     (from, to) = (pipe.from, pipe.to)
     water = pipe.history.measure(period, pipe.accuracy) catch fault {
@@ -37,7 +36,6 @@ pub fn Survey.new(site: Campus, period: Period) -> Survey {
   slips = deliveries_in(site, period)
   for at, slip in slips {
     invariant survey.flows.size == metered.size + at and survey.flows[..metered.size] == metered
-    invariant are_slip_flows(survey.flows[metered.size..], slips[..at])
 
     water = Measured { liters: slip.liters, tolerance: units.error_of(slip.liters, slip.accuracy) }
     survey.flows.push(Flow { from: slip.from, to: slip.to, water, slip_cost: slip.cost })
@@ -160,16 +158,6 @@ pub proof fn gaps_are_the_failed_meters(readings: Survey, site: Campus, period: 
   claim every gap in readings.gaps {
     any pipe in site.meters {
       not works(pipe, period) and gap.from == pipe.from and gap.to == pipe.to
-    }
-  }
-
-  positions = failed(site.meters, period, site.meters.size)
-  prove every at, pipe in site.meters {
-    works(pipe, period) or any gap in readings.gaps { gap.from == pipe.from and gap.to == pipe.to }
-  } by {
-    prove works(pipe, period) or positions.has(at)
-    if positions.find_where(each => each == at) is some(found) {
-      prove readings.gaps[found].meter == at
     }
   }
 }

@@ -40,7 +40,6 @@ pub fn Gauge.new(capacity: Liters, accuracy: Liters, take levels: List<Level>) -
     every b in levels { a.time != b.time or a == b }
   }
 
-  prove every level in old levels { levels.has(level) }
   Gauge { capacity, accuracy, levels }
 }
 

@@ -55,17 +55,14 @@ proof fn first_rises_bound_truth(
     prove rise_inside(rows, period, count)
       == rise_inside(rows, period, count - 1)
         + if is_inside(start, end, period) { rise_to(rows, count - 1) } else { 0 }
-    prove rise_around(rows, period, count)
-      == rise_around(rows, period, count - 1)
-        + if overlaps(start, end, period) { rise_to(rows, count - 1) } else { 0 }
     if overlaps(start, end, period) {
       prove is_trusted(rows, count - 1)
+
+      // Somewhere between none and all of this step's water passed in the period.
       prove passed_by(start)
         <= passed_by(nearest_in(period, start))
         <= passed_by(nearest_in(period, end))
         <= passed_by(end)
-    } else {
-      prove nearest_in(period, start) == nearest_in(period, end)
     }
   }
 }

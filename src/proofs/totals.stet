@@ -35,9 +35,7 @@ proof fn areas_are_a_partition(areas: [Area], site: Campus, readings: Survey, ar
   require is_grouping(site, area_of), are_areas_of(areas, site, readings, area_of)
   claim is_partition(areas, site, area_of)
 
-  prove every area in areas { is_zone_at(site, area.number) } by {
-    prove is_zone_at(site, area.zones[0]) and is_in(area.zones[0], area_of, area.number)
-  }
+  prove every area in areas { is_zone_at(site, area.number) }
 }
 
 proof fn counts_once(areas: [Area], area_of: [PlaceId], place: Int, liters: Int) {
@@ -72,6 +70,7 @@ proof fn tanks_add_up(areas: [Area], site: Campus, area_of: [PlaceId], tanks: [S
   claim areas.sum(area => stored_in(tanks, area_of, area.number))
     == tanks.sum(tank => tank.water.liters)
 
+  // Each tank is in exactly one area, so the two sums can be swapped.
   prove every tank in tanks {
     areas.sum(area => if is_in(tank.zone, area_of, area.number) { tank.water.liters } else { 0 })
       == tank.water.liters

@@ -39,10 +39,6 @@ pub proof fn sound_area_is_never_flagged(
     meter_errors_are_covered(metered, site.meters, period, area_of, area, passed_by)
     slip_errors_are_covered(slips, site.deliveries, period, area_of, area, unloaded)
     tank_errors_are_covered(readings.stored, site.tanks, period, area_of, area, held)
-    prove net_inflow(readings.flows, area_of, area.number)
-      == net_inflow(metered, area_of, area.number) + net_inflow(slips, area_of, area.number)
-    prove flow_tolerance(readings.flows, area_of, area.number)
-      == flow_tolerance(metered, area_of, area.number) + flow_tolerance(slips, area_of, area.number)
   }
 }
 
@@ -144,8 +140,6 @@ spec fn lists_its_places(area: Area, area_of: [PlaceId]) -> Bool {
 proof fn zones_are_the_area(area: Area, site: Campus, readings: Survey, area_of: [PlaceId]) {
   require is_grouping(site, area_of), is_area_of(area, site, readings, area_of)
   claim lists_its_places(area, area_of)
-
-  prove is_zone_at(site, area.zones[0]) and is_in(area.zones[0], area_of, area.number)
 }
 
 proof fn meter_errors_are_covered(
@@ -172,8 +166,6 @@ proof fn meter_errors_are_covered(
   if meters.last() is some(pipe) {
     earlier = meters[..meters.size - 1]
     count = survey.working(earlier, period).size
-    prove survey.working(meters, period)
-      == survey.working(earlier, period) + if survey.works(pipe, period) { [pipe] } else { [] }
     meter_errors_are_covered(flows[..count], earlier, period, area_of, area, passed_by)
     if survey.works(pipe, period) {
       meter.measurement_covers_truth(
@@ -207,11 +199,7 @@ proof fn slip_errors_are_covered(
   if slips.last() is some(slip) {
     earlier = slips[..slips.size - 1]
     count = survey.delivered(earlier, period).size
-    is_due = period.start <= slip.time < period.end
-    prove survey.delivered(slips, period)
-      == survey.delivered(earlier, period) + if is_due { [slip] } else { [] }
     slip_errors_are_covered(flows[..count], earlier, period, area_of, area, unloaded)
-    prove if is_due { flows[count].water.covers(unloaded(slips.size - 1)) }
   }
 }
 

@@ -1,4 +1,4 @@
-import ./helpers { add_meter, campus_of, hours, section }
+import ./helpers { add_meter, campus_of, hour, hours, section }
 import ./units { Liters }
 
 const well = 0
@@ -77,4 +77,48 @@ test "a meter between zones of one kind doesn't change the campus's figures by f
   heading = each("CAMPUS", "BUILDINGS", "COST")
   expect section(report_on(others + [(from, to, none)]), heading)
     == section(report_on(others + [(from, to, 900)]), heading)
+}
+
+test "only a loss beyond the tolerance is ranked or called flagged" {
+  var site = empty_campus()
+  for (zone, inflow, outflow) in [(mains, 5100, 4900), (branch, 5000, 6000), (garden, 5101, 4899)] {
+    add_meter(edit site, well, zone, Liters(inflow))
+    add_meter(edit site, zone, office, Liters(outflow))
+  }
+
+  add_meter(edit site, well, flush, 5000)
+  add_meter(edit site, flush, office, none)
+  text = write(site, hours(0, 24), night.usual_hours)
+  expect section(text, "LOSSES")[1..]
+    == ["1 place 5 202 201 1 20.20", "1 zone couldn't be checked. See the warnings."]
+  expect section(text, "ZONES")[1..] == [
+    "place 5 5,101 4,899 0 202 201 FLAGGED",
+    "place 3 5,000 6,000 0 -1,000 220 surplus: check meters and slips",
+    "place 4 5,000 0 0 5,000 100 unchecked",
+    "place 2 5,100 4,900 0 200 200 within tolerance",
+  ]
+}
+
+test "each failed or idle meter has a warning, which says what became of its water" {
+  text = report_on([
+    (well, mains, none),
+    (mains, branch, none),
+    (branch, office, none),
+    (plant, flush, 0),
+    (flush, office, 1),
+  ])
+  failed = "was reported failed at 1970-01-02 00:00"
+  expect section(text, "WARNINGS") == [
+    "Meter meter 0 {failed}. The water from place 0 to place 2 isn't counted.",
+    "Meter meter 1 {failed}. place 2 and place 3 are balanced as one.",
+    "Meter meter 2 {failed}. The water from place 3 to place 6 isn't counted.",
+    "Meter meter 3 didn't move. If it's stuck, record that it failed.",
+  ]
+}
+
+test fault_text {
+  :first_read_late(hour(1))  => "wasn't read until 1970-01-01 01:00"
+  :last_read_early(hour(1))  => "wasn't read after 1970-01-01 01:00"
+  :ran_backward(hour(1))     => "ran backward at 1970-01-01 01:00"
+  :no_final_reading(hour(1)) => "was replaced at 1970-01-01 01:00 without a final reading"
 }

@@ -30,6 +30,27 @@ test "the six files make a campus" {
   expect found.stored.map(each => (each.zone, each.water.liters)) == [(3, 6000)]
 }
 
+test "a failed row is a failure, even if it has a reading" {
+  readings = small.readings.replace("H,1970-01-02,,failed", "H,1970-01-02,700,failed")
+  found = Survey.new(load(Files { ..small, readings }), hours(0, 24))
+  expect found.gaps.map(gap => gap.meter) == [1]
+}
+
+test "two suppliers may use the same slip number" {
+  site = load(Files {
+    ..small,
+    places: small.places + "Truck,tanker,,5",
+    deliveries: small.deliveries + "7,1970-01-04,Truck,Main,1,1",
+  })
+
+  expect site.deliveries.size == 3
+}
+
+test "a campus needs a zone" {
+  expect mistake_in(Files { ..small, places: small.places.replace("Main,zone", "Main,drain") })
+    == "places.csv: there are no zones to balance"
+}
+
 test "mistakes in places.csv" {
   (row, message) = each(
     ("Main,zone,,", `"Main" is listed twice`),
@@ -95,4 +116,20 @@ test "more water than can be added up is refused" {
 
   expect mistake_in(Files { ..small, deliveries })
     == "all the files: they add up to more than 1,000,000,000,000,000 liters"
+}
+
+test "meters, and tanks' sizes and errors, count toward that limit too" {
+  var files = small
+  part = each(0..3)
+  for at in 0..1000 {
+    if part == 0 {
+      files.meters.add("x{at},Well,Main,2\n")
+      files.readings.add("x{at},1970-01-01,0,\nx{at},1970-01-02,{units.max_liters},\n")
+    } else {
+      (capacity, error) = if part == 1 { (units.max_liters, 0) } else { (0, units.max_liters) }
+      files.tanks.add("x{at},Main,{capacity},{error}\n")
+    }
+  }
+
+  expect mistake_in(files) == "all the files: they add up to more than 1,000,000,000,000,000 liters"
 }

@@ -86,6 +86,16 @@ test "a failure lasts from the reading before it until a replacement" {
   expect history.measure(hours(4, 5), 0).liters == 7
 }
 
+test "a failure that's recorded twice dates from the first time" {
+  history = log([(0, :reading(0)), (1, :failed), (2, :failed), (3, :reading(9))])
+  expect history.measure(hours(2, 3), 0) fails :reported_failed(hour(1))
+}
+
+test "a meter wasn't read around a time that's outside its log" {
+  history = log([(1, :reading(0)), (2, :reading(5))])
+  expect not history.was_read_around(hour(each(0, 3)), 5h)
+}
+
 test "a stray reading, high or low, is never counted" {
   dials: List<Liters> = [100, 110, 120, each(0, 9000), 140, 150, 160]
   history = History.new(List.filled_by(7, at => Row { time: hour(at), entry: :reading(dials[at]) }))

@@ -62,6 +62,29 @@ test "daily readings give no baseline, but a building's don't hide its zone's" {
   expect baseline_of(site, 2) is none
 }
 
+test "a night counts if each meter and tank was read at most an hour apart around its ends" {
+  (interval, is_close) = each((60, true), (61, false))
+  times = [90, 90 + interval, 210, 210 + interval].map(minute => LocalTime(minute * 60))
+  var site = campus_of([:well, :zone])
+  if each(true, false) {
+    rows = List.filled_by(4, at => meter.Row { time: times[at], entry: :reading(0) })
+    history = meter.History.new(rows)
+    site.meters.push(Meter { name: "", from: 0, to: 1, accuracy: 0, history })
+  } else {
+    levels = List.filled_by(4, at => tank.Level { time: times[at], liters: 0 })
+    site.tanks.push(Tank { name: "", zone: 1, gauge: tank.Gauge.new(1000, 0, levels) })
+  }
+
+  expect baseline_of(site, 1) == if is_close { (0, 1) } else { none }
+}
+
+test "a night needn't be a whole number of hours" {
+  var site = campus_of([:well, :zone])
+  add_logger(edit site, 0, 1, 15, _ => 10)
+  quiet = Hours.read(each("02:00-03:30", "02:15-02:30")) else panic("those are hours")
+  expect baselines(site, hours(0, 72), quiet, [0, 1])[1]?.hourly.liters == 600
+}
+
 test "joined zones share a baseline" {
   var site = campus_of([:well, :zone, :zone])
   add_logger(edit site, 0, 1, 60, _ => 5)

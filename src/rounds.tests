@@ -28,6 +28,15 @@ test "a meter that's new, dead or read long before the others doesn't move the p
   expect choose_period(read_at([(8, 80), odd_one, (8, 80)]), none, none) == hours(8, 80)
 }
 
+test "a round takes in the readings within three hours of the middle one" {
+  expect choose_period(read_at([(8, 80), (8, 80), (11, 77)]), none, none) == hours(11, 77)
+  expect choose_period(read_at([(8, 80), (8, 80), (12, 76)]), none, none) == hours(8, 80)
+}
+
+test "of two meters, the one with the longer log sets the period" {
+  expect choose_period(read_at([(8, 80), (30, 50)]), none, none) == hours(8, 80)
+}
+
 test "the operator may choose either end" {
   expect choose_period(read_at([(8, 80)]), hour(0), none) == hours(0, 80)
   expect choose_period(read_at([(8, 80)]), none, hour(9)) == hours(8, 9)

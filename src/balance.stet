@@ -40,7 +40,11 @@ spec fn exceeds_tolerance(sums: Balance) -> Bool {
 }
 
 // The loss that meter error can't account for.
-pub fn Balance.excess(self) -> Int { @unexplained() - @tolerance }
+pub fn Balance.excess(self) -> Int {
+  claim result == excess_of(self)
+
+  @unexplained() - @tolerance
+}
 
 // Returns each place's area. A place that isn't a zone is always by itself.
 pub fn join_zones(site: Campus, gaps: [Gap]) -> List<PlaceId> {

@@ -85,6 +85,13 @@ table rank(entry: Entry) -> Int {
   :replaced(_) => 2
 }
 
+// The other claims use `rank` too, so they wouldn't notice if its order were wrong.
+claim every last: Liters {
+  every first: Liters {
+    rank(:reading(last)) < rank(:failed) < rank(:replaced(first))
+  }
+}
+
 fn Entry.dial(self) -> Liters? {
   match self {
     :reading(liters) | :replaced(liters) => liters
@@ -265,8 +272,8 @@ pub spec fn is_measure_of(
 }
 
 // The dials rose by between `least` and `most` in the period, which are equal if it begins and ends
-// at readings. The tolerance covers that range and the meter's error. It's at most the range's
-// width plus that error, so for an exact rise it's the meter's error alone, rounded up.
+// at readings. The tolerance covers that range and the meter's error. The last line limits it
+// from above, so that for an exact rise it's the meter's error alone, rounded up.
 spec fn is_estimate(water: Measured, least: Int, most: Int, accuracy: Accuracy) -> Bool {
   doubt = most - least
   0 <= least <= water.liters <= most

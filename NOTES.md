@@ -33,6 +33,8 @@
 - A meter that's estimated at an end of the period is taken to flow steadily between readings. Its
   tolerance grows to cover all or none of that water. An estimated tank's covers empty to full.
 - A meter that fails for any part of the period has failed for all of it.
+- A meter's rows at one time are taken in the order reading, `failed`, `replaced`. So the first two
+  are about the old meter.
 - When a dial falls without a replacement, neither reading is trusted, even on its other side.
 - A final reading that equals the new meter's first isn't trusted if the dial rose to it, since it
   may be the new meter's reading listed twice.
@@ -40,7 +42,8 @@
 - A repeated reading or level is ignored. Two different ones at one time are refused, and so is a
   slip number that a supplier uses twice.
 - The baseline is the lower median of the nights that lie wholly in the period. A night counts if
-  each instrument was read at its ends, or on both sides of them at most an hour apart.
+  each instrument was read at its ends, or on both sides of them at most an hour apart. It's
+  rounded to the nearest liter an hour, which its tolerance doesn't include.
 - All recycled zones share one blend: recycled water and fresh top-ups, in the proportion that was
   measured going in. With no top-up, it's all recycled.
 - A loss is priced as fresh water unless all of its zones are recycled ones.

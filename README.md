@@ -55,21 +55,48 @@ which it starts. Amounts are whole liters.
 - **Cost** is metered use at the period's average price, for fresh and recycled water separately.
 
 ## What's proved, and what's tested
-These are proved for every input on which the calculation finishes:
-- A zone's inflow, outflow, storage change and tolerance are the sums of the measurements that
-  cross its boundary and of its tanks, and inflow equals outflow plus storage change plus
-  unexplained water.
-- A zone is flagged exactly when its loss exceeds its tolerance and no failed meter is on its
-  boundary. If it loses nothing, and each measurement is within its tolerance, it isn't flagged.
-- Two zones are joined when the meter between them fails.
-- New supply is the water from wells and tankers, and none from a treatment plant.
-- Between two rows of a meter's log, only the rise of one dial is counted, and never the step to a
-  reading marked `replaced`.
-- A building's fresh and recycled water add up to what was measured going into it. An amount of
-  either is priced at its bill's average, to within half a paisa.
+The proofs start from the campus as it was loaded, and stop at the figures that the report is given
+to print. They cover every campus and period for which the calculation finishes.
 
-The rest is only tested: reading the files, deciding which meters failed, picking out a period's
-readings and slips, estimates and their tolerances, that other zones aren't joined, the ranking,
-that the zones add up to the campus, baselines, reuse shares, adding up the bills, and the printed
-report. One test runs water through random campuses with known leaks and compares the balance with
-the truth. A year of hourly readings from 200 meters takes about a second and 150 MB.
+**Nobody digs up a sound pipe.** If every meter, slip and tank gauge is as accurate as it's said to
+be, and no water runs backward through a meter, a checked zone's real loss is within its tolerance
+of the loss that's found. So a flagged zone has really lost at least its "Lost at least", and a
+sound one is never flagged. That holds however unevenly water ran between readings. A stuck meter
+or an unrecorded replacement isn't accurate, so it's outside this proof.
+
+These are proved too, with no such assumption:
+- **Meters.** A meter is measured exactly when its log covers the period, and none of that time is
+  distrusted for a failure, a falling dial or a replacement with no final reading. Only the rise of
+  one dial counts, and never the step to a reading marked `replaced`. If it was read at both ends,
+  its water is the sum of those rises, and its tolerance is its accuracy, rounded up.
+- **Tanks.** If a tank was read at both ends, its change is the difference, and its tolerance is
+  twice its accuracy.
+- **Records.** Putting a log in order loses no reading or level. Every meter, tank and slip of the
+  period is taken once, with its own accuracy.
+- **Balances.** A zone's inflow, outflow, storage change and tolerance are the sums of the
+  measurements that cross its boundary and of its tanks. Inflow equals outflow plus storage change
+  plus unexplained water, for each zone and for the campus, and the zones add up to the campus.
+- **Joining.** Zones are joined exactly when failed meters between zones connect them. A zone is
+  unchecked exactly when a meter on its boundary failed.
+- **Ranking.** Every zone is listed once. It's flagged exactly when it's checked and its loss exceeds
+  its tolerance. Flagged zones come first, in the order of their loss beyond the tolerance.
+- **Recycled water.** New supply, and the bill for it, is the water from wells and tankers, and none
+  from a treatment plant. A top-up is fresh wherever it comes from. A building never gets more
+  recycled water than came to it from a plant or a recycled zone, and a loss that involves a fresh
+  zone is all fresh.
+- **Costs.** Each bill is its slips plus its metered water at the source's price, to within half a
+  paisa for each meter. A building's fresh and recycled water add up to what was measured going into
+  it, and its charge is that water at the two average prices, to within a paisa. With no water
+  measured, it pays nothing.
+
+**Checked on every run,** as the campus is loaded: the slips are in order of time, water takes only
+the routes that are allowed, and each tank is in a zone. The proofs rely on that.
+
+**Only tested:** reading the files, choosing the period, where in its range an estimate falls, which
+reason a failed meter is given, baselines, the exact reuse shares, the total charged, the warnings,
+the printing of each figure in its place, and that no sum overflows. Tests run water through random
+campuses with fresh and recycled zones, faulty meters and known leaks, for random periods. With
+perfect instruments, they compare every figure in the report's tables with the truth. With imperfect
+ones, they check that losses and baselines are within their tolerances.
+
+A year of hourly readings from 200 meters takes about a second and 150 MB.

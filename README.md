@@ -66,9 +66,9 @@ or an unrecorded replacement isn't accurate, so it's outside this proof.
 
 These are proved too, with no such assumption:
 - **Meters.** A meter is measured exactly when its log covers the period, and none of that time is
-  distrusted for a failure, a falling dial or a replacement with no final reading. Only the rise of
-  one dial counts, and never the step to a reading marked `replaced`. If it was read at both ends,
-  its water is the sum of those rises, and its tolerance is its accuracy, rounded up.
+  distrusted for a failure, a falling dial or a replacement with no trusted final reading. Only the
+  rise of one dial counts, and never the step to a reading marked `replaced`. If it was read at both
+  ends, its water is the sum of those rises, and its tolerance is its accuracy, rounded up.
 - **Tanks.** If a tank was read at both ends, its change is the difference, and its tolerance is
   twice its accuracy.
 - **Records.** Putting a log in order loses no reading or level. Every meter, tank and slip of the
@@ -78,8 +78,8 @@ These are proved too, with no such assumption:
   plus unexplained water, for each zone and for the campus, and the zones add up to the campus.
 - **Joining.** Zones are joined exactly when failed meters between zones connect them. A zone is
   unchecked exactly when a meter on its boundary failed.
-- **Ranking.** Every zone is listed once. It's flagged exactly when it's checked and its loss exceeds
-  its tolerance. Flagged zones come first, in the order of their loss beyond the tolerance.
+- **Ranking.** Every zone is listed once. It's flagged exactly when it's checked and its loss
+  exceeds its tolerance. Flagged zones come first, in the order of their loss beyond the tolerance.
 - **Recycled water.** New supply, and the bill for it, is the water from wells and tankers, and none
   from a treatment plant. A top-up is fresh wherever it comes from. A building never gets more
   recycled water than came to it from a plant or a recycled zone, and a loss that involves a fresh

@@ -75,6 +75,7 @@ proof fn tanks_add_up(areas: [Area], site: Campus, area_of: [PlaceId], tanks: [S
     areas.sum(area => if is_in(tank.zone, area_of, area.number) { tank.water.liters } else { 0 })
       == tank.water.liters
   } by {
+    // Its water counts once for each area that has its zone.
     counts_once(areas, area_of, tank.zone, tank.water.liters)
   }
 

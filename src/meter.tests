@@ -86,6 +86,18 @@ test "a failure lasts from the reading before it until a replacement" {
   expect history.measure(hours(4, 5), 0).liters == 7
 }
 
+test "a reading that's taken as the meter is found to have failed isn't trusted" {
+  var rows: List<(Int, Entry)> = [
+    (0, :reading(0)),
+    (1, :reading(9)),
+    (2, :reading(9)),
+    (2, :failed),
+  ]
+  if each(false, true) { rows.append([(2, :replaced(0)), (3, :reading(7))]) }
+  expect log(rows).measure(hours(0, 2), 0) fails :reported_failed(hour(2))
+  expect log(rows).measure(hours(0, 1), 0).liters == 9
+}
+
 test "a failure that's recorded twice dates from the first time" {
   history = log([(0, :reading(0)), (1, :failed), (2, :failed), (3, :reading(9))])
   expect history.measure(hours(2, 3), 0) fails :reported_failed(hour(1))

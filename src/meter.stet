@@ -229,6 +229,11 @@ pub fn History.measure(self, period: Period, accuracy: Accuracy) -> Measured {
   claim succeeds == can_measure(@rows, period)
   claim if succeeds { is_measure_of(result, @rows, period, accuracy) }
 
+  // A meter that's found to have failed in the period is never relied on.
+  claim every row in @rows {
+    if row.entry == :failed and period.start < row.time <= period.end { fails }
+  }
+
   later = @spans[@spans.partition_point(span => span.end <= period.start)..]
   during = later[..later.partition_point(span => span.start < period.end)]
   spec skipped = @spans.size - later.size

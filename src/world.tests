@@ -103,7 +103,8 @@ fn World.is_read(self, edit rng: Rng, at: Int, is_logged: Bool) -> Bool {
 }
 
 // A meter that's wrong is as wrong as it's allowed to be. A faulty one may fail, miss its first or
-// last reading, or be replaced without a final reading that can be trusted.
+// last reading, or be replaced without a final reading that can be trusted. Once it breaks, it
+// misses some of the water, and it's recorded as failed by the next time that it's looked at.
 fn World.add_pipe(edit self, edit rng: Rng, from: Int, to: Int) {
   name = "m{@pipes.size}"
   percent = if @is_exact { 0 } else { rng.below(6) }
@@ -112,7 +113,9 @@ fn World.add_pipe(edit self, edit rng: Rng, from: Int, to: Int) {
   @files.meters.add("{name},p{from},p{to},{percent}\n")
 
   var pipe = Pipe { from, to, is_trusted: List.filled(hour_count, false) }
-  var dial = rng.below(100_000), is_dead = false, last_good: (Int, Int)? = none
+  var dial = rng.below(100_000), last_good: (Int, Int)? = none
+  var is_dead = is_faulty and rng.chance(0.02)
+  var is_unreported = is_dead
   for at in 0..=hour_count {
     is_replaced = rng.chance(0.05)
     new_dial = if is_faulty and rng.chance(0.2) { dial } else { rng.below(100_000) }
@@ -131,9 +134,9 @@ fn World.add_pipe(edit self, edit rng: Rng, from: Int, to: Int) {
       if not is_dead { last_good = (at, dial) }
     }
 
-    if is_faulty and rng.chance(0.02) {
+    if is_dead and ((is_unreported and (is_read or is_replaced)) or rng.chance(0.1)) {
       @files.readings.add("{name},{hour(at)},,failed\n")
-      (is_dead, last_good) = (true, none)
+      is_unreported = false
     }
 
     if is_replaced {
@@ -142,8 +145,9 @@ fn World.add_pipe(edit self, edit rng: Rng, from: Int, to: Int) {
     }
 
     if is_read or is_replaced { pipe.read_at.add(at) }
+    if is_faulty and rng.chance(0.02) { (is_dead, is_unreported, last_good) = (true, true, none) }
     shown = if @is_exact { rng.below(1000) } else { 100 * rng.below(10) }
-    dial += shown
+    dial += if is_dead { rng.between(0, shown) } else { shown }
     pipe.passed.push(shown + shown * bias / 100)
   }
 

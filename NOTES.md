@@ -34,7 +34,7 @@
   tolerance grows to cover all or none of that water. An estimated tank's covers empty to full.
 - A meter that fails for any part of the period has failed for all of it.
 - A meter's rows at one time are taken in the order reading, `failed`, `replaced`. So the first two
-  are about the old meter.
+  are about the old meter, and that reading is a failed meter's, which isn't trusted.
 - When a dial falls without a replacement, neither reading is trusted, even on its other side.
 - A final reading that equals the new meter's first isn't trusted if the dial rose to it, since it
   may be the new meter's reading listed twice.

@@ -36,8 +36,9 @@ which it starts. Amounts are whole liters.
 - **A replacement** is two rows with the same time: the old meter's final reading, and the new
   one's first, marked `replaced`. Record a dial that rolls over in the same way. If you record
   nothing and the new dial starts higher, the program can't tell the jump from use.
-- **A failed meter** is distrusted from the reading before its `failed` row until a `replaced` row.
-  A meter also fails if it runs backward, or its readings don't cover the period.
+- **A failed meter** is distrusted from the last reading that's earlier than its `failed` row, until
+  a `replaced` row. So give that row the time of the first reading that you doubt. A meter also
+  fails if it runs backward, or its readings don't cover the period.
 - **Give a round of readings and levels one time** if you can. Anything that wasn't read at the
   period's ends is estimated, which widens the tolerance and can hide a small leak.
 - **To check a supplier's slips,** send them to a zone of their own, with the inlet meter as its

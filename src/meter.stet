@@ -147,12 +147,14 @@ pub spec fn rise_to(rows: [Row], at: Int) -> Int {
   }
 }
 
-// The step to the row at `at` is trusted if it ends at a reading of a working meter, the dial falls
-// neither there nor next to it, and it didn't rise to what a new meter showed at that moment.
+// The step to the row at `at` is trusted if it ends at a reading of a meter that hadn't failed by
+// that time, the dial falls neither there nor next to it, and it didn't rise to what a new meter
+// showed at that moment.
 pub spec fn is_trusted(rows: [Row], at: Int) -> Bool {
   1 <= at < rows.size
     and rows[at].entry is :reading(end)
     and not is_out_of_service(rows, at - 1)
+    and not rows.has(Row { time: rows[at].time, entry: :failed })
     and rise_to(rows, at - 1) >= 0
     and rise_to(rows, at) >= 0
     and rise_to(rows, at + 1) >= 0
@@ -186,12 +188,16 @@ fn passed_before(rows: [Row], at: Size) -> Passed {
     :failed => return :unknown(:reported_failed(after.time))
   }
 
+  // A reading that's taken as the meter is found to have failed is the failed meter's.
+  next = rows.get(at + 1)
+  if next == Row { time: after.time, entry: :failed } {
+    return :unknown(:reported_failed(after.time))
+  }
+
   if end < start { return :unknown(:ran_backward(after.time)) }
 
   // A logger's copy of a new meter's first reading would pass for the old meter's final one.
-  // A `failed` row of the same moment may come between the two.
-  new_meter = Row { time: after.time, entry: :replaced(end) }
-  if end > start and (rows.get(at + 1) == new_meter or rows.get(at + 2) == new_meter) {
+  if end > start and next == Row { time: after.time, entry: :replaced(end) } {
     return :unknown(:no_final_reading(after.time))
   }
 

@@ -66,7 +66,7 @@ test "nor is it when the old meter is recorded as failed at the same time" {
     (1, :replaced(9000)),
     (2, :reading(9030)),
   ])
-  expect history.measure(hours(0, 2), 0) fails :no_final_reading(hour(1))
+  expect history.measure(hours(0, 2), 0) fails :reported_failed(hour(1))
   expect history.measure(hours(1, 2), 0).liters == 30
 }
 

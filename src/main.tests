@@ -35,6 +35,19 @@ test "zones aren't joined in a period before their meter failed" with scenarios 
   })
 }
 
+test "recording a failure just before the last round doesn't hide a loss" with scenarios {
+  with_example(() => {
+    change_file(
+      "readings.csv",
+      "food-line,2026-12-03 00:00,,failed",
+      "food-line,2026-12-03 22:00,,failed",
+    )
+    text = run_command("campus").stdout
+    expect text.lines()[0] == "Water balance from 2026-12-01 00:00 to 2026-12-04 00:00"
+    expect text.contains("2  South loop + Food court line  12,961")
+  })
+}
+
 test "the report says what was estimated, what stood still and what's missing" with scenarios {
   with_example(() => {
     change_file("meters.csv", "overflow,", "spare,North loop,Tower B,2\noverflow,")

@@ -6,17 +6,15 @@ import ./meter
 fn read_at(times: [(Int, Int)]) -> Campus {
   var site = campus_of([:well, :zone])
   for (first, last) in times {
-    rows = [first, last].map(at => meter.Row { time: hour(at), entry: :reading(0) })
-    site.meters.push(Meter {
-      name: "",
-      from: 0,
-      to: 1,
-      accuracy: 2,
-      history: meter.History.new(rows),
-    })
+    add_log(edit site, [(first, :reading(0)), (last, :reading(0))])
   }
 
   site
+}
+
+fn add_log(edit site: Campus, rows: [(Int, meter.Entry)]) {
+  history = meter.History.new(rows.map(((at, entry)) => meter.Row { time: hour(at), entry }))
+  site.meters.push(Meter { name: "", from: 0, to: 1, accuracy: 2, history })
 }
 
 test "the period lies between the first round and the last" {
@@ -35,6 +33,29 @@ test "a round takes in the readings within three hours of the middle one" {
 
 test "of two meters, the one with the longer log sets the period" {
   expect choose_period(read_at([(8, 80), (30, 50)]), none, none) == hours(8, 80)
+}
+
+type Offset = Int where -8 <= it <= 8
+
+test "a failure at an end of a meter's log doesn't move that end of the period" (
+  working: List<(Offset, Offset)>,
+  failures: List<Offset>,
+) {
+  sound = read_at([(0, 80)] + working.map(((first, last)) => (Int(first), 80 + last)))
+  var failed_late = copy sound, failed_early = copy sound
+  for at in failures {
+    add_log(edit failed_late, [(0, :reading(0)), (79 + at, :reading(0)), (80 + at, :failed)])
+    add_log(edit failed_early, [(at, :failed), (at + 1, :replaced(0)), (80, :reading(0))])
+  }
+
+  expect choose_period(failed_late, hour(40), none) == choose_period(sound, hour(40), none)
+  expect choose_period(failed_early, none, hour(40)) == choose_period(sound, none, hour(40))
+}
+
+test "there's still a period when every meter has failed" {
+  var site = read_at([])
+  add_log(edit site, [(8, each(meter.Entry.reading(0), meter.Entry.failed)), (80, :failed)])
+  expect choose_period(site, none, none) == hours(8, 80)
 }
 
 test "the operator may choose either end" {

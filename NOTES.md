@@ -27,7 +27,8 @@
 - A reading is taken to come before a delivery at the same time, so a slip at the period's start is
   in the period, and one at its end isn't.
 - The default period starts at the latest first reading that's within three hours of the median
-  meter's first reading. Its end is chosen in the same way.
+  meter's first reading. Its end is chosen in the same way. A meter whose log starts or ends with a
+  `failed` row has no say in that end, unless every meter's does.
 - A meter's tolerance is its accuracy times its measured flow, rounded up to a liter. A tank's
   accuracy counts twice, once for each end of the period.
 - A meter that's estimated at an end of the period is taken to flow steadily between readings. Its

@@ -27,12 +27,12 @@ data Span { start: LocalTime, end: LocalTime, passed: Passed }
 
 pub type History {
   spans: List<Span>,
-  pub readonly first: LocalTime?,
-  pub readonly last: LocalTime?,
+  pub readonly first: Row?,
+  pub readonly last: Row?,
   pub readonly rows: ProofOnly<List<Row>>,
 }
   claim is_in_order(@rows), describes(@spans, @rows)
-  claim @first == @rows.first()?.time, @last == @rows.last()?.time
+  claim @first == @rows.first(), @last == @rows.last()
 
 // The rows may be in any order, and may be repeated.
 pub fn History.new(take rows: List<Row>) -> History {
@@ -56,12 +56,7 @@ pub fn History.new(take rows: List<Row>) -> History {
     }
   }
 
-  History {
-    spans: spans_of(rows),
-    first: rows.first()?.time,
-    last: rows.last()?.time,
-    rows: proof_only(rows),
-  }
+  History { spans: spans_of(rows), first: rows.first(), last: rows.last(), rows: proof_only(rows) }
 }
 
 spec fn contradicts(a: Row, b: Row) -> Bool {
@@ -224,7 +219,7 @@ pub fn History.was_read_at(self, time: LocalTime) -> Bool { @was_read_around(tim
 
 // Says whether it was read at `time`, or else on both sides of it, at most `interval` apart.
 pub fn History.was_read_around(self, time: LocalTime, interval: Duration) -> Bool {
-  span = @spans.get(@spans.partition_point(span => span.end < time)) else return @last == time
+  span = @spans.get(@spans.partition_point(span => span.end < time)) else return @last?.time == time
   time == span.start
     or time == span.end
     or (span.start < time and span.end.since(span.start) <= interval)
@@ -253,8 +248,8 @@ pub fn History.measure(self, period: Period, accuracy: Accuracy) -> Measured {
 
   // These come second, since a failure explains more than the missing readings that follow it.
   (some(first), some(last)) = (@first, @last) else fail Fault.never_read
-  if first > period.start { fail Fault.first_read_late(first) }
-  if last < period.end { fail Fault.last_read_early(last) }
+  if first.time > period.start { fail Fault.first_read_late(first.time) }
+  if last.time < period.end { fail Fault.last_read_early(last.time) }
   water
 }
 

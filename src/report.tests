@@ -44,6 +44,15 @@ test "a loss in recycled zones is priced as their blend" {
   expect section(text, "LOSSES")[1..] == ["1 place 4 + place 5 4,000 0 4,000 160.00"]
 }
 
+test "the water of a building that shows no cost isn't passed off as lost" {
+  text = report_on([(well, mains, 9000), (mains, office, 9000), (flush, office, 1)])
+  expect section(text, "COST")[3..] == [
+    "charged to buildings 0.00",
+    "lost, drained, stored or unmetered 900.00",
+    "That last figure includes the water of each building that shows no cost.",
+  ]
+}
+
 const caution =
   "These figures and those below leave out the water of a failed meter. See the warnings."
 

@@ -172,13 +172,18 @@ test "each building's use, reuse share and cost are the true ones" (seed: u64) {
 
   total = truth.paid([:well, :tanker, :treatment_plant])
   charged = truth.buildings().sum(place => truth.charge(place) else 0)
-  expect section(text, "COST") == [
+  var lines: List<Text> = [
     "Fresh water {truth.bill([:well, :tanker])}",
     "Recycled water {truth.bill([:treatment_plant])}",
     "Total {money(total)}",
     "charged to buildings {money(charged)}",
     "lost, drained, stored or unmetered {money(total - charged)}",
   ]
+  if truth.buildings().any(place => truth.charge(place) is none) {
+    lines.push("That last figure includes the water of each building that shows no cost.")
+  }
+
+  expect section(text, "COST") == lines
 }
 
 fn World.bill(self, sources: [Kind]) -> Text {

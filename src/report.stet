@@ -174,7 +174,12 @@ fn cost_section(buildings: [Building], bills: Bills) -> Text {
     ["  charged to buildings", rupees_text(charged)],
     ["  lost, drained, stored or unmetered", rupees_text(bills.total() - charged)],
   ]
-  "COST (Rs)\n" + grid(rows, words: [0])
+  var text = "COST (Rs)\n" + grid(rows, words: [0])
+  if buildings.any(building => bills.cost_of(building.water) is none) {
+    text.add("That last figure includes the water of each building that shows no cost.\n")
+  }
+
+  text
 }
 
 fn price_text(bill: cost.Bill) -> Text {

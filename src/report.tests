@@ -53,6 +53,23 @@ test "the water of a building that shows no cost isn't passed off as lost" {
   ]
 }
 
+test "the recycled zones' blend isn't guessed when a meter into them failed" {
+  (treated, top_up): (Liters?, Liters?) = each((none, some(1)), (some(1), none))
+  text = report_on([
+    (well, mains, 5000),
+    (plant, flush, treated),
+    (mains, flush, top_up),
+    (flush, office, 3000),
+    (flush, garden, 500),
+  ])
+  expect section(text, "BUILDINGS")[1..] == ["place 6 3,000 - - - -"]
+  expect section(text, "CAMPUS").has("Reuse share -")
+  expect section(text, "LOSSES").any(line => line.ends_with("place 5 500 0 500 -"))
+  expect section(text, "WARNINGS").has(
+    "A meter into the recycled zones failed, so it's unknown how much of their water is fresh."
+  )
+}
+
 const caution =
   "These figures and those below leave out the water of a failed meter. See the warnings."
 

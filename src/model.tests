@@ -61,27 +61,46 @@ fn World.stored(self, zones: [Int]) -> Int {
   zones.sum(zone => @zones[zone].levels[@period.end] - @zones[zone].levels[@period.start])
 }
 
-// The recycled part of some water that came out of the recycled zones.
-fn World.recycled_part(self, liters: Int) -> Int {
-  entered =
-    @recorded((from, to) => @is_a(to, [:recycled_zone]) and not @is_a(from, [:recycled_zone]))
-  treated = @recorded((from, to) => @is_a(to, [:recycled_zone]) and @is_a(from, [:treatment_plant]))
-  if treated == entered { liters } else { part_of(liters, treated, entered) }
+// The recycled part of some water that came out of the recycled zones. This goes by what really
+// entered them, even through failed meters, and is none if those hide it from the operators.
+fn World.recycled_part(self, liters: Int) -> Int? {
+  if liters == 0 { return 0 }
+  if @has_failed_feed([:well, :zone]) { return none }
+  (fresh, treated) = (@fed([:well, :tanker, :zone]), @fed([:treatment_plant]))
+  if fresh == 0 { return liters }
+  if @has_failed_feed([:treatment_plant]) {
+    none
+  } else {
+    part_of(liters, treated, fresh + treated)
+  }
 }
 
-fn World.reused_by(self, buildings: [Int]) -> Int {
-  @transfers().filter(each => buildings.has(each.to)).sum(each => match @places[each.from].kind {
-    :treatment_plant => each.liters
-    :recycled_zone => @recycled_part(each.liters)
-    else => 0
+fn World.fed(self, sources: [Kind]) -> Int {
+  @carried(@period, (from, to) => @is_a(from, sources) and @is_a(to, [:recycled_zone]))
+}
+
+fn World.has_failed_feed(self, sources: [Kind]) -> Bool {
+  @pipes.any(pipe => {
+    @is_a(pipe.from, sources) and @is_a(pipe.to, [:recycled_zone]) and not pipe.works(@period)
   })
+}
+
+fn World.reused_by(self, buildings: [Int]) -> Int? {
+  var reused = 0
+  for each in @transfers().filter(each => buildings.has(each.to)) {
+    if @is_a(each.from, [:treatment_plant]) { reused += each.liters }
+    if @is_a(each.from, [:recycled_zone]) { reused += try @recycled_part(each.liters) }
+  }
+
+  reused
 }
 
 fn World.used_by(self, buildings: [Int]) -> Int { @recorded((_, to) => buildings.has(to)) }
 
 fn World.reuse_share(self, buildings: [Int]) -> Text {
   if @used_by(buildings) == 0 { return "-" }
-  tenths = part_of(1000, @reused_by(buildings), @used_by(buildings))
+  reused = @reused_by(buildings) else return "-"
+  tenths = part_of(1000, reused, @used_by(buildings))
   "{tenths / 10}.{tenths % 10}%"
 }
 
@@ -100,7 +119,9 @@ fn World.cost(self, liters: Int, recycled: Int) -> Int? {
   (try @worth(liters - recycled, [:well, :tanker])) + (try @worth(recycled, [:treatment_plant]))
 }
 
-fn World.charge(self, building: Int) -> Int? { @cost(@used_by([building]), @reused_by([building])) }
+fn World.charge(self, building: Int) -> Int? {
+  @cost(@used_by([building]), try @reused_by([building]))
+}
 
 fn World.buildings(self) -> List<Int> { @places_where(kind => kind == :building) }
 
@@ -128,7 +149,8 @@ test "the ranked losses and the zones are the true ones" (seed: u64) {
     } else {
       rows.push("{row} FLAGGED")
       has_fresh = zones.any(zone => truth.is_a(zone, [:zone]))
-      cost = truth.cost(leak, if has_fresh { 0 } else { truth.recycled_part(leak) })
+      recycled = if has_fresh { some(0) } else { truth.recycled_part(leak) }
+      cost = if recycled is some(part) { truth.cost(leak, part) } else { none }
       losses.push("{losses.size + 1} {name_of(zones)} {numbers([leak, 0, leak])} {money(cost)}")
     }
   }
@@ -164,9 +186,10 @@ test "the campus's totals are the true ones" (seed: u64) {
 test "each building's use, reuse share and cost are the true ones" (seed: u64) {
   Case { truth, text, .. } = new_case(seed, true)
   expect section(text, "BUILDINGS")[1..] == truth.buildings().map(place => {
-    (used, reused) = (truth.used_by([place]), truth.reused_by([place]))
+    used = truth.used_by([place])
+    sorts = truth.reused_by([place]).map(reused => numbers([used - reused, reused])) else "- -"
     is_whole = truth.pipes.all(pipe => pipe.to != place or pipe.works(truth.period))
-    "p{place}{if is_whole { "" } else { " (incomplete)" }} {numbers([used, used - reused, reused])}"
+    "p{place}{if is_whole { "" } else { " (incomplete)" }} {used.with_commas()} {sorts}"
       + " {truth.reuse_share([place])} {money(truth.charge(place))}"
   })
 

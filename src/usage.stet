@@ -1,6 +1,6 @@
 // Adds up the campus's fresh and recycled water: where it came from, and which buildings used it.
 import ./campus { Campus, Kind, PlaceId }
-import ./survey { Flow, Survey }
+import ./survey { Flow, Gap, Survey }
 
 pub data Totals {
   wells: Int,
@@ -152,6 +152,18 @@ pub spec fn measured_into(place: Int, flows: [Flow]) -> Int {
   flows.sum(flow => if flow.to == place { flow.water.liters } else { 0 })
 }
 
+spec fn fresh_into(place: Int, site: Campus, flows: [Flow]) -> Int {
+  flows.sum(flow => if flow.to == place and not may_be_recycled(site, flow) {
+    flow.water.liters
+  } else {
+    0
+  })
+}
+
+spec fn feeds_network(site: Campus, gap: Gap) -> Bool {
+  is_kind(site, gap.to, :recycled_zone) and not is_kind(site, gap.from, :recycled_zone)
+}
+
 // Neither part is negative, and no more is recycled than came from a plant or a recycled zone.
 spec fn is_blend_into(water: Blend, place: Int, site: Campus, flows: [Flow]) -> Bool {
   water.fresh >= 0
@@ -174,6 +186,14 @@ pub fn buildings(site: Campus, readings: Survey) -> List<Building> {
 
   claim if readings.fits(site) {
     every each in result { is_blend_into(each.water, each.place, site, readings.flows) }
+  }
+
+  // A failed meter never turns recycled water into fresh. With one on a pipe into the recycled
+  // zones, a building's fresh water is just what came to it from wells, tankers and fresh zones.
+  claim if readings.fits(site) and readings.gaps.any(gap => feeds_network(site, gap)) {
+    every each in result {
+      each.water.fresh == fresh_into(each.place, site, readings.flows)
+    }
   }
 
   behind_gaps = Set.of(readings.gaps.map(gap => gap.to))

@@ -46,7 +46,8 @@
   each instrument was read at its ends, or on both sides of them at most an hour apart. It's
   rounded to the nearest liter an hour, which its tolerance doesn't include.
 - All recycled zones share one blend: recycled water and fresh top-ups, in the proportion that was
-  measured going in. With no top-up, it's all recycled.
+  measured going in. With no top-up, it's all recycled. The blend is unknown if a top-up's meter
+  failed, or if a plant's did and there was a top-up.
 - A loss is priced as fresh water unless all of its zones are recycled ones.
 - Water has no price if none of its sort was measured coming in, and a building that used any then
   shows no cost. The part of the bill that isn't charged is negative if tanks were drawn down by

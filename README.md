@@ -53,6 +53,8 @@ which it starts. Amounts are whole liters.
 - **The overnight baseline** is the median night's flow. A zone's includes its buildings, but not
   what it stores or passes on. It needs hourly readings, or ones at both ends of the night's hours.
 - **Reuse share** is the part of the buildings' use that was recycled. Fresh top-ups don't count.
+  If a failed meter hides how much of the recycled zones' water was a top-up, whatever depends on
+  that is shown as `-`.
 - **Cost** is metered use at the period's average price, for fresh and recycled water separately.
 
 ## What's proved, and what's tested
@@ -84,11 +86,12 @@ These are proved too, with no such assumption:
 - **Recycled water.** New supply, and the bill for it, is the water from wells and tankers, and none
   from a treatment plant. A top-up is fresh wherever it comes from. A building never gets more
   recycled water than came to it from a plant or a recycled zone, and a loss that involves a fresh
-  zone is all fresh.
+  zone is all fresh. When a meter into the recycled zones has failed, none of their water is counted
+  as a building's fresh water.
 - **Costs.** Each bill is its slips plus its metered water at the source's price, to within half a
-  paisa for each meter. A building's fresh and recycled water add up to what was measured going into
-  it, and its charge is that water at the two average prices, to within a paisa. With no water
-  measured, it pays nothing.
+  paisa for each meter. A building's water adds up to what was measured going into it, and its
+  charge is that water at the two average prices, to within a paisa. With no water measured, it pays
+  nothing. It has no charge exactly when some of its water has no price or is of an unknown sort.
 
 **Checked on every run,** as the campus is loaded: the slips are in order of time, water takes only
 the routes that are allowed, and each tank is in a zone. The proofs rely on that.

@@ -79,12 +79,14 @@ pub fn Bill.cost_of(self, liters: Int) -> Rupees? {
 pub fn Bills.cost_of(self, water: Blend) -> Rupees? {
   claim if succeeds {
     (result is none)
-      == ((water.fresh != 0 and @fresh.liters <= 0)
+      == (water.unknown != 0
+        or (water.fresh != 0 and @fresh.liters <= 0)
         or (water.recycled != 0 and @recycled.liters <= 0))
   }
 
   claim if succeeds and result is some(charge) { @is_price_of(water, charge) }
 
+  if water.unknown != 0 { return none }
   add(try @fresh.cost_of(water.fresh), try @recycled.cost_of(water.recycled))
 }
 

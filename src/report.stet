@@ -8,7 +8,7 @@ import ./meter { Fault }
 import ./night { Baseline }
 import ./survey { Survey }
 import ./units { Rupees }
-import ./usage { Blend, Building, Totals }
+import ./usage { Blend, Building, Intake, Totals }
 
 pub fn write(site: Campus, period: Period, hours: night.Hours) -> Text {
   readings = Survey.new(site, period)
@@ -16,7 +16,7 @@ pub fn write(site: Campus, period: Period, hours: night.Hours) -> Text {
   areas = balance.ranked_areas(site, readings, area_of)
   buildings = usage.buildings(site, readings)
   bills = Bills.new(site, readings.flows)
-  intake = usage.recycled_network_intake(site, readings.flows)
+  intake = usage.recycled_network_intake(site, readings)
   baselines = night.baselines(site, period, hours, area_of)
   sections: List<Text> = [
     "Water balance from {period.start} to {period.end}\n",
@@ -26,12 +26,12 @@ pub fn write(site: Campus, period: Period, hours: night.Hours) -> Text {
     campus_section(site, readings, buildings),
     buildings_section(site, buildings, bills),
     cost_section(buildings, bills),
-    warnings_section(site, period, readings),
+    warnings_section(site, period, readings, intake),
   ]
   sections.filter(section => not section.is_empty()).join("\n")
 }
 
-fn losses_section(site: Campus, areas: [Area], bills: Bills, intake: Blend) -> Text {
+fn losses_section(site: Campus, areas: [Area], bills: Bills, intake: Intake?) -> Text {
   var rows: List<List<Text>> = [
     ["Rank", "Zone", "Loss", "Tolerance", "Lost at least", "Cost of loss (Rs)"],
   ]
@@ -59,9 +59,11 @@ fn losses_section(site: Campus, areas: [Area], bills: Bills, intake: Blend) -> T
 }
 
 // A loss is priced as fresh water unless all of its zones are recycled ones.
-fn lost_water(site: Campus, area: Area, intake: Blend) -> Blend {
-  claim result.fresh + result.recycled == area.balance.unexplained()
-  claim if area.zones.any(zone => usage.is_kind(site, zone, :zone)) { result.recycled == 0 }
+fn lost_water(site: Campus, area: Area, intake: Intake?) -> Blend {
+  claim result.fresh + result.recycled + result.unknown == area.balance.unexplained()
+  claim if area.zones.any(zone => usage.is_kind(site, zone, :zone)) {
+    result.recycled == 0 and result.unknown == 0
+  }
 
   is_recycled = area.zones.all(zone => site.kind(zone).is_recycled)
   usage.blend_from(
@@ -155,8 +157,8 @@ fn buildings_section(site: Campus, buildings: [Building], bills: Bills) -> Text 
     rows.push([
       site.places[building.place].name + if building.has_gap { " (incomplete)" } else { "" },
       water.total().with_commas(),
-      water.fresh.with_commas(),
-      water.recycled.with_commas(),
+      if water.unknown == 0 { water.fresh.with_commas() } else { "-" },
+      if water.unknown == 0 { water.recycled.with_commas() } else { "-" },
       share_text(water),
       rupees_text(bills.cost_of(water)),
     ])
@@ -192,7 +194,7 @@ fn rupees_text(amount: Rupees?) -> Text {
 
 fn share_text(water: Blend) -> Text { water.reuse_share().map(share => "{share}%") else "-" }
 
-fn warnings_section(site: Campus, period: Period, readings: Survey) -> Text {
+fn warnings_section(site: Campus, period: Period, readings: Survey, intake: Intake?) -> Text {
   var lines = List<Text>()
   for gap in readings.gaps {
     (from, to) = (site.places[gap.from].name, site.places[gap.to].name)
@@ -203,6 +205,12 @@ fn warnings_section(site: Campus, period: Period, readings: Survey) -> Text {
     }
 
     lines.push("Meter {site.meters[gap.meter].name} {fault_text(gap.fault)}. {effect}.")
+  }
+
+  if intake is none {
+    lines.push(
+      "A meter into the recycled zones failed, so it's unknown how much of their water is fresh."
+    )
   }
 
   for pipe in site.meters {

@@ -64,39 +64,70 @@ fn liters_to(site: Campus, flows: [Flow], kind: Kind) -> Int {
   flows.sum(flow => if site.kind(flow.to) == kind { flow.water.liters } else { 0 })
 }
 
-// An amount of water, by where it came from.
-pub data Blend { fresh: Int = 0, recycled: Int = 0 }
+// An amount of water, by where it came from. The `unknown` part may be of either sort.
+pub data Blend { fresh: Int = 0, recycled: Int = 0, unknown: Int = 0 }
 
-pub fn Blend.total(self) -> Int { @fresh + @recycled }
+pub fn Blend.total(self) -> Int { @fresh + @recycled + @unknown }
 
-// Returns the water that entered the recycled zones, which are taken to share one blend.
-pub fn recycled_network_intake(site: Campus, flows: [Flow]) -> Blend {
+// The water that entered the recycled zones, which are taken to share one blend.
+pub data Intake { fresh: Int = 0, recycled: Int = 0 }
+
+// Returns none if the blend depends on the water of a failed meter.
+pub fn recycled_network_intake(site: Campus, readings: Survey) -> Intake? {
   // Only a treatment plant's water comes in recycled. A top-up is fresh wherever it comes from.
-  claim result.recycled == flows.sum(flow => {
-    if is_kind(site, flow.to, :recycled_zone) and is_kind(site, flow.from, :treatment_plant) {
-      flow.water.liters
-    } else {
-      0
-    }
-  })
+  claim if result is some(intake) {
+    intake.recycled == treated_in(site, readings.flows)
+      and intake.fresh == topped_up(site, readings.flows)
+  }
 
-  claim result.fresh == flows.sum(flow => {
-    if is_kind(site, flow.to, :recycled_zone) and not may_be_recycled(site, flow) {
-      flow.water.liters
-    } else {
-      0
-    }
-  })
+  claim (result is none) == is_blend_hidden(site, readings)
 
-  var intake = Blend {}
-  for flow in flows {
+  var intake = Intake {}
+  for flow in readings.flows {
     if site.kind(flow.to) != :recycled_zone { continue }
     from = site.kind(flow.from)
     if from == :treatment_plant { intake.recycled += flow.water.liters }
     if not from.is_recycled { intake.fresh += flow.water.liters }
   }
 
+  for gap in readings.gaps {
+    if site.kind(gap.to) != :recycled_zone { continue }
+    from = site.kind(gap.from)
+    if not from.is_recycled { return none }
+
+    // With no top-up it's all recycled, however much the plant sent.
+    if from == :treatment_plant and intake.fresh != 0 { return none }
+  }
+
   intake
+}
+
+spec fn treated_in(site: Campus, flows: [Flow]) -> Int {
+  flows.sum(flow => {
+    if is_kind(site, flow.to, :recycled_zone) and is_kind(site, flow.from, :treatment_plant) {
+      flow.water.liters
+    } else {
+      0
+    }
+  })
+}
+
+spec fn topped_up(site: Campus, flows: [Flow]) -> Int {
+  flows.sum(flow => {
+    if is_kind(site, flow.to, :recycled_zone) and not may_be_recycled(site, flow) {
+      flow.water.liters
+    } else {
+      0
+    }
+  })
+}
+
+// A top-up's meter failed, or a plant's did and there was a top-up.
+spec fn is_blend_hidden(site: Campus, readings: Survey) -> Bool {
+  any gap in readings.gaps {
+    feeds_network(site, gap)
+      and (not is_kind(site, gap.from, :treatment_plant) or topped_up(site, readings.flows) != 0)
+  }
 }
 
 spec fn may_be_recycled(site: Campus, flow: Flow) -> Bool {
@@ -105,44 +136,64 @@ spec fn may_be_recycled(site: Campus, flow: Flow) -> Bool {
 
 // Splits `liters` that came out of a place of this kind. Fresh water that topped up the recycled
 // zones is still fresh when it leaves them.
-pub fn blend_from(kind: Kind, liters: Int, intake: Blend) -> Blend {
-  claim result.fresh + result.recycled == liters
+pub fn blend_from(kind: Kind, liters: Int, intake: Intake?) -> Blend {
+  claim result.fresh + result.recycled + result.unknown == liters
+  claim result.unknown == if kind == :recycled_zone and intake is none { liters } else { 0 }
+  claim if kind == :recycled_zone and (intake is none or intake?.fresh == 0) { result.fresh == 0 }
   claim if kind is :well | :tanker | :zone { result.recycled == 0 }
   claim if kind == :treatment_plant { result.fresh == 0 }
-  claim if liters >= 0 and intake.fresh >= 0 and intake.recycled >= 0 {
+  claim if liters >= 0 and (intake?.fresh else 0) >= 0 and (intake?.recycled else 0) >= 0 {
     result.fresh >= 0 and result.recycled >= 0
   }
 
   // A recycled zone's water is blended as its intake was, to within half a liter.
-  spec whole = intake.fresh + intake.recycled
-  claim if kind == :recycled_zone and whole > 0 {
-    -whole <= 2 * (result.recycled * whole - liters * intake.recycled) <= whole
+  claim if kind == :recycled_zone and intake is some(known) {
+    whole = known.fresh + known.recycled
+    whole <= 0 or -whole <= 2 * (result.recycled * whole - liters * known.recycled) <= whole
   }
 
   if not kind.is_recycled { return Blend { fresh: liters } }
-  if kind == :treatment_plant or intake.fresh == 0 { return Blend { recycled: liters } }
-  recycled = liters.mul_div(intake.recycled, intake.total(), :half_even) else panic("it's a share")
+  if kind == :treatment_plant { return Blend { recycled: liters } }
+  entered = intake else return Blend { unknown: liters }
+  if entered.fresh == 0 { return Blend { recycled: liters } }
+  recycled = liters.mul_div(entered.recycled, entered.fresh + entered.recycled, :half_even)
+    else panic("it's a share")
   Blend { fresh: liters - recycled, recycled }
 }
 
 // Returns the water that was measured going into each place, in the order of `site.places`.
-pub fn received(site: Campus, flows: [Flow]) -> List<Blend> {
+pub fn received(site: Campus, readings: Survey) -> List<Blend> {
   claim result.size == site.places.size
-  claim every place, water in result { water.fresh + water.recycled == measured_into(place, flows) }
-  claim if survey.are_routed(flows, site) {
-    every place, water in result { is_blend_into(water, place, site, flows) }
+  claim every place, water in result {
+    water.fresh + water.recycled + water.unknown == measured_into(place, readings.flows)
   }
 
-  intake = recycled_network_intake(site, flows)
+  claim if survey.are_routed(readings.flows, site) {
+    every place, water in result { is_blend_into(water, place, site, readings.flows) }
+  }
+
+  claim if readings.gaps.any(gap => feeds_network(site, gap)) {
+    every place, water in result { water.fresh == fresh_into(place, site, readings.flows) }
+  }
+
+  claim is_blend_hidden(site, readings) or every water in result { water.unknown == 0 }
+
+  flows = readings.flows
+  intake = recycled_network_intake(site, readings)
   var blends = List.filled(site.places.size, Blend {})
   for at, flow in flows {
     invariant if survey.are_routed(flows, site) {
       every place, water in blends { is_blend_into(water, place, site, flows[..at]) }
     }
 
+    invariant if intake is none or intake?.fresh == 0 {
+      every place, water in blends { water.fresh == fresh_into(place, site, flows[..at]) }
+    }
+
     blend = blend_from(site.kind(flow.from), flow.water.liters, intake)
     blends[flow.to].fresh += blend.fresh
     blends[flow.to].recycled += blend.recycled
+    blends[flow.to].unknown += blend.unknown
   }
 
   blends
@@ -164,10 +215,12 @@ spec fn feeds_network(site: Campus, gap: Gap) -> Bool {
   is_kind(site, gap.to, :recycled_zone) and not is_kind(site, gap.from, :recycled_zone)
 }
 
-// Neither part is negative, and no more is recycled than came from a plant or a recycled zone.
+// No part is negative, and only what came from a plant or a recycled zone is recycled or unknown.
 spec fn is_blend_into(water: Blend, place: Int, site: Campus, flows: [Flow]) -> Bool {
   water.fresh >= 0
-    and 0 <= water.recycled <= flows.sum(flow => {
+    and water.unknown >= 0
+    and water.recycled >= 0
+    and water.recycled + water.unknown <= flows.sum(flow => {
       if flow.to == place and may_be_recycled(site, flow) { flow.water.liters } else { 0 }
     })
 }
@@ -180,7 +233,8 @@ pub fn buildings(site: Campus, readings: Survey) -> List<Building> {
   claim result.map(each => Int(each.place))
     == range_list(0, site.places.size).filter(place => is_kind(site, place, :building))
   claim every each in result {
-    each.water.fresh + each.water.recycled == measured_into(each.place, readings.flows)
+    each.water.fresh + each.water.recycled + each.water.unknown
+        == measured_into(each.place, readings.flows)
       and each.has_gap == readings.gaps.any(gap => gap.to == each.place)
   }
 
@@ -189,16 +243,19 @@ pub fn buildings(site: Campus, readings: Survey) -> List<Building> {
   }
 
   // A failed meter never turns recycled water into fresh. With one on a pipe into the recycled
-  // zones, a building's fresh water is just what came to it from wells, tankers and fresh zones.
+  // zones, only what came from wells, tankers and fresh zones is counted as fresh.
   claim if readings.fits(site) and readings.gaps.any(gap => feeds_network(site, gap)) {
     every each in result {
       each.water.fresh == fresh_into(each.place, site, readings.flows)
     }
   }
 
+  // Only such a meter leaves any water's sort unknown.
+  claim is_blend_hidden(site, readings) or every each in result { each.water.unknown == 0 }
+
   behind_gaps = Set.of(readings.gaps.map(gap => gap.to))
   var found = List<Building>()
-  for place, water in received(site, readings.flows) {
+  for place, water in received(site, readings) {
     if site.kind(place) == :building {
       found.push(Building { place, water, has_gap: behind_gaps.has(place) })
     }
@@ -209,9 +266,16 @@ pub fn buildings(site: Campus, readings: Survey) -> List<Building> {
 
 pub type Percent = Decimal(1)
 
-// Returns none if no water was used.
-pub fn Blend.reuse_share(self) -> Percent? { Percent(100).mul_div(@recycled, @total(), :half_even) }
+// Returns none if no water was used, or if any was of an unknown sort.
+pub fn Blend.reuse_share(self) -> Percent? {
+  if @unknown != 0 { return none }
+  Percent(100).mul_div(@recycled, @total(), :half_even)
+}
 
 pub fn total_use(all: [Building]) -> Blend {
-  Blend { fresh: all.sum(each => each.water.fresh), recycled: all.sum(each => each.water.recycled) }
+  Blend {
+    fresh: all.sum(each => each.water.fresh),
+    recycled: all.sum(each => each.water.recycled),
+    unknown: all.sum(each => each.water.unknown),
+  }
 }

@@ -43,6 +43,32 @@ test "one busy night doesn't move the baseline" {
   expect baseline_of(site, 1) == (120, 3)
 }
 
+test "a baseline's tolerance allows for another night being the true median" {
+  var site = campus_of([:well, :zone, :zone])
+  add_logger(edit site, 0, 1, 60, at => [1, 2, 203, 0][at / 24])
+  add_logger(edit site, 1, 2, 60, at => [0, 0, 200, 0][at / 24])
+  for edit pipe in site.meters { pipe.accuracy = 2 }
+
+  // The nights took 60, 120 and 180 liters an hour, but all of the last may be meter error.
+  expect baselines(site, hours(0, 72), usual_hours, [0, 1, 2])[1]?.hourly
+    == Measured { liters: 120, tolerance: 62 }
+}
+
+test "a baseline's tolerance covers its rounding" {
+  var site = campus_of([:well, :zone])
+  rows = [(2, 0), (4, 101)].map(((at, dial)) => meter.Row { time: hour(at), entry: :reading(dial) })
+  site.meters.push(Meter {
+    name: "",
+    from: 0,
+    to: 1,
+    accuracy: 0,
+    history: meter.History.new(rows),
+  })
+
+  expect baselines(site, hours(2, 4), usual_hours, [0, 1])[1]?.hourly
+    == Measured { liters: 50, tolerance: 1 }
+}
+
 test "filling a tank isn't baseline flow" {
   var site = campus_of([:well, :zone])
   add_logger(edit site, 0, 1, 60, _ => 10)

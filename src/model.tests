@@ -243,12 +243,13 @@ test "a baseline is the median night's true use and loss" (seed: u64) {
   expect section(text, "OVERNIGHT")[1..] == listed.map(places => {
     flows = truth.night_flows(places, nights).sorted()
     if flows.is_empty() { return "{name_of(places)} - - 0" }
-    hourly = part_of(flows[(flows.size - 1) / 2], 1, night_length)
-    "{name_of(places)} {numbers([hourly, 0, flows.size])}"
+    median = flows[(flows.size - 1) / 2]
+    rounding = if median % night_length == 0 { 0 } else { 1 }
+    "{name_of(places)} {numbers([part_of(median, 1, night_length), rounding, flows.size])}"
   })
 }
 
-test "with faulty instruments, a baseline is within its tolerance of a true night's" (seed: u64) {
+test "with faulty instruments, a baseline is within its tolerance of the true one" (seed: u64) {
   Case { truth, nights, night_length, text } = new_case(seed, false)
   lines = section(text.replace(",", ""), "OVERNIGHT")
   rows = lines.map(line => line.words().list())
@@ -260,9 +261,7 @@ test "with faulty instruments, a baseline is within its tolerance of a true nigh
     expect count == flows.size
     if count == 0 { continue }
 
-    // The hourly flow is printed to the nearest liter, which may move it by half of one.
-    expect flows.any(
-      real => 2 * (flow * night_length - real).abs() <= (2 * tolerance + 1) * night_length
-    )
+    median = flows.sorted()[(count - 1) / 2]
+    expect (flow * night_length - median).abs() <= tolerance * night_length
   }
 }

@@ -44,7 +44,8 @@
   slip number that a supplier uses twice.
 - The baseline is the lower median of the nights that lie wholly in the period. A night counts if
   each instrument was read at its ends, or on both sides of them at most an hour apart. It's
-  rounded to the nearest liter an hour, which its tolerance doesn't include.
+  rounded to the nearest liter an hour. Its tolerance covers that, and the errors of all the nights,
+  since they may change which night is the median.
 - All recycled zones share one blend: recycled water and fresh top-ups, in the proportion that was
   measured going in. With no top-up, it's all recycled. The blend is unknown if a top-up's meter
   failed, or if a plant's did and there was a top-up.

@@ -29,6 +29,10 @@ fn clock_text(clock: time.TimeOfDay) -> Text {
   "{clock.hour.zero_pad(2)}:{clock.minute.zero_pad(2)}"
 }
 
+fn Hours.minutes(self) -> Int {
+  (60 * (Int(@end.hour) - @start.hour) + @end.minute - @start.minute).floor_mod(24 * 60)
+}
+
 // Lists the nights that are wholly inside the period.
 fn Hours.nights_in(self, period: Period) -> List<Period> {
   date = period.start.date()
@@ -58,23 +62,41 @@ pub fn baselines(
   var samples = List.filled(area_of.size, List<Measured>())
   for night in hours.nights_in(period) {
     for area, water in taken_during(site, night, area_of) {
-      if water is some(known) { samples[area].push(per_hour(known, night)) }
+      if water is some(known) { samples[area].push(known) }
     }
   }
 
   samples.map(nights => {
-    median = try nights.sorted_by(night => night.liters).get((nights.size - 1) / 2)
-    Baseline { hourly: median, nights: nights.size }
+    Baseline { hourly: per_hour(try median_night(nights), hours.minutes()), nights: nights.size }
   })
 }
 
-fn per_hour(water: Measured, night: Period) -> Measured {
-  minutes = night.seconds() / 60
-  Measured {
-    liters: water.liters.mul_div(60, minutes, :half_even)
-      else panic("the input's total is limited"),
-    tolerance: (water.tolerance * 60).ceil_div(minutes),
+// Error may have changed the nights' order, so the tolerance covers the median with every night at
+// its lowest, and with every night at its highest.
+fn median_night(nights: [Measured]) -> Measured? {
+  liters = try median(nights.map(night => night.liters))
+  least = try median(nights.map(night => night.liters - night.tolerance))
+  most = try median(nights.map(night => night.liters + night.tolerance))
+  Measured { liters, tolerance: max(liters - least, most - liters) }
+}
+
+fn median(values: [Int]) -> Int? { values.sorted().get((values.size - 1) / 2) }
+
+fn per_hour(water: Measured, minutes: Int) -> Measured {
+  // Whatever the true amount was, its rate is within the tolerance of the rounded one.
+  claim if minutes > 0 {
+    every truth: Int {
+      if water.covers(truth) {
+        (result.liters - result.tolerance) * minutes
+          <= truth * 60
+          <= (result.liters + result.tolerance) * minutes
+      }
+    }
   }
+
+  liters = water.liters.mul_div(60, minutes, :half_even) else panic("the input's total is limited")
+  rounding = (liters * minutes - water.liters * 60).abs()
+  Measured { liters, tolerance: (water.tolerance * 60 + rounding).ceil_div(minutes) }
 }
 
 // Returns what each area took, or none for one that wasn't measured closely enough that night. A

@@ -14,7 +14,7 @@ Flush ring                    132,295  126,442           4,500        1,353     
 
 OVERNIGHT BASELINE, 02:00-04:00 (liters an hour)
 Zone or building              Flow  Tolerance  Nights
-North loop                     534         11       3
+North loop                     534         12       3
 South loop + Food court line   321          7       3
 Main sump                      -19        558       3
 Flush ring                     120        301       3

@@ -71,7 +71,8 @@ These are proved too, with no such assumption:
 - **Meters.** A meter is measured exactly when its log covers the period, and none of that time is
   distrusted for a failure, a falling dial or a replacement with no trusted final reading. Only the
   rise of one dial counts, and never the step to a reading marked `replaced`. If it was read at both
-  ends, its water is the sum of those rises, and its tolerance is its accuracy, rounded up.
+  ends, its water is the sum of those rises, and its tolerance is its accuracy, rounded up. A meter
+  with a `failed` row after the period's start, up to and including its end, is never measured.
 - **Tanks.** If a tank was read at both ends, its change is the difference, and its tolerance is
   twice its accuracy.
 - **Records.** Putting a log in order loses no reading or level. Every meter, tank and slip of the
@@ -84,10 +85,10 @@ These are proved too, with no such assumption:
 - **Ranking.** Every zone is listed once. It's flagged exactly when it's checked and its loss
   exceeds its tolerance. Flagged zones come first, in the order of their loss beyond the tolerance.
 - **Recycled water.** New supply, and the bill for it, is the water from wells and tankers, and none
-  from a treatment plant. A top-up is fresh wherever it comes from. A building never gets more
-  recycled water than came to it from a plant or a recycled zone, and a loss that involves a fresh
-  zone is all fresh. When a meter into the recycled zones has failed, none of their water is counted
-  as a building's fresh water.
+  from a treatment plant. A top-up is fresh wherever it comes from. A building's recycled water is
+  at least what came straight from a plant, and at most that and what came from recycled zones. When
+  a meter into those zones has failed, none of their water is counted as a building's fresh water.
+  A loss that involves a fresh zone is all fresh.
 - **Costs.** Each bill is its slips plus its metered water at the source's price, to within half a
   paisa for each meter. A building's water adds up to what was measured going into it, and its
   charge is that water at the two average prices, to within a paisa. With no water measured, it pays

@@ -28,6 +28,10 @@ pub type Verdict = flagged | surplus | unchecked | within_tolerance
 
 pub fn Balance.verdict(self) -> Verdict {
   claim (result == :flagged) == (not @has_gap and exceeds_tolerance(self))
+  claim (result == :unchecked) == @has_gap
+  claim if @tolerance >= 0 {
+    (result == :surplus) == (not @has_gap and @outflow + @storage_change - @inflow > @tolerance)
+  }
 
   if @has_gap { return :unchecked }
   if @unexplained() > @tolerance { return :flagged }

@@ -215,11 +215,19 @@ spec fn feeds_network(site: Campus, gap: Gap) -> Bool {
   is_kind(site, gap.to, :recycled_zone) and not is_kind(site, gap.from, :recycled_zone)
 }
 
-// No part is negative, and only what came from a plant or a recycled zone is recycled or unknown.
+// No part is negative. What came straight from a plant is recycled, and only what came from a plant
+// or a recycled zone is recycled or unknown.
 spec fn is_blend_into(water: Blend, place: Int, site: Campus, flows: [Flow]) -> Bool {
   water.fresh >= 0
     and water.unknown >= 0
     and water.recycled >= 0
+    and water.recycled >= flows.sum(flow => {
+      if flow.to == place and is_kind(site, flow.from, :treatment_plant) {
+        flow.water.liters
+      } else {
+        0
+      }
+    })
     and water.recycled + water.unknown <= flows.sum(flow => {
       if flow.to == place and may_be_recycled(site, flow) { flow.water.liters } else { 0 }
     })

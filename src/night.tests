@@ -54,6 +54,22 @@ test "a baseline's tolerance allows for another night being the true median" {
     == Measured { liters: 120, tolerance: 62 }
 }
 
+// A night's true water, and how far it's measured from that. Its tolerance has `slack` to spare.
+data Night { truth: i16, error: i16, slack: u8 }
+
+test "the median night's tolerance covers the true median" (nights: List<Night>) {
+  if nights.is_empty() { return }
+  measured = nights.map(night => Measured {
+    liters: Int(night.truth) + night.error,
+    tolerance: Int(night.error).abs() + night.slack,
+  })
+
+  found = median_night(measured) else panic("there's a night")
+  truth = nights.map(night => Int(night.truth)).sorted()[(nights.size - 1) / 2]
+  expect (found.liters - truth).abs() <= found.tolerance
+  expect measured.any(night => found.tolerance <= night.tolerance)
+}
+
 test "a baseline's tolerance covers its rounding" {
   var site = campus_of([:well, :zone])
   rows = [(2, 0), (4, 101)].map(((at, dial)) => meter.Row { time: hour(at), entry: :reading(dial) })

@@ -1,6 +1,25 @@
 # Notes
 
 ## Open questions about the spec
+- **Has a meter that doesn't move failed?** Not until someone records it, since an idle overflow
+  looks the same. So a stuck meter gets the sound zone before it flagged, with a warning only if it
+  stood still for the whole period. Taking it as failed would leave zones with idle pipes joined or
+  unchecked. It could be failed just when the zone after it shows a surplus.
+- **Can a dial rise too fast to be believed?** No rise is refused. So an unrecorded replacement with
+  a higher dial counts as use. So does the jump back after a logger has shown 0 twice or more, if
+  the period starts after the fall. A greatest flow for each pipe in meters.csv would catch both.
+- **Does a round that takes some minutes count as one moment?** No. With two daily rounds, and
+  meters read five minutes apart, a zone that loses 80% of its water is "within tolerance". Taking
+  the round as one moment would flag it, but might flag a sound zone for the water of those minutes.
+- **Is a meter's accuracy a share of its reading, or of the true flow?** Of its reading. If data
+  sheets mean the true flow, a 5% meter needs 5.27 in meters.csv, or a sound zone can just be
+  flagged.
+- **What's the price when a source's meter fails?** The average of the water that was measured. If
+  the example's well fails, fresh water goes from Rs 69.69 to the tankers' 125, and the buildings
+  are charged more than the whole bill. The report cautions, and could show no cost instead.
+- **What blend leaves the recycled zones?** The one that entered any of them in the period, even if
+  they aren't connected, or the water was already in their tanks. So on a day when the plant is off,
+  a small top-up makes all of it fresh. A better answer needs each tank's blend at the start.
 - **How are tolerances combined?** They're added up, as the worst case, since the spec asks what
   meter error *could* account for. Slips and tank gauges count as meters. A root sum of squares
   would flag smaller losses, and sometimes a sound zone.
@@ -42,6 +61,7 @@
 - A meter that doesn't move gets a warning, but still counts as working.
 - A repeated reading or level is ignored. Two different ones at one time are refused, and so is a
   slip number that a supplier uses twice.
+- A level above its tank's capacity is refused, even if it's within the gauge's accuracy of it.
 - The baseline is the lower median of the nights that lie wholly in the period. A night counts if
   each instrument was read at its ends, or on both sides of them at most an hour apart. It's
   rounded to the nearest liter an hour. Its tolerance covers that, and the errors of all the nights,
@@ -51,6 +71,6 @@
   failed, or if a plant's did and there was a top-up.
 - A loss is priced as fresh water unless all of its zones are recycled ones.
 - Water has no price if none of its sort was measured coming in, and a building that used any then
-  shows no cost. The part of the bill that isn't charged is negative if tanks were drawn down by
-  more than was lost.
+  shows no cost. The part of the bill that isn't charged can be negative if tanks were drawn down by
+  more than was lost, or if a source's meter failed.
 - A number of liters is at most 10^12, and all of them together at most 10^15, so that sums fit.

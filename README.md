@@ -22,7 +22,8 @@ file or no period, and 3 if the report couldn't be written.
 ## The files
 Copy [example/](example) and fill in your own. All six files and their columns are needed, even if
 a file has no rows. Times are local, as in `2026-12-01 06:30`, and a date alone is the midnight at
-which it starts. Amounts are whole liters.
+which it starts. Amounts are whole liters. An accuracy in percent is a share of what the meter or
+slip shows.
 
 | File | Columns | |
 |-|-|-|
@@ -40,7 +41,8 @@ which it starts. Amounts are whole liters.
   a `replaced` row. So give that row the time of the first reading that you doubt. A meter also
   fails if it runs backward, or its readings don't cover the period.
 - **Give a round of readings and levels one time** if you can. Anything that wasn't read at the
-  period's ends is estimated, which widens the tolerance and can hide a small leak.
+  period's ends is estimated, even if it was only a minute out. That can add all the water between
+  two readings, or a whole tank, to the tolerance, so with few rounds it hides even a large leak.
 - **To check a supplier's slips,** send them to a zone of their own, with the inlet meter as its
   outflow. Short loads then show as that zone's loss.
 
@@ -64,8 +66,9 @@ to print. They cover every campus and period for which the calculation finishes.
 **Nobody digs up a sound pipe.** If every meter, slip and tank gauge is as accurate as it's said to
 be, and no water runs backward through a meter, a checked zone's real loss is within its tolerance
 of the loss that's found. So a flagged zone has really lost at least its "Lost at least", and a
-sound one is never flagged. That holds however unevenly water ran between readings. A stuck meter
-or an unrecorded replacement isn't accurate, so it's outside this proof.
+sound one is never flagged. That holds however unevenly water ran between readings. A meter that's
+stuck, a logger that repeats a false number and an unrecorded replacement aren't accurate, so
+they're outside this proof, and can get a sound zone flagged until they're recorded.
 
 These are proved too, with no such assumption:
 - **Meters.** A meter is measured exactly when its log covers the period, and none of that time is

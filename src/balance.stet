@@ -214,6 +214,7 @@ pub fn ranked_areas(site: Campus, readings: Survey, area_of: [PlaceId]) -> List<
       if is_zone_at(site, done) { members.has(area_of[done]) }
     }
 
+    // Each place adds itself to its own area's zones, and to no other's.
     prove every area: Int {
       zones_of(site, area_of, area, place + 1)
         == zones_of(site, area_of, area, place)

@@ -1,5 +1,6 @@
 // These tests run the real main on a simulated machine.
 import server/scenarios { CommandResult, read_file, run_command, write_file }
+import ./helpers { section }
 
 const example = embed "../example/"
 const example_report: Str = embed "../test/example.out"
@@ -74,6 +75,19 @@ test "water that has no price isn't charged for" with scenarios {
       .map(line => line.words().list().join(" "))
     expect lines.has("Recycled water 0.00 none measured")
     expect lines.any(line => line.starts_with("Tower A") and line.ends_with("% -"))
+  })
+}
+
+test "a failed well meter doesn't put all fresh water at the tankers' price" with scenarios {
+  with_example(() => {
+    change_file("readings.csv", "event\n", "event\nwell,2026-12-03 01:00,,failed\n")
+    text = run_command("campus").stdout
+    expect section(text, "COST")[..4] == [
+      "Fresh water 18,000.00 price unknown",
+      "Recycled water 2,644.55 22.00 per kL",
+      "Total 20,644.55",
+      "charged to buildings 0.00",
+    ]
   })
 }
 

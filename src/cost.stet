@@ -1,7 +1,7 @@
 // Prices water at what it cost the campus on average, with fresh and recycled water kept apart.
 import ./campus { Campus, Kind }
 import ./local_time { Period }
-import ./survey { Flow, Survey }
+import ./survey { Flow, Gap, Survey }
 import ./units { Rupees }
 import ./usage { Blend, Building }
 
@@ -41,13 +41,17 @@ spec fn are_bills_for(bills: Bills, site: Campus, flows: [Flow]) -> Bool {
 // source's price, to within half a paisa for each meter.
 spec fn is_bill_for(bill: Bill, site: Campus, flows: [Flow], kinds: [Kind]) -> Bool {
   liters = flows.sum(flow => if is_from(kinds, site, flow) { flow.water.liters } else { 0 })
-  exact = flows.sum(flow => if is_from(kinds, site, flow) { exact_cost(site, flow) } else { 0 })
+  exact = exact_total(site, flows, kinds)
   meters = flows.count(flow => is_from(kinds, site, flow) and flow.slip_cost is none)
   bill.liters == liters and -500 * meters <= 1000 * bill.rupees.units - exact <= 500 * meters
 }
 
 spec fn is_from(kinds: [Kind], site: Campus, flow: Flow) -> Bool {
   flow.from < site.places.size and kinds.has(site.places[flow.from].kind)
+}
+
+spec fn exact_total(site: Campus, flows: [Flow], kinds: [Kind]) -> Int {
+  flows.sum(flow => if is_from(kinds, site, flow) { exact_cost(site, flow) } else { 0 })
 }
 
 // This is in thousandths of a paisa.
@@ -97,6 +101,28 @@ spec fn Bills.is_price_of(self, water: Blend, charge: Rupees) -> Bool {
   exact =
     water.fresh * @fresh.rupees.units * recycled + water.recycled * @recycled.rupees.units * fresh
   -fresh * recycled <= charge.units * fresh * recycled - exact <= fresh * recycled
+}
+
+// If water is charged for though a meter of its sort failed, then what was measured cost just that
+// meter's price on average. So the average is the same however much water the meter missed.
+pub proof fn missing_water_never_changes_a_price(
+  site: Campus,
+  readings: Survey,
+  bills: Bills,
+  gap: Gap,
+  water: Blend,
+) {
+  require Bills.new(site, readings.flows) returns found and found == bills
+  require readings.gaps.has(gap), bills.cost_of(water) returns some(_)
+  claim if water.fresh != 0 and usage.is_kind(site, gap.from, :well) {
+    exact_total(site, readings.flows, [:well, :tanker])
+      == site.places[gap.from].price.units * bills.fresh.liters
+  }
+
+  claim if water.recycled != 0 and usage.is_kind(site, gap.from, :treatment_plant) {
+    exact_total(site, readings.flows, [:treatment_plant])
+      == site.places[gap.from].price.units * bills.recycled.liters
+  }
 }
 
 // A building never pays for another's water or for a leak. It pays nothing if no water was measured

@@ -110,8 +110,17 @@ fn World.paid(self, sources: [Kind]) -> Int {
   @transfers().filter(each => @is_a(each.from, sources)).sum(each => each.paise)
 }
 
+// Water has a price if all of its meters work, or if it had no slip and they all have one price.
+fn World.is_price_known(self, sources: [Kind]) -> Bool {
+  pipes = @pipes.filter(pipe => @is_a(pipe.from, sources))
+  has_slip = @loads.any(load => @is_a(load.from, sources) and load.is_in(@period))
+  prices = Set.of(pipes.map(pipe => @places[pipe.from].paise_per_kl))
+  pipes.all(pipe => pipe.works(@period)) or (not has_slip and prices.size == 1)
+}
+
 fn World.worth(self, liters: Int, sources: [Kind]) -> Int? {
   if liters == 0 { return 0 }
+  if not @is_price_known(sources) { return none }
   if @supplied(sources) == 0 { none } else { part_of(@paid(sources), liters, @supplied(sources)) }
 }
 
@@ -210,7 +219,8 @@ test "each building's use, reuse share and cost are the true ones" (seed: u64) {
 }
 
 fn World.bill(self, sources: [Kind]) -> Text {
-  price = @worth(1000, sources).map(paise => "{money(paise)} per kL") else "none measured"
+  if @supplied(sources) == 0 { return "{money(@paid(sources))} none measured" }
+  price = @worth(1000, sources).map(paise => "{money(paise)} per kL") else "price unknown"
   "{money(@paid(sources))} {price}"
 }
 

@@ -57,9 +57,11 @@ pub fn World.new(edit rng: Rng, is_exact: Bool) -> World {
     world.add_place(edit rng, if rng.chance(0.5) { :zone } else { :recycled_zone })
   }
 
-  for kind in [Kind.well, :well, :treatment_plant, :tanker, :building, :building, :drain] {
-    world.add_place(edit rng, kind)
+  for kind in [Kind.well, :treatment_plant, :building] {
+    for _ in 0..2 { world.add_place(edit rng, kind) }
   }
+
+  for kind in [Kind.tanker, :drain] { world.add_place(edit rng, kind) }
 
   for _ in 0..rng.between(1, 16) {
     from = world.pick(edit rng, kind => kind is :zone | :recycled_zone | :well | :treatment_plant)
@@ -76,9 +78,10 @@ pub fn rupees(paise: Int) -> Text {
   "{if paise < 0 { "-" } else { "" }}{paise.abs() / 100}.{(paise.abs() % 100).zero_pad(2)}"
 }
 
+// Sources often have the same price, which is when a failed meter leaves the average known.
 fn World.add_place(edit self, edit rng: Rng, kind: Kind) {
   has_price = kind is :well | :treatment_plant
-  paise_per_kl = if has_price { rng.below(3000) } else { 0 }
+  paise_per_kl = if not has_price { 0 } else if rng.chance(0.5) { 1400 } else { rng.below(3000) }
   price = if has_price { rupees(paise_per_kl) } else { "" }
   @files.places.add("p{@places.size},{kind.name},{price},{if @is_exact { 0 } else { 5 }}\n")
   @places.push(Spot { kind, paise_per_kl })

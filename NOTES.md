@@ -14,9 +14,6 @@
 - **Is a meter's accuracy a share of its reading, or of the true flow?** Of its reading. If data
   sheets mean the true flow, a 5% meter needs 5.27 in meters.csv, or a sound zone can just be
   flagged.
-- **What's the price when a source's meter fails?** The average of the water that was measured. If
-  the example's well fails, fresh water goes from Rs 69.69 to the tankers' 125, and the buildings
-  are charged more than the whole bill. The report cautions, and could show no cost instead.
 - **What blend leaves the recycled zones?** The one that entered any of them in the period, even if
   they aren't connected, or the water was already in their tanks. So on a day when the plant is off,
   a small top-up makes all of it fresh. A better answer needs each tank's blend at the start.
@@ -41,6 +38,8 @@
 5. Zones are balanced as one when the meter between them fails, and no loss is blamed on a failed
    meter's water.
 6. A building is charged only for water that was measured going into it.
+7. No water is charged at an average price that a failed meter's missing water could change,
+   rounding aside.
 
 ## Other rules that a user would notice
 - A reading is taken to come before a delivery at the same time, so a slip at the period's start is
@@ -70,7 +69,8 @@
   measured going in. With no top-up, it's all recycled. The blend is unknown if a top-up's meter
   failed, or if a plant's did and there was a top-up.
 - A loss is priced as fresh water unless all of its zones are recycled ones.
-- Water has no price if none of its sort was measured coming in, and a building that used any then
-  shows no cost. The part of the bill that isn't charged can be negative if tanks were drawn down by
-  more than was lost, or if a source's meter failed.
+- Water has no price if none of its sort was measured coming in, and a building or a loss with any
+  of it then shows no cost. Its line says `none measured`, even if a meter failed too.
+- The part of the bill that isn't charged can be negative if tanks were drawn down by more than was
+  lost, or if a source's meter failed and its water kept its price.
 - A number of liters is at most 10^12, and all of them together at most 10^15, so that sums fit.

@@ -58,6 +58,9 @@ slip shows.
   If a failed meter hides how much of the recycled zones' water was a top-up, whatever depends on
   that is shown as `-`.
 - **Cost** is metered use at the period's average price, for fresh and recycled water separately.
+  If a meter from a well or a plant failed, its sort of water says `price unknown`, and each building
+  or loss with any of it shows `-`. It keeps its price only if that sort had no slip in the period,
+  and all of its meters, working or failed, come from sources of one price.
 
 ## What's proved, and what's tested
 The proofs start from the campus as it was loaded, and stop at the figures that the report is given
@@ -96,6 +99,9 @@ These are proved too, with no such assumption:
   paisa for each meter. A building's water adds up to what was measured going into it, and its
   charge is that water at the two average prices, to within a paisa. With no water measured, it pays
   nothing. It has no charge exactly when some of its water has no price or is of an unknown sort.
+- **Prices.** A sort of water has a price exactly when some was measured coming in, and either none
+  of its sources' meters failed, or it had no slip and those meters all have one price. So a failed
+  meter's water could never change a price that's charged, rounding aside.
 
 **Checked on every run,** as the campus is loaded: the slips are in order of time, water takes only
 the routes that are allowed, and each tank is in a zone. The proofs rely on that.

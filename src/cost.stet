@@ -1,5 +1,5 @@
 // Prices water at what it cost the campus on average, with fresh and recycled water kept apart.
-import ./campus { Campus, Kind }
+import ./campus { Campus, Kind, PlaceId }
 import ./local_time { Period }
 import ./survey { Flow, Gap, Survey }
 import ./units { Rupees }
@@ -9,13 +9,22 @@ import ./usage { Blend, Building }
 pub data TooCostly {}
 
 // What one sort of water cost in the period.
-pub data Bill { liters: Int = 0, rupees: Rupees = 0 }
+pub data Bill {
+  liters: Int = 0,
+  rupees: Rupees = 0,
+  is_price_hidden: Bool = false,  // A failed meter's water could change the average.
+}
 
 pub data Bills { fresh: Bill = Bill {}, recycled: Bill = Bill {} }
 
-pub fn Bills.new(site: Campus, flows: [Flow]) -> Bills {
-  claim if succeeds { are_bills_for(result, site, flows) }
+pub fn Bills.new(site: Campus, readings: Survey) -> Bills {
+  claim if succeeds { are_bills_for(result, site, readings.flows) }
+  claim if succeeds {
+    result.fresh.is_price_hidden != is_price_known(site, readings, [:well, :tanker])
+      and result.recycled.is_price_hidden != is_price_known(site, readings, [:treatment_plant])
+  }
 
+  flows = readings.flows
   var bills = Bills {}
   for at, flow in flows {
     invariant are_bills_for(bills, site, flows[..at])
@@ -28,7 +37,47 @@ pub fn Bills.new(site: Campus, flows: [Flow]) -> Bills {
     bill.rupees = add(bill.rupees, rupees)
   }
 
+  bills.fresh.is_price_hidden = is_price_hidden(site, readings, is_recycled: false)
+  bills.recycled.is_price_hidden = is_price_hidden(site, readings, is_recycled: true)
   bills
+}
+
+// A failed meter leaves the average alone only if all of its sort of water has that meter's price.
+fn is_price_hidden(site: Campus, readings: Survey, is_recycled: Bool) -> Bool {
+  failed = readings.gaps.first_where(gap => supplies(site, gap.from, is_recycled)) else return false
+  price = site.places[failed.from].price
+  readings.gaps.any(gap => {
+    supplies(site, gap.from, is_recycled) and site.places[gap.from].price != price
+  })
+    or readings.flows.any(flow => {
+      supplies(site, flow.from, is_recycled)
+        and (flow.slip_cost is not none or site.places[flow.from].price != price)
+    })
+}
+
+fn supplies(site: Campus, place: PlaceId, is_recycled: Bool) -> Bool {
+  site.kind(place).role == :source and site.kind(place).is_recycled == is_recycled
+}
+
+// No meter from these kinds of source failed. Or else they sent no slip, and all of their meters,
+// working or failed, come from sources of one price.
+spec fn is_price_known(site: Campus, readings: Survey, kinds: [Kind]) -> Bool {
+  every gap in readings.gaps {
+    if is_from(kinds, site, gap.from) {
+      price = site.places[gap.from].price
+      (every other in readings.gaps {
+        if is_from(kinds, site, other.from) { site.places[other.from].price == price }
+      }) and is_all_metered_at(price, site, readings.flows, kinds)
+    }
+  }
+}
+
+spec fn is_all_metered_at(price: Rupees, site: Campus, flows: [Flow], kinds: [Kind]) -> Bool {
+  every flow in flows {
+    if is_from(kinds, site, flow.from) {
+      flow.slip_cost is none and site.places[flow.from].price == price
+    }
+  }
 }
 
 // Recycled water is never on the bill for new supply.
@@ -40,18 +89,22 @@ spec fn are_bills_for(bills: Bills, site: Campus, flows: [Flow]) -> Bool {
 // The bill has all the water from these kinds of source, at what its slips say or else at its
 // source's price, to within half a paisa for each meter.
 spec fn is_bill_for(bill: Bill, site: Campus, flows: [Flow], kinds: [Kind]) -> Bool {
-  liters = flows.sum(flow => if is_from(kinds, site, flow) { flow.water.liters } else { 0 })
+  liters = liters_from(site, flows, kinds)
   exact = exact_total(site, flows, kinds)
-  meters = flows.count(flow => is_from(kinds, site, flow) and flow.slip_cost is none)
+  meters = flows.count(flow => is_from(kinds, site, flow.from) and flow.slip_cost is none)
   bill.liters == liters and -500 * meters <= 1000 * bill.rupees.units - exact <= 500 * meters
 }
 
-spec fn is_from(kinds: [Kind], site: Campus, flow: Flow) -> Bool {
-  flow.from < site.places.size and kinds.has(site.places[flow.from].kind)
+spec fn is_from(kinds: [Kind], site: Campus, place: PlaceId) -> Bool {
+  place < site.places.size and kinds.has(site.places[place].kind)
+}
+
+spec fn liters_from(site: Campus, flows: [Flow], kinds: [Kind]) -> Int {
+  flows.sum(flow => if is_from(kinds, site, flow.from) { flow.water.liters } else { 0 })
 }
 
 spec fn exact_total(site: Campus, flows: [Flow], kinds: [Kind]) -> Int {
-  flows.sum(flow => if is_from(kinds, site, flow) { exact_cost(site, flow) } else { 0 })
+  flows.sum(flow => if is_from(kinds, site, flow.from) { exact_cost(site, flow) } else { 0 })
 }
 
 // This is in thousandths of a paisa.
@@ -66,9 +119,10 @@ spec fn exact_cost(site: Campus, flow: Flow) -> Int {
 
 pub fn Bills.total(self) -> Rupees { add(@fresh.rupees, @recycled.rupees) }
 
-// Returns none if there's no price, because none of this sort of water came in.
+// Returns none if there's no price, because none of this sort of water was measured coming in, or
+// because a failed meter hides it.
 pub fn Bill.cost_of(self, liters: Int) -> Rupees? {
-  claim if succeeds { (result is none) == (liters != 0 and @liters <= 0) }
+  claim if succeeds { (result is none) == (liters != 0 and not @has_price()) }
 
   // It's the average price, to within half a paisa.
   claim if succeeds and result is some(charge) and @liters > 0 {
@@ -76,16 +130,18 @@ pub fn Bill.cost_of(self, liters: Int) -> Rupees? {
   }
 
   if liters == 0 { return 0 }
-  if @liters <= 0 { return none }
+  if @liters <= 0 or @is_price_hidden { return none }
   share(@rupees, liters, @liters)
 }
+
+spec fn Bill.has_price(self) -> Bool { @liters > 0 and not @is_price_hidden }
 
 pub fn Bills.cost_of(self, water: Blend) -> Rupees? {
   claim if succeeds {
     (result is none)
       == (water.unknown != 0
-        or (water.fresh != 0 and @fresh.liters <= 0)
-        or (water.recycled != 0 and @recycled.liters <= 0))
+        or (water.fresh != 0 and not @fresh.has_price())
+        or (water.recycled != 0 and not @recycled.has_price()))
   }
 
   claim if succeeds and result is some(charge) { @is_price_of(water, charge) }
@@ -112,7 +168,7 @@ pub proof fn missing_water_never_changes_a_price(
   gap: Gap,
   water: Blend,
 ) {
-  require Bills.new(site, readings.flows) returns found and found == bills
+  require Bills.new(site, readings) returns found and found == bills
   require readings.gaps.has(gap), bills.cost_of(water) returns some(_)
   claim if water.fresh != 0 and usage.is_kind(site, gap.from, :well) {
     exact_total(site, readings.flows, [:well, :tanker])
@@ -122,6 +178,22 @@ pub proof fn missing_water_never_changes_a_price(
   claim if water.recycled != 0 and usage.is_kind(site, gap.from, :treatment_plant) {
     exact_total(site, readings.flows, [:treatment_plant])
       == site.places[gap.from].price.units * bills.recycled.liters
+  }
+
+  if gap.from < site.places.size {
+    price = site.places[gap.from].price
+    one_price_adds_up(price, site, readings.flows, [:well, :tanker])
+    one_price_adds_up(price, site, readings.flows, [:treatment_plant])
+  }
+}
+
+proof fn one_price_adds_up(price: Rupees, site: Campus, flows: [Flow], kinds: [Kind]) {
+  claim if is_all_metered_at(price, site, flows, kinds) {
+    exact_total(site, flows, kinds) == price.units * liters_from(site, flows, kinds)
+  }
+
+  if flows.size > 0 {
+    one_price_adds_up(price, site, flows[..flows.size - 1], kinds)
   }
 }
 

@@ -1,7 +1,7 @@
 import ./helpers { add_delivery, add_meter, campus_of, hours }
 import ./survey { Survey }
 
-fn bills_of(site: Campus) -> Bills { Bills.new(site, Survey.new(site, hours(0, 24)).flows) }
+fn bills_of(site: Campus) -> Bills { Bills.new(site, Survey.new(site, hours(0, 24))) }
 
 const bills = Bills {
   fresh: Bill { liters: 10_000, rupees: 650 },

@@ -15,7 +15,7 @@ pub fn write(site: Campus, period: Period, hours: night.Hours) -> Text {
   area_of = balance.join_zones(site, readings.gaps)
   areas = balance.ranked_areas(site, readings, area_of)
   buildings = usage.buildings(site, readings)
-  bills = Bills.new(site, readings.flows)
+  bills = Bills.new(site, readings)
   intake = usage.recycled_network_intake(site, readings)
   baselines = night.baselines(site, period, hours, area_of)
   sections: List<Text> = [
@@ -185,7 +185,8 @@ fn cost_section(buildings: [Building], bills: Bills) -> Text {
 }
 
 fn price_text(bill: cost.Bill) -> Text {
-  bill.cost_of(1000).map(price => "{rupees_text(price)} per kL") else "none measured"
+  if bill.liters == 0 { return "none measured" }
+  bill.cost_of(1000).map(price => "{rupees_text(price)} per kL") else "price unknown"
 }
 
 fn rupees_text(amount: Rupees?) -> Text {

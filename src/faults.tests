@@ -7,26 +7,38 @@ import ./report
 import ./rounds
 
 // Each list has one file's rows.
-fn report_on(places: [Text], meters: [Text], readings: [Text], slips: [Text] = []) -> Text {
+fn report_on(
+  places: [Text],
+  meters: [Text],
+  readings: [Text],
+  slips: [Text] = [],
+  has_limits: Bool = false,
+  from: LocalTime? = none,
+  to: LocalTime? = none,
+) -> Text {
+  limit_column = if has_limits { ",max_liters_per_hour" } else { "" }
   site = input.load(Files {
     places: "place,kind,rupees_per_kl,slip_accuracy_percent\n" + places.join("\n"),
-    meters: "meter,from,to,accuracy_percent\n" + meters.join("\n"),
+    meters: "meter,from,to,accuracy_percent{limit_column}\n" + meters.join("\n"),
     readings: "meter,time,liters,event\n" + readings.join("\n"),
     tanks: "tank,zone,capacity_liters,accuracy_liters\n",
     levels: "tank,time,liters\n",
     deliveries: "slip,time,from,to,liters,rupees\n" + slips.join("\n"),
   })
 
-  period = rounds.choose_period(site, none, none) else panic("there are two rounds")
+  period = rounds.choose_period(site, from, to) else panic("there are two rounds")
   report.write(site, period, night.usual_hours)
 }
 
 const first_round = LocalTime.read("2026-12-01 08:00") else panic("that's a time")
 
+fn daily(name: Str, dials: [Int?]) -> Text { log(name, 24h, dials) }
+
 // Writes a meter's rows from the first round on. A dial that's none is a `failed` row.
-fn daily(name: Str, dials: [Int?]) -> Text {
+fn log(name: Str, interval: Duration, dials: [Int?]) -> Text {
   rows = List.filled_by(dials.size, at => {
-    "{name},{first_round.plus(24h * at)}," + (dials[at].map(liters => "{liters},") else ",failed")
+    "{name},{first_round.plus(interval * at)},"
+      + (dials[at].map(liters => "{liters},") else ",failed")
   })
 
   rows.join("\n")
@@ -123,5 +135,54 @@ test "a well of another price hides the average, even if its meter was never rea
     "charged to buildings 110.00",
     "lost, drained, stored or unmetered 420.00",
     unpriced,
+  ]
+}
+
+test "a dial may rise by exactly its limit, and not by a liter more" {
+  text = report_on(
+    ["Borewell,well,14.00,", "North,zone,,", "A,building,,", "B,building,,"],
+    ["well,Borewell,North,2,1000", "a,North,A,2,1000", "b,North,B,2,"],
+    [
+      daily("well", [0, 24_000, 48_000]),
+      daily("a", [10_000, 22_000, 46_001]),
+      daily("b", [0, 12_000, 24_000]),
+    ],
+    has_limits: true,
+  )
+  expect section(text, "ZONES")[1..] == ["North 48,000 24,000 0 24,000 1,440 unchecked"]
+  expect section(text, "BUILDINGS")[1..]
+    == ["A (incomplete) 0 0 0 - 0.00", "B 24,000 24,000 0 0.0% 336.00"]
+  expect section(text, "WARNINGS")
+    == ["Meter a rose too fast at 2026-12-03 08:00. The water from North to A isn't counted."]
+}
+
+test "a logger's jump back from zero isn't water, and nor is the step before a jump" {
+  steady: List<Int?> = [0, 1000, 2000, 3000, 4000, 5000]
+  text = report_on(
+    ["Borewell,well,14.00,", "Sump,zone,,\nNorth,zone,,\nSouth,zone,,\nA,building,,\nB,building,,"],
+    [
+      "well,Borewell,Sump,2,5000",
+      "north,Sump,North,2,5000",
+      "south,Sump,South,2,5000",
+      "a,North,A,2,5000",
+      "b,South,B,2,5000",
+    ],
+    [
+      log("well", 1h, [0, 2000, 4000, 6000, 8000, 10_000]),
+      log("north", 1h, [5_000_000, 0, 0, 5_003_000, 5_004_000, 5_005_000]),
+      log("south", 1h, [0, 1000, 2000, 3000, 4000, 50_000]),
+      log("a", 1h, steady),
+      log("b", 1h, steady),
+    ],
+    has_limits: true,
+    from: first_round.plus(2h),
+    to: first_round.plus(4h),
+  )
+  expect section(text, "LOSSES") == ["None found."]
+  expect section(text, "ZONES")[1..]
+    == ["Sump + North + South 4,000 4,000 0 0 160 within tolerance"]
+  expect section(text, "WARNINGS") == [
+    "Meter north rose too fast at 2026-12-01 11:00. Sump and North are balanced as one.",
+    "Meter south rose too fast at 2026-12-01 13:00. Sump and South are balanced as one.",
   ]
 }

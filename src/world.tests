@@ -6,6 +6,7 @@ import ./helpers { hour }
 import ./input { Files }
 
 const hour_count = 84
+const greatest_flow = 900  // No dial rises more in an hour, unless it jumps.
 
 // The hours from `start` up to `end`.
 pub data Stretch { start: Int, end: Int }
@@ -42,7 +43,7 @@ pub fn World.new(edit rng: Rng, is_exact: Bool) -> World {
   var world = World {
     files: Files {
       places: "place,kind,rupees_per_kl,slip_accuracy_percent\n",
-      meters: "meter,from,to,accuracy_percent\n",
+      meters: "meter,from,to,accuracy_percent,max_liters_per_hour\n",
       readings: "meter,time,liters,event\n",
       tanks: "tank,zone,capacity_liters,accuracy_liters\n",
       levels: "tank,time,liters\n",
@@ -105,36 +106,52 @@ fn World.is_read(self, edit rng: Rng, at: Int, is_logged: Bool) -> Bool {
   is_logged or rng.chance(0.4) or (@is_exact and (at == @period.start or at == @period.end))
 }
 
+// The latest reading of a meter that hasn't broken. `previous` is the hour of that dial's reading
+// before it, or its own if there's none.
+data Seen { at: Int, dial: Int, previous: Int, has_jumped: Bool = false }
+
 // A meter that's wrong is as wrong as it's allowed to be. A faulty one may fail, miss its first or
 // last reading, or be replaced without a final reading that can be trusted. Once it breaks, it
 // misses some of the water, and it's recorded as failed by the next time that it's looked at.
+// If it has a limit, its dial may jump by more than that, which spoils the steps on each side too.
 fn World.add_pipe(edit self, edit rng: Rng, from: Int, to: Int) {
   name = "m{@pipes.size}"
   percent = if @is_exact { 0 } else { rng.below(6) }
   bias = percent * rng.between(-1, 1)
-  (is_logged, is_faulty) = (rng.chance(0.7), rng.chance(0.25))
-  @files.meters.add("{name},p{from},p{to},{percent}\n")
+  (is_logged, is_faulty, has_limit) = (rng.chance(0.7), rng.chance(0.25), rng.chance(0.5))
+  limit = if has_limit { "{greatest_flow}" } else { "" }
+  @files.meters.add("{name},p{from},p{to},{percent},{limit}\n")
 
   var pipe = Pipe { from, to, is_trusted: List.filled(hour_count, false) }
-  var dial = rng.below(100_000), last_good: (Int, Int)? = none
+  var dial = rng.below(100_000), last_good: Seen? = none
   var is_dead = is_faulty and rng.chance(0.02)
   var is_unreported = is_dead
   for at in 0..=hour_count {
     is_replaced = rng.chance(0.05)
-    new_dial = if is_faulty and rng.chance(0.2) { dial } else { rng.below(100_000) }
     is_read = if is_replaced {
       not (is_faulty and rng.chance(0.2))
     } else {
       @is_read(edit rng, at, is_logged) or (not is_faulty and (at == 0 or at == hour_count))
     }
 
+    has_jumped = is_read and is_faulty and has_limit and rng.chance(0.05)
+    if has_jumped and last_good is some(last) {
+      excess = if rng.chance(0.5) { 1 } else { rng.between(1, 5_000_000) }
+      dial = last.dial + greatest_flow * (at - last.at) + excess
+      for done in last.previous..last.at { pipe.is_trusted[done] = false }
+    }
+
+    new_dial = if is_faulty and rng.chance(0.2) { dial } else { rng.below(100_000) }
     if is_read {
       @files.readings.add("{name},{hour(at)},{dial},\n")
-      if last_good is some((since, shown)) and not (is_replaced and shown < dial == new_dial) {
-        for done in since..at { pipe.is_trusted[done] = true }
+      if last_good is some(last) {
+        is_copy = is_replaced and last.dial < dial == new_dial
+        is_trusted = not (is_copy or has_jumped or last.has_jumped)
+        for done in last.at..at { pipe.is_trusted[done] = is_trusted }
+        last_good = Seen { at, dial, previous: last.at, has_jumped }
+      } else if not is_dead {
+        last_good = Seen { at, dial, previous: at }
       }
-
-      if not is_dead { last_good = (at, dial) }
     }
 
     if is_dead and ((is_unreported and (is_read or is_replaced)) or rng.chance(0.1)) {
@@ -144,12 +161,12 @@ fn World.add_pipe(edit self, edit rng: Rng, from: Int, to: Int) {
 
     if is_replaced {
       @files.readings.add("{name},{hour(at)},{new_dial},replaced\n")
-      (dial, is_dead, last_good) = (new_dial, false, (at, new_dial))
+      (dial, is_dead, last_good) = (new_dial, false, Seen { at, dial: new_dial, previous: at })
     }
 
     if is_read or is_replaced { pipe.read_at.add(at) }
     if is_faulty and rng.chance(0.02) { (is_dead, is_unreported, last_good) = (true, true, none) }
-    shown = if @is_exact { rng.below(1000) } else { 100 * rng.below(10) }
+    shown = if @is_exact { min(rng.below(1000), greatest_flow) } else { 100 * rng.below(10) }
     dial += if is_dead { rng.between(0, shown) } else { shown }
     pipe.passed.push(shown + shown * bias / 100)
   }

@@ -5,9 +5,6 @@
   looks the same. So a stuck meter gets the sound zone before it flagged, with a warning only if it
   stood still for the whole period. Taking it as failed would leave zones with idle pipes joined or
   unchecked. It could be failed just when the zone after it shows a surplus.
-- **Can a dial rise too fast to be believed?** No rise is refused. So an unrecorded replacement with
-  a higher dial counts as use. So does the jump back after a logger has shown 0 twice or more, if
-  the period starts after the fall. A greatest flow for each pipe in meters.csv would catch both.
 - **Does a round that takes some minutes count as one moment?** No. With two daily rounds, and
   meters read five minutes apart, a zone that loses 80% of its water is "within tolerance". Taking
   the round as one moment would flag it, but might flag a sound zone for the water of those minutes.
@@ -40,6 +37,7 @@
 6. A building is charged only for water that was measured going into it.
 7. No water is charged at an average price that a failed meter's missing water could change,
    rounding aside.
+8. No liter from a rise faster than its meter's limit is counted, charged or blamed on a zone.
 
 ## Other rules that a user would notice
 - A reading is taken to come before a delivery at the same time, so a slip at the period's start is
@@ -54,7 +52,10 @@
 - A meter that fails for any part of the period has failed for all of it.
 - A meter's rows at one time are taken in the order reading, `failed`, `replaced`. So the first two
   are about the old meter, and that reading is a failed meter's, which isn't trusted.
-- When a dial falls without a replacement, neither reading is trusted, even on its other side.
+- When a dial falls without a replacement, or rises faster than its limit, neither reading is
+  trusted, even on its other side. The warning gives the later reading's time.
+- A rise of exactly the limit is allowed, with nothing rounded or added for accuracy. The step to a
+  `replaced` row is no rise, and a limit doesn't narrow any estimate.
 - A final reading that equals the new meter's first isn't trusted if the dial rose to it, since it
   may be the new meter's reading listed twice.
 - A meter that doesn't move gets a warning, but still counts as working.

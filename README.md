@@ -20,26 +20,28 @@ The exit code is 0 for a report, 1 for a mistake in the data, 2 for a wrong opti
 file or no period, and 3 if the report couldn't be written.
 
 ## The files
-Copy [example/](example) and fill in your own. All six files and their columns are needed, even if
-a file has no rows. Times are local, as in `2026-12-01 06:30`, and a date alone is the midnight at
-which it starts. Amounts are whole liters. An accuracy in percent is a share of what the meter or
-slip shows.
+Copy [example/](example) and fill in your own. All six files are needed, even if a file has no
+rows, and so is every column but `max_liters_per_hour`. Times are local, as in `2026-12-01 06:30`,
+and a date alone is the midnight at which it starts. Amounts are whole liters. An accuracy in
+percent is a share of what the meter or slip shows.
 
 | File | Columns | |
 |-|-|-|
 | places.csv | place, kind, rupees_per_kl, slip_accuracy_percent | `kind` is `well`, `tanker` (a supplier), `treatment_plant`, `zone`, `recycled_zone`, `building` or `drain`. Wells and plants have a price, and any source that sends slips has their accuracy. |
-| meters.csv | meter, from, to, accuracy_percent | One row for each pipe. List a pipe that has no meter too, and give it no readings. |
+| meters.csv | meter, from, to, accuracy_percent, max_liters_per_hour | One row for each pipe. List a pipe that has no meter too, and give it no readings. The limit is blank for none, or a whole number from 1 to 10^12. |
 | readings.csv | meter, time, liters, event | `liters` is what the dial shows. `event` is blank, `replaced` or `failed`. |
 | tanks.csv | tank, zone, capacity_liters, accuracy_liters | |
 | levels.csv | tank, time, liters | |
 | deliveries.csv | slip, time, from, to, liters, rupees | |
 
 - **A replacement** is two rows with the same time: the old meter's final reading, and the new
-  one's first, marked `replaced`. Record a dial that rolls over in the same way. If you record
-  nothing and the new dial starts higher, the program can't tell the jump from use.
+  one's first, marked `replaced`. Record a dial that rolls over in the same way.
+- **Give each meter a limit,** the most that its dial could rise in an hour. That catches a logger's
+  jump back from zero, and an unrecorded replacement with a higher dial. A jump within the limit, or
+  with none given, still counts as use, and the longer between readings, the larger it can be.
 - **A failed meter** is distrusted from the last reading that's earlier than its `failed` row, until
   a `replaced` row. So give that row the time of the first reading that you doubt. A meter also
-  fails if it runs backward, or its readings don't cover the period.
+  fails if it runs backward or rises faster than its limit, or its readings don't cover the period.
 - **Give a round of readings and levels one time** if you can. Anything that wasn't read at the
   period's ends is estimated, even if it was only a minute out. That can add all the water between
   two readings, or a whole tank, to the tolerance, so with few rounds it hides even a large leak.
@@ -75,10 +77,12 @@ they're outside this proof, and can get a sound zone flagged until they're recor
 
 These are proved too, with no such assumption:
 - **Meters.** A meter is measured exactly when its log covers the period, and none of that time is
-  distrusted for a failure, a falling dial or a replacement with no trusted final reading. Only the
-  rise of one dial counts, and never the step to a reading marked `replaced`. If it was read at both
-  ends, its water is the sum of those rises, and its tolerance is its accuracy, rounded up. A meter
-  with a `failed` row after the period's start, up to and including its end, is never measured.
+  distrusted for a failure, a dial that falls or rises faster than its limit, or a replacement with
+  no trusted final reading. Only the rise of one dial counts, and never the step to a reading marked
+  `replaced`. If it was read at both ends, its water is the sum of those rises, and its tolerance is
+  its accuracy, rounded up. A meter with a `failed` row after the period's start, up to and
+  including its end, is never measured. One with a limit never counts more water than that allows
+  between the readings that enclose the period.
 - **Tanks.** If a tank was read at both ends, its change is the difference, and its tolerance is
   twice its accuracy.
 - **Records.** Putting a log in order loses no reading or level. Every meter, tank and slip of the

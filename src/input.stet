@@ -5,7 +5,7 @@ import ./local_time { LocalTime }
 import ./meter
 import ./sheet { BadRow, Mistake, each_row }
 import ./tank
-import ./units { Accuracy, Liters, Price }
+import ./units { Accuracy, Limit, Liters, Price }
 
 // The text of each file.
 pub data Files {
@@ -18,7 +18,15 @@ pub data Files {
 }
 
 data PlaceRow { place: Text, kind: Kind, rupees_per_kl: Price?, slip_accuracy_percent: Accuracy? }
-data MeterRow { meter: Text, from: Text, to: Text, accuracy_percent: Accuracy }
+
+data MeterRow {
+  meter: Text,
+  from: Text,
+  to: Text,
+  accuracy_percent: Accuracy,
+  max_liters_per_hour: Limit?,
+}
+
 data ReadingRow { meter: Text, time: LocalTime, liters: Liters?, event: Event? }
 data TankRow { tank: Text, zone: Text, capacity_liters: Liters, accuracy_liters: Liters }
 data LevelRow { tank: Text, time: LocalTime, liters: Liters }
@@ -101,7 +109,7 @@ data Pipe { row: MeterRow, from: PlaceId, to: PlaceId, log: List<meter.Row> = []
 
 fn read_meters(places: Named<PlaceRow>, meters: Str, readings: Str) -> List<Meter> {
   var pipes = Named<Pipe> { file: "meters.csv" }
-  each_row<MeterRow>("meters.csv", meters, row => {
+  each_row<MeterRow>("meters.csv", meters, optional: ["max_liters_per_hour"], row => {
     (from, to) = find_route(places, row.from, row.to)
     if places.rows[from].kind == :tanker {
       refuse("a tanker's water is counted by its slips, so a meter would count it twice")
@@ -117,7 +125,7 @@ fn read_meters(places: Named<PlaceRow>, meters: Str, readings: Str) -> List<Mete
 
   pipes.rows.map(pipe => {
     name = pipe.row.meter
-    history = meter.History.new(pipe.log) catch conflict {
+    history = meter.History.new(pipe.log, pipe.row.max_liters_per_hour) catch conflict {
       fail Mistake {
         file: "readings.csv",
         message: "\"{name}\" has two different readings at {conflict.time}",

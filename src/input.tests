@@ -77,6 +77,17 @@ test "mistakes in meters.csv" {
     == "meters.csv, line 4: {message}"
 }
 
+fn with_limit(limit: Str) -> Files {
+  header = "meter,from,to,accuracy_percent,max_liters_per_hour"
+  Files { ..small, meters: "{header}\nW,Well,Main,2,{limit}\nH,Main,Hall,1.5,\n" }
+}
+
+test "a limit is blank, or a whole number from 1 to 10^12" {
+  expect mistake_in(with_limit(each("", " ", "1", " 50 ", "1000000000000"))) == "none"
+  bad = each("0", "-1", "1000000000001", "99999999999999999999", "1.5", "1e3", "none", `"1,000"`)
+  expect mistake_in(with_limit(bad)).starts_with("meters.csv, line 2: max_liters_per_hour: must be")
+}
+
 test "mistakes in readings.csv" {
   (row, message) = each(
     ("X,1970-01-03,5,", `, line 8: "X" isn't in meters.csv`),

@@ -107,6 +107,17 @@ test "a name can't send control codes to the terminal" with scenarios {
   })
 }
 
+test "a limit of 0 is a mistake in the data" with scenarios {
+  with_example(() => {
+    write_file(
+      "campus/meters.csv",
+      "meter,from,to,accuracy_percent,max_liters_per_hour\nwell,Borewell,Main sump,2,0\n",
+    )
+    expect run_command("campus")
+      == failure(1, "meters.csv, line 2: max_liters_per_hour: must be 1 to 1000000000000")
+  })
+}
+
 test "each way to fail has its message and exit code" with scenarios {
   with_example(() => {
     expect run_command("nowhere") == failure(2, `"nowhere/places.csv": no such file or folder`)

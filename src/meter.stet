@@ -2,7 +2,7 @@
 part proofs/meter
 
 import ./local_time { Conflict, LocalTime, Period }
-import ./units { Accuracy, Liters, Measured }
+import ./units { Accuracy, Limit, Liters, Measured }
 
 pub type Entry =
   | reading(Liters)
@@ -18,6 +18,7 @@ pub type Fault =
   | last_read_early(LocalTime)
   | reported_failed(LocalTime)
   | ran_backward(LocalTime)
+  | rose_too_fast(LocalTime)
   | no_final_reading(LocalTime)
 
 pub type Passed = liters(Liters) | unknown(Fault)
@@ -30,17 +31,19 @@ pub type History {
   pub readonly first: Row?,
   pub readonly last: Row?,
   pub readonly rows: ProofOnly<List<Row>>,
+  pub readonly limit: ProofOnly<Limit?>,
 }
-  claim is_in_order(@rows), describes(@spans, @rows)
+  claim is_in_order(@rows), describes(@spans, @rows, @limit)
   claim @first == @rows.first(), @last == @rows.last()
 
 // The rows may be in any order, and may be repeated.
-pub fn History.new(take rows: List<Row>) -> History {
+pub fn History.new(take rows: List<Row>, limit: Limit? = none) -> History {
   // No row is lost or made up, and a log is refused only if it contradicts itself.
   claim if succeeds {
     every row: Row { result.rows.has(row) == (old rows).has(row) }
   }
 
+  claim if succeeds { result.limit == limit }
   claim fails == any a in old rows {
     any b in old rows { contradicts(a, b) }
   }
@@ -56,7 +59,13 @@ pub fn History.new(take rows: List<Row>) -> History {
     }
   }
 
-  History { spans: spans_of(rows), first: rows.first(), last: rows.last(), rows: proof_only(rows) }
+  History {
+    spans: spans_of(rows, limit),
+    first: rows.first(),
+    last: rows.last(),
+    rows: proof_only(rows),
+    limit: proof_only(limit),
+  }
 }
 
 spec fn contradicts(a: Row, b: Row) -> Bool {
@@ -94,9 +103,9 @@ fn Entry.dial(self) -> Liters? {
   }
 }
 
-fn spans_of(rows: [Row]) -> List<Span> {
+fn spans_of(rows: [Row], limit: Limit?) -> List<Span> {
   proved require is_in_order(rows)
-  claim describes(result, rows)
+  claim describes(result, rows, limit)
 
   var spans = List<Span>(), failed_at: LocalTime? = none
   for at in 1..rows.size {
@@ -109,7 +118,7 @@ fn spans_of(rows: [Row]) -> List<Span> {
     passed: Passed = if failed_at is some(time) {
       :unknown(:reported_failed(time))
     } else {
-      passed_before(rows, at)
+      passed_before(rows, limit, at)
     }
 
     spans.push(Span { start: before.time, end: after.time, passed })
@@ -118,17 +127,18 @@ fn spans_of(rows: [Row]) -> List<Span> {
   spans
 }
 
-spec fn describes(spans: [Span], rows: [Row]) -> Bool {
-  spans.size == max(rows.size - 1, 0) and every at, span in spans { is_span_to(span, rows, at + 1) }
+spec fn describes(spans: [Span], rows: [Row], limit: Limit?) -> Bool {
+  spans.size == max(rows.size - 1, 0)
+    and every at, span in spans { is_span_to(span, rows, limit, at + 1) }
 }
 
-spec fn is_span_to(span: Span, rows: [Row], at: Int) -> Bool {
+spec fn is_span_to(span: Span, rows: [Row], limit: Limit?, at: Int) -> Bool {
   1 <= at < rows.size
     and span.start == rows[at - 1].time
     and span.end == rows[at].time
     and match span.passed {
-      :liters(used) => is_trusted(rows, at) and used == rise_to(rows, at)
-      :unknown(_) => not is_trusted(rows, at)
+      :liters(used) => is_trusted(rows, limit, at) and used == rise_to(rows, at)
+      :unknown(_) => not is_trusted(rows, limit, at)
     }
 }
 
@@ -142,17 +152,25 @@ pub spec fn rise_to(rows: [Row], at: Int) -> Int {
   }
 }
 
+// The dial didn't fall on the step to the row at `at`, or rise by more than its limit allows.
+spec fn is_possible(rows: [Row], limit: Limit?, at: Int) -> Bool {
+  if at < 1 or at >= rows.size { return true }
+  seconds = Int(rows[at].time) - Int(rows[at - 1].time)
+  rise_to(rows, at) >= 0
+    and if limit is some(hourly) { rise_to(rows, at) * 3600 <= hourly * seconds } else { true }
+}
+
 // The step to the row at `at` is trusted if it ends at a reading of a meter that hadn't failed by
-// that time, the dial falls neither there nor next to it, and it didn't rise to what a new meter
-// showed at that moment.
-pub spec fn is_trusted(rows: [Row], at: Int) -> Bool {
+// that time, both it and the steps next to it are possible, and the dial didn't rise to what a new
+// meter showed at that moment.
+pub spec fn is_trusted(rows: [Row], limit: Limit?, at: Int) -> Bool {
   1 <= at < rows.size
     and rows[at].entry is :reading(end)
     and not is_out_of_service(rows, at - 1)
     and not rows.has(Row { time: rows[at].time, entry: :failed })
-    and rise_to(rows, at - 1) >= 0
-    and rise_to(rows, at) >= 0
-    and rise_to(rows, at + 1) >= 0
+    and is_possible(rows, limit, at - 1)
+    and is_possible(rows, limit, at)
+    and is_possible(rows, limit, at + 1)
     and not (rise_to(rows, at) > 0 and rows.has(Row { time: rows[at].time, entry: :replaced(end) }))
 }
 
@@ -167,10 +185,10 @@ spec fn is_out_of_service(rows: [Row], at: Int) -> Bool {
 }
 
 // Returns the water that passed between the row at `at` and the row before it.
-fn passed_before(rows: [Row], at: Size) -> Passed {
+fn passed_before(rows: [Row], limit: Limit?, at: Size) -> Passed {
   require 1 <= at < rows.size
   claim if is_in_order(rows) and not is_out_of_service(rows, at - 1) {
-    (result is :liters(_)) == is_trusted(rows, at)
+    (result is :liters(_)) == is_trusted(rows, limit, at)
   }
 
   claim if result is :liters(used) { used == rise_to(rows, at) }
@@ -189,25 +207,29 @@ fn passed_before(rows: [Row], at: Size) -> Passed {
     return :unknown(:reported_failed(after.time))
   }
 
-  if end < start { return :unknown(:ran_backward(after.time)) }
+  if jump_at(rows, limit, at) is some(fault) { return :unknown(fault) }
 
   // A logger's copy of a new meter's first reading would pass for the old meter's final one.
   if end > start and next == Row { time: after.time, entry: :replaced(end) } {
     return :unknown(:no_final_reading(after.time))
   }
 
-  // When a dial falls, either reading may be the wrong one, so neither is used on its other side.
-  if falls_at(rows, at - 1) { return :unknown(:ran_backward(before.time)) }
-  if falls_at(rows, at + 1) { return :unknown(:ran_backward(rows[at + 1].time)) }
+  // When a dial jumps, either reading may be the wrong one, so neither is used on its other side.
+  if jump_at(rows, limit, at - 1) is some(fault) { return :unknown(fault) }
+  if jump_at(rows, limit, at + 1) is some(fault) { return :unknown(fault) }
 
   :liters(end - start)
 }
 
-fn falls_at(rows: [Row], at: Int) -> Bool {
-  1 <= at < rows.size
-    and rows[at - 1].entry.dial() is some(start)
-    and rows[at].entry is :reading(end)
-    and end < start
+// Returns the fault if the dial fell, or rose too fast, on the step to the row at `at`.
+fn jump_at(rows: [Row], limit: Limit?, at: Int) -> Fault? {
+  if at < 1 or at >= rows.size { return none }
+  (before, after) = (rows[at - 1], rows[at])
+  (some(start), :reading(end)) = (before.entry.dial(), after.entry) else return none
+  if end < start { return :ran_backward(after.time) }
+
+  allowed = i128(try limit) * Int(after.time - before.time)  // This may not fit in an Int.
+  if (end - start) * 3600 > allowed { :rose_too_fast(after.time) } else { none }
 }
 
 // Adds up all the water that's known to have passed.
@@ -227,7 +249,7 @@ pub fn History.was_read_around(self, time: LocalTime, interval: Duration) -> Boo
 
 // Fails with a Fault unless trusted readings cover all of the period.
 pub fn History.measure(self, period: Period, accuracy: Accuracy) -> Measured {
-  claim succeeds == can_measure(@rows, period)
+  claim succeeds == can_measure(@rows, @limit, period)
   claim if succeeds { is_measure_of(result, @rows, period, accuracy) }
 
   // A meter that's found to have failed in the period is never relied on.
@@ -243,7 +265,7 @@ pub fn History.measure(self, period: Period, accuracy: Accuracy) -> Measured {
       == (span.start < span.end and skipped <= at < skipped + during.size)
   }
 
-  proof spans_add_up(@spans, @rows, period, skipped, skipped + during.size)
+  proof spans_add_up(@spans, @rows, @limit, period, skipped, skipped + during.size)
   water = add_up(during, period, accuracy)
 
   // These come second, since a failure explains more than the missing readings that follow it.
@@ -254,12 +276,12 @@ pub fn History.measure(self, period: Period, accuracy: Accuracy) -> Measured {
 }
 
 // The log runs from the period's start to its end, and each step that overlaps it is trusted.
-pub spec fn can_measure(rows: [Row], period: Period) -> Bool {
+pub spec fn can_measure(rows: [Row], limit: Limit?, period: Period) -> Bool {
   rows.size > 0
     and rows[0].time <= period.start
     and period.end <= rows[rows.size - 1].time
     and every at in 1..rows.size {
-      if overlaps(rows[at - 1].time, rows[at].time, period) { is_trusted(rows, at) }
+      if overlaps(rows[at - 1].time, rows[at].time, period) { is_trusted(rows, limit, at) }
     }
 }
 

@@ -1,7 +1,7 @@
 import ./helpers { hour, hours }
 
-fn log(rows: [(Int, Entry)]) -> History {
-  History.new(rows.map(((at, entry)) => Row { time: hour(at), entry }))
+fn log(rows: [(Int, Entry)], limit: Limit? = none) -> History {
+  History.new(rows.map(((at, entry)) => Row { time: hour(at), entry }), limit)
 }
 
 test "use is the difference between readings, in any order and with repeats" {
@@ -114,6 +114,63 @@ test "a stray reading, high or low, is never counted" {
   expect history.measure(each(hours(2, 3), hours(3, 4)), 0) fails :ran_backward(_)
   expect history.measure(hours(0, 1), 0).liters == 10
   expect history.measure(hours(5, 6), 0).liters == 10
+}
+
+test "neither reading of a rise that's too fast is trusted, even on its other side" {
+  dials: List<Liters> = [0, 10, 20, 31, 41, 51]
+  history = log(List.filled_by(6, at => (at, Entry.reading(dials[at]))), limit: 10)
+  start = each(1..4)
+  expect history.measure(hours(start, start + 1), 5) fails :rose_too_fast(hour(3))
+  expect history.measure(each(hours(0, 1), hours(4, 5)), 0).liters == 10
+}
+
+test "a limit is held to the second, with nothing rounded or added for accuracy" {
+  (limit, seconds, allowed): (Limit, Int, Liters) = each(
+    (100, 35, 0),
+    (100, 36, 1),
+    (100, 71, 1),
+    (1, 7199, 1),
+    (999_999_999_999, 3600, 999_999_999_999),
+  )
+  period = Period { start: hour(0), end: LocalTime(seconds) }
+  rise = each(allowed, allowed + 1)
+  history = History.new(
+    [
+      Row { time: period.start, entry: :reading(0) },
+      Row { time: period.end, entry: :reading(rise) },
+    ],
+    limit,
+  )
+  if rise == allowed {
+    expect history.measure(period, 5).liters == rise
+  } else {
+    expect history.measure(period, 5) fails :rose_too_fast(period.end)
+  }
+}
+
+test "the largest limit doesn't overflow in a thousand years" {
+  end = 1000 * 365 * 24
+  history = log([(0, :reading(0)), (end, :reading(units.max_liters))], limit: units.max_liters)
+  expect history.measure(hours(0, end), 0).liters == units.max_liters
+}
+
+test "the step to a new meter is no rise, but the step from its first reading is" {
+  rows: List<(Int, Entry)> = [
+    (0, :reading(0)),
+    (1, :reading(10)),
+    (1, :replaced(9000)),
+    (2, :reading(9010)),
+  ]
+  expect log(rows, limit: 10).measure(hours(0, 2), 0).liters == 20
+
+  jumped = log(rows[..3] + [(2, :reading(9011))], limit: 10)
+  expect jumped.measure(hours(1, 2), 0) fails :rose_too_fast(hour(2))
+  expect jumped.measure(hours(0, 1), 0).liters == 10
+}
+
+test "a limit doesn't narrow an estimate" {
+  rows: List<(Int, Entry)> = [(0, :reading(0)), (4, :reading(400))]
+  expect log(rows, limit: 100).measure(hours(1, 2), 0) == log(rows).measure(hours(1, 2), 0)
 }
 
 data Step { flow: u16, is_read: Bool, new_dial: u32? }

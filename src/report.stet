@@ -244,6 +244,7 @@ fn fault_text(fault: Fault) -> Text {
     :last_read_early(time) => "wasn't read after {time}"
     :reported_failed(time) => "was reported failed at {time}"
     :ran_backward(time) => "ran backward at {time}"
+    :rose_too_fast(time) => "rose too fast at {time}"
     :no_final_reading(time) => "was replaced at {time} without a final reading"
   }
 }

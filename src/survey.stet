@@ -69,7 +69,7 @@ pub spec fn are_routed(flows: [Flow], site: Campus) -> Bool {
 }
 
 pub spec fn works(pipe: Meter, period: Period) -> Bool {
-  meter.can_measure(pipe.history.rows, period)
+  meter.can_measure(pipe.history.rows, pipe.history.limit, period)
 }
 
 pub spec fn working(meters: [Meter], period: Period) -> [Meter] {

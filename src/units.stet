@@ -5,6 +5,9 @@ pub const max_liters = 1_000_000_000_000
 
 pub type Liters = Int where 0 <= it <= max_liters
 
+// The most liters that a pipe can carry in an hour.
+pub type Limit = Int where 1 <= it <= max_liters
+
 pub type Rupees = Decimal(2)
 pub type Price = Rupees where it >= 0
 

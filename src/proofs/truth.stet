@@ -75,7 +75,12 @@ spec fn is_near(found: Int, truth: Int, tolerance: Int) -> Bool {
 
 spec fn are_accurate(meters: [Meter], passed_by: fn(Meter, LocalTime) -> Int) -> Bool {
   every pipe in meters {
-    meter.is_accurate(pipe.history.rows, pipe.accuracy, time => passed_by(pipe, time))
+    meter.is_accurate(
+      pipe.history.rows,
+      pipe.history.limit,
+      pipe.accuracy,
+      time => passed_by(pipe, time),
+    )
   }
 }
 

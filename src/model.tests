@@ -2,11 +2,11 @@
 // happened on a made-up campus. It calls none of the program's calculations.
 import random { Rng }
 import ./campus { Kind }
-import ./helpers { hours, section }
+import ./helpers { hour, hours, section }
 import ./input
 import ./night
 import ./report
-import ./world { Stretch, World }
+import ./world { Pipe, Stretch, World }
 
 // The report on a campus, and the nights that lie in its period.
 data Case { truth: World, nights: List<Stretch>, night_length: Int, text: Text }
@@ -142,9 +142,32 @@ fn World.ranking(self) -> List<List<Int>> {
   })
 }
 
-test "the ranked losses and the zones are the true ones" (seed: u64) {
+// Tries every two of the meter's readings in the period.
+fn World.standstill(self, pipe: Pipe) -> Stretch? {
+  times = pipe.read_at.keys().filter(at => @period.start <= at <= @period.end)
+  times
+    .flat_map(start => times.map(end => Stretch { start, end }))
+    .filter(each => each.end - each.start >= 24 and pipe.liters(each) == 0)
+    .min_by(each => (each.start - each.end, each.start))
+}
+
+fn World.cautions(self, zones: [Int]) -> List<Text> {
+  var lines = List<Text>()
+  for number, pipe in @pipes {
+    if zones.has(pipe.from) and not zones.has(pipe.to) and @standstill(pipe) is some(still) {
+      lines.push(
+        "Before digging in {name_of(zones)}, check meter m{number}."
+          + " It didn't move from {hour(still.start)} to {hour(still.end)}."
+      )
+    }
+  }
+
+  lines
+}
+
+test "the ranked losses, their cautions and the zones are the true ones" (seed: u64) {
   Case { truth, text, .. } = new_case(seed, true)
-  var losses = List<Text>(), rows = List<Text>(), unchecked = 0
+  var losses = List<Text>(), cautions = List<Text>(), rows = List<Text>(), unchecked = 0
   for zones in truth.ranking() {
     inflow = truth.recorded((from, to) => zones.has(to) and not zones.has(from))
     outflow = truth.recorded((from, to) => zones.has(from) and not zones.has(to))
@@ -161,9 +184,11 @@ test "the ranked losses and the zones are the true ones" (seed: u64) {
       recycled = if has_fresh { some(0) } else { truth.recycled_part(leak) }
       cost = if recycled is some(part) { truth.cost(leak, part) } else { none }
       losses.push("{losses.size + 1} {name_of(zones)} {numbers([leak, 0, leak])} {money(cost)}")
+      cautions.append(truth.cautions(zones))
     }
   }
 
+  losses.append(cautions)
   if unchecked > 0 {
     losses.push("{unchecked.with_noun("zone", "zones")} couldn't be checked. See the warnings.")
   }

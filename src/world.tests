@@ -126,6 +126,10 @@ fn World.add_pipe(edit self, edit rng: Rng, from: Int, to: Int) {
   var dial = rng.below(100_000), last_good: Seen? = none
   var is_dead = is_faulty and rng.chance(0.02)
   var is_unreported = is_dead
+
+  // Some pipes run for one hour in many, which in the readings looks just like a meter that sticks.
+  cycle = if rng.chance(0.3) { rng.between(22, 40) } else { 1 }
+  busy_hour = rng.below(cycle)
   for at in 0..=hour_count {
     is_replaced = rng.chance(0.05)
     is_read = if is_replaced {
@@ -166,7 +170,8 @@ fn World.add_pipe(edit self, edit rng: Rng, from: Int, to: Int) {
 
     if is_read or is_replaced { pipe.read_at.add(at) }
     if is_faulty and rng.chance(0.02) { (is_dead, is_unreported, last_good) = (true, true, none) }
-    shown = if @is_exact { min(rng.below(1000), greatest_flow) } else { 100 * rng.below(10) }
+    flow = if @is_exact { min(rng.below(1000), greatest_flow) } else { 100 * rng.below(10) }
+    shown = if at % cycle == busy_hour { flow } else { 0 }
     dial += if is_dead { rng.between(0, shown) } else { shown }
     pipe.passed.push(shown + shown * bias / 100)
   }

@@ -1,10 +1,11 @@
 # Notes
 
 ## Open questions about the spec
-- **Has a meter that doesn't move failed?** Not until someone records it, since an idle overflow
-  looks the same. So a stuck meter gets the sound zone before it flagged, with a warning only if it
-  stood still for the whole period. Taking it as failed would leave zones with idle pipes joined or
-  unchecked. It could be failed just when the zone after it shows a surplus.
+- **Should a standstill that's only partly in the period get a caution?** Only if two readings in
+  the period show a day of it, as the ticket words the rule. So a stuck meter can still get a zone
+  flagged with no caution if the period is under a day long, or has too few of its readings. It has
+  the "didn't move" warning if it measured nothing at all. Readings just outside the period could
+  count too.
 - **Does a round that takes some minutes count as one moment?** No. With two daily rounds, and
   meters read five minutes apart, a zone that loses 80% of its water is "within tolerance". Taking
   the round as one moment would flag it, but might flag a sound zone for the water of those minutes.
@@ -38,6 +39,8 @@
 7. No water is charged at an average price that a failed meter's missing water could change,
    rounding aside.
 8. No liter from a rise faster than its meter's limit is counted, charged or blamed on a zone.
+9. A flagged zone never appears without a caution for each of its outgoing meters that stood still
+   for a day, between two of its readings in the period.
 
 ## Other rules that a user would notice
 - A reading is taken to come before a delivery at the same time, so a slip at the period's start is
@@ -58,7 +61,10 @@
   `replaced` row is no rise, and a limit doesn't narrow any estimate.
 - A final reading that equals the new meter's first isn't trusted if the dial rose to it, since it
   may be the new meter's reading listed twice.
-- A meter that doesn't move gets a warning, but still counts as working.
+- A meter that doesn't move in the whole period gets a warning, but still counts as working.
+- A caution gives a meter's longest standstill, and the earliest on a tie. A standstill runs on
+  through a replacement if neither dial rose. A meter inside a joined area gets no caution.
+- Cautions come straight after the table of losses, by rank and then in the order of meters.csv.
 - A repeated reading or level is ignored. Two different ones at one time are refused, and so is a
   slip number that a supplier uses twice.
 - A level above its tank's capacity is refused, even if it's within the gauge's accuracy of it.

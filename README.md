@@ -54,6 +54,9 @@ percent is a share of what the meter or slip shows.
 - **A + B** means that the meter between two zones failed, so they're balanced as one. A zone is
   **unchecked** if a meter from a source, or to a building or a drain, failed. A **surplus** is more
   water leaving than error can explain.
+- **Before digging,** check each meter that's named under the table of losses. It carries water out
+  of a flagged zone, and measured none between two readings in the period that are 24 hours or more
+  apart. Readings can't tell stuck from idle, so the flag stays. If it's stuck, record that it failed.
 - **The overnight baseline** is the median night's flow. A zone's includes its buildings, but not
   what it stores or passes on. It needs hourly readings, or ones at both ends of the night's hours.
 - **Reuse share** is the part of the buildings' use that was recycled. Fresh top-ups don't count.
@@ -94,6 +97,10 @@ These are proved too, with no such assumption:
   unchecked exactly when a meter on its boundary failed.
 - **Ranking.** Every zone is listed once. It's flagged exactly when it's checked and its loss
   exceeds its tolerance. Flagged zones come first, in the order of their loss beyond the tolerance.
+- **Cautions.** An area's cautions name exactly its outgoing meters that measured no water between
+  two readings in the period, a day or more apart. They're in the order of meters.csv, and each has
+  its meter's longest such stretch, the earliest on a tie. Printing them for each flagged area is
+  only tested.
 - **Recycled water.** New supply, and the bill for it, is the water from wells and tankers, and none
   from a treatment plant. A top-up is fresh wherever it comes from. A building's recycled water is
   at least what came straight from a plant, and at most that and what came from recycled zones. When
@@ -113,8 +120,9 @@ the routes that are allowed, and each tank is in a zone. The proofs rely on that
 **Only tested:** reading the files, choosing the period, where in its range an estimate falls, which
 reason a failed meter is given, baselines, the exact reuse shares, the total charged, the warnings,
 the printing of each figure in its place, and that no sum overflows. Tests run water through random
-campuses with fresh and recycled zones, faulty meters and known leaks, for random periods. With
-perfect instruments, they compare every figure in the report's tables with the truth. With imperfect
-ones, they check that losses and baselines are within their tolerances.
+campuses with fresh and recycled zones, faulty meters, jumping dials, idle pipes and known leaks, for
+random periods. With perfect instruments, they compare the cautions and every figure in the report's
+tables with the truth. With imperfect ones, they check that losses and baselines are within their
+tolerances.
 
 A year of hourly readings from 200 meters takes about a second and 150 MB.

@@ -254,3 +254,12 @@ test "a meter that sticks on day 20 of 30 doesn't get its zone flagged without a
       + " It didn't move from 2026-12-21 08:00 to 2026-12-31 08:00.",
   ]
 }
+
+test "a name in a caution can't send control codes to the terminal" {
+  text = report_on(
+    ["Borewell,well,14.00,", "South\u{1b},zone,,", "C,building,,"],
+    ["well,Borewell,South\u{1b},2", "c\u{1b},South\u{1b},C,2"],
+    [daily("well", [0, 1000]), daily("c\u{1b}", [0, 0])],
+  )
+  expect text.contains("in South\u{fffd}, check meter c\u{fffd}.") and not text.contains("\u{1b}")
+}

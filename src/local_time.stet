@@ -38,5 +38,7 @@ fn LocalTime.moment(self) -> Moment { Moment.from_seconds(Int(self)) }
 // A period includes its start and not its end, so that two in a row share nothing.
 pub data Period { start: LocalTime, end: LocalTime } where start < end
 
+pub fn Period.seconds(self) -> Int { Int(@end - @start) }
+
 // The failure for a log that says two different things about one moment.
 pub data Conflict { time: LocalTime }

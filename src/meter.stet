@@ -247,6 +247,74 @@ pub fn History.was_read_around(self, time: LocalTime, interval: Duration) -> Boo
     or (span.start < time and span.end.since(span.start) <= interval)
 }
 
+// Returns the longest stretch between two readings in the period in which no water was measured, or
+// the earliest of the longest. It may run on through a replacement.
+pub fn History.longest_standstill(self, period: Period) -> Period? {
+  claim if result is some(longest) {
+    @is_longest_standstill(longest, period)
+  } else {
+    every other: Period { not @stood_still(other.start, other.end, period) }
+  }
+
+  var since = try @first?.time, longest: Period? = none
+  for at, span in @spans {
+    spec now = @rows[at].time
+
+    invariant has_row_at(@rows, since), since == now or @stood_still(since, now, period)
+    invariant if longest is some(best) {
+      best.end <= now and @stood_still(best.start, best.end, period)
+    }
+
+    invariant every other: Period {
+      if @stood_still(other.start, other.end, period) and other.start < now {
+        if other.end <= now {
+          longest is some(best) and outlasts(best, other)
+        } else {
+          since <= other.start
+        }
+      }
+    }
+
+    if span.start >= span.end { continue }  // No water passes during an instant replacement.
+    if span.start < period.start or span.end > period.end or span.passed != :liters(0) {
+      since = span.end
+      continue
+    }
+
+    still = Period { start: since, end: span.end }
+    if still.seconds() > (longest?.seconds() else 0) { longest = still }
+  }
+
+  longest
+}
+
+// Both times are rows of the log that lie in the period, and between them it's trusted and no dial
+// rose.
+pub spec fn History.stood_still(self, start: LocalTime, end: LocalTime, period: Period) -> Bool {
+  is_inside(start, end, period)
+    and has_row_at(@rows, start)
+    and has_row_at(@rows, end)
+    and every at in 1..@rows.size {
+      if start <= @rows[at - 1].time < @rows[at].time <= end {
+        is_trusted(@rows, @limit, at) and rise_to(@rows, at) == 0
+      }
+    }
+}
+
+pub spec fn History.is_longest_standstill(self, still: Period, period: Period) -> Bool {
+  @stood_still(still.start, still.end, period) and every other: Period {
+    if @stood_still(other.start, other.end, period) { outlasts(still, other) }
+  }
+}
+
+// `first` is longer than `second`, or is as long and starts no later.
+spec fn outlasts(first: Period, second: Period) -> Bool {
+  lead = (Int(first.end) - Int(first.start)) - (Int(second.end) - Int(second.start))
+  lead > 0 or (lead == 0 and first.start <= second.start)
+}
+
+spec fn has_row_at(rows: [Row], time: LocalTime) -> Bool { rows.any(row => row.time == time) }
+
 // Fails with a Fault unless trusted readings cover all of the period.
 pub fn History.measure(self, period: Period, accuracy: Accuracy) -> Measured {
   claim succeeds == can_measure(@rows, @limit, period)

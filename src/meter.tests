@@ -173,6 +173,24 @@ test "a limit doesn't narrow an estimate" {
   expect log(rows, limit: 100).measure(hours(1, 2), 0) == log(rows).measure(hours(1, 2), 0)
 }
 
+test "a standstill runs on through a replacement, unless the old meter's last step is unknown" {
+  rows: List<(Int, Entry)> = [
+    (0, :reading(7)),
+    (2, :reading(7)),
+    (2, :replaced(90)),
+    (3, :reading(90)),
+    (4, :reading(91)),
+  ]
+  expect log(rows).longest_standstill(hours(0, 4)) == hours(0, 3)
+  expect log(rows[..1] + rows[2..]).longest_standstill(hours(0, 4)) == hours(2, 3)
+}
+
+test "a standstill begins and ends at readings in the period" {
+  history = log([(0, :reading(7)), (2, :reading(7)), (4, :reading(7)), (6, :reading(7))])
+  expect history.longest_standstill(each(hours(1, 5), hours(2, 4))) == hours(2, 4)
+  expect history.longest_standstill(hours(1, 3)) is none
+}
+
 data Step { flow: u16, is_read: Bool, new_dial: u32? }
 
 test "a measurement covers what really passed, and two periods add up" (

@@ -1,11 +1,12 @@
 // Writes the report for people to read.
 import unicode
 import ./balance { Area, Verdict }
-import ./campus { Campus }
+import ./campus { Campus, PlaceId }
 import ./cost { Bills }
 import ./local_time { Period }
 import ./meter { Fault }
 import ./night { Baseline }
+import ./stuck
 import ./survey { Survey }
 import ./units { Rupees }
 import ./usage { Blend, Building, Intake, Totals }
@@ -20,7 +21,7 @@ pub fn write(site: Campus, period: Period, hours: night.Hours) -> Text {
   baselines = night.baselines(site, period, hours, area_of)
   sections: List<Text> = [
     "Water balance from {period.start} to {period.end}\n",
-    losses_section(site, areas, bills, intake),
+    losses_section(site, period, area_of, areas, bills, intake),
     zones_section(site, areas),
     night_section(site, hours, areas, buildings, baselines),
     campus_section(site, readings, buildings),
@@ -31,10 +32,18 @@ pub fn write(site: Campus, period: Period, hours: night.Hours) -> Text {
   sections.filter(section => not section.is_empty()).join("\n")
 }
 
-fn losses_section(site: Campus, areas: [Area], bills: Bills, intake: Intake?) -> Text {
+fn losses_section(
+  site: Campus,
+  period: Period,
+  area_of: [PlaceId],
+  areas: [Area],
+  bills: Bills,
+  intake: Intake?,
+) -> Text {
   var rows: List<List<Text>> = [
     ["Rank", "Zone", "Loss", "Tolerance", "Lost at least", "Cost of loss (Rs)"],
   ]
+  var cautions = List<List<Text>>()
   for area in areas {
     if area.balance.verdict() != :flagged { continue }
     rows.push([
@@ -45,10 +54,17 @@ fn losses_section(site: Campus, areas: [Area], bills: Bills, intake: Intake?) ->
       area.balance.excess().with_commas(),
       rupees_text(bills.cost_of(lost_water(site, area, intake))),
     ])
+    for each in stuck.cautions(site, period, area_of, area.number) {
+      cautions.push([
+        "Before digging in {name_of(site, area)}, check meter {site.meters[each.meter].name}."
+          + " It didn't move from {each.still.start} to {each.still.end}.",
+      ])
+    }
   }
 
   var text = "LOSSES BEYOND METER ERROR (liters)\n"
   text.add(if rows.size == 1 { "None found.\n" } else { grid(rows, words: [1]) })
+  if not cautions.is_empty() { text.add(grid(cautions, words: [0])) }
   unchecked =
     areas.filter(area => area.balance.verdict() == :unchecked).sum(area => area.zones.size)
   if unchecked > 0 {

@@ -1,26 +1,28 @@
 #!/bin/sh
 # A year of hourly readings from 200 meters, which is 1.7 million rows. Zone z loses z liters an hour.
+# The meters into the zones have limits, and the one out of zone 50 sticks for the last two days.
 set -eu
 
 mkdir campus
 awk 'BEGIN {
   zones = 100
   print "place,kind,rupees_per_kl,slip_accuracy_percent\nwell,well,10," > "campus/places.csv"
-  print "meter,from,to,accuracy_percent" > "campus/meters.csv"
+  print "meter,from,to,accuracy_percent,max_liters_per_hour" > "campus/meters.csv"
   print "meter,time,liters,event" > "campus/readings.csv"
   print "tank,zone,capacity_liters,accuracy_liters" > "campus/tanks.csv"
   print "tank,time,liters" > "campus/levels.csv"
   print "slip,time,from,to,liters,rupees" > "campus/deliveries.csv"
   for (z = 1; z <= zones; z++) {
     print "zone" z ",zone,,\nhall" z ",building,," > "campus/places.csv"
-    print "in" z ",well,zone" z ",2\nout" z ",zone" z ",hall" z ",2" > "campus/meters.csv"
+    print "in" z ",well,zone" z ",2,1100\nout" z ",zone" z ",hall" z ",2," > "campus/meters.csv"
   }
 
   split("31 28 31 30 31 30 31 31 30 31 30 31", days)
   for (m = 1; m <= 12; m++) for (d = 1; d <= days[m]; d++) for (h = 0; h < 24; h++) {
     time = sprintf("2026-%02d-%02d %02d:00", m, d, h)
     for (z = 1; z <= zones; z++) {
-      printf "in%d,%s,%d,\nout%d,%s,%d,\n", z, time, n * (1000 + z), z, time, n * 1000 > "campus/readings.csv"
+      used = z == 50 && n > 8711 ? 8711000 : n * 1000
+      printf "in%d,%s,%d,\nout%d,%s,%d,\n", z, time, n * (1000 + z), z, time, used > "campus/readings.csv"
     }
     n++
   }
@@ -32,3 +34,5 @@ awk 'BEGIN {
 [ "$(grep -c FLAGGED out)" = 60 ]
 grep -Eq '^ +1 +zone100 +875,900 +367,878 +508,022 +8,759.00$' out
 grep -Eq '^zone100 +1,100 +22 +365$' out
+[ "$(grep '^Before digging' out)" = \
+  "Before digging in zone50, check meter out50. It didn't move from 2026-12-29 23:00 to 2026-12-31 23:00." ]

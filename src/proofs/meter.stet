@@ -99,8 +99,8 @@ pub proof fn measurement_is_within_limit(
 spec fn encloses(around: Period, rows: [Row], period: Period) -> Bool {
   around.start <= period.start
     and period.end <= around.end
-    and rows.any(row => row.time == around.start)
-    and rows.any(row => row.time == around.end)
+    and has_row_at(rows, around.start)
+    and has_row_at(rows, around.end)
 }
 
 proof fn first_rises_are_within_limit(

@@ -6,25 +6,6 @@
   flagged with no caution if the period is under a day long, or has too few of its readings. It has
   the "didn't move" warning if it measured nothing at all. Readings just outside the period could
   count too.
-- **Does a round that takes some minutes count as one moment?** No. With two daily rounds, and
-  meters read five minutes apart, a zone that loses 80% of its water is "within tolerance". Taking
-  the round as one moment would flag it, but might flag a sound zone for the water of those minutes.
-- **Is a meter's accuracy a share of its reading, or of the true flow?** Of its reading. If data
-  sheets mean the true flow, a 5% meter needs 5.27 in meters.csv, or a sound zone can just be
-  flagged.
-- **What blend leaves the recycled zones?** The one that entered any of them in the period, even if
-  they aren't connected, or the water was already in their tanks. So on a day when the plant is off,
-  a small top-up makes all of it fresh. A better answer needs each tank's blend at the start.
-- **How are tolerances combined?** They're added up, as the worst case, since the spec asks what
-  meter error *could* account for. Slips and tank gauges count as meters. A root sum of squares
-  would flag smaller losses, and sometimes a sound zone.
-- **What orders the ranking?** The loss beyond the tolerance, which is the least that was lost.
-- **What if a failed meter isn't between two zones?** There's no zone to join, so its zone is listed
-  as unchecked, and is never flagged. Nothing is guessed for the meter.
-- **Who pays for lost water?** No building does. Each pays for its metered water at the period's
-  average price, and the rest of the bill is shown on a line of its own.
-- **What's the reuse share a share of?** Of the water that buildings used. Recycled water that leaks
-  or is drained wasn't reused.
 
 ## Rules that must always hold
 1. Every liter is accounted for: inflow equals outflow plus storage change plus unexplained water,
@@ -43,6 +24,17 @@
    for a day, between two of its readings in the period.
 
 ## Other rules that a user would notice
+- Tolerances add up as the worst case, and not as a root sum of squares. Slips and tank gauges count
+  as meters.
+- An accuracy is a share of the reading, and not of the true flow.
+- The ranking is by the loss beyond the tolerance, which is the least that was lost.
+- An unchecked zone is never flagged. Nothing is guessed for the failed meter on its boundary.
+- No building pays for losses. Each pays for its metered water at the period's average price, and
+  the rest of the bill is shown on a line of its own.
+- The reuse share is a share of the water that buildings used. Recycled water that leaks or is
+  drained wasn't reused.
+- A round's minutes aren't one moment. Each reading counts at its own time, so a meter that's read
+  five minutes after the period's end is estimated.
 - A reading is taken to come before a delivery at the same time, so a slip at the period's start is
   in the period, and one at its end isn't.
 - The default period starts at the latest first reading that's within three hours of the median
@@ -72,9 +64,10 @@
   each instrument was read at its ends, or on both sides of them at most an hour apart. It's
   rounded to the nearest liter an hour. Its tolerance covers that, and the errors of all the nights,
   since they may change which night is the median.
-- All recycled zones share one blend: recycled water and fresh top-ups, in the proportion that was
-  measured going in. With no top-up, it's all recycled. The blend is unknown if a top-up's meter
-  failed, or if a plant's did and there was a top-up.
+- All recycled zones share the period's blend: recycled water and fresh top-ups, in the proportion
+  that was measured going in. That holds even if they aren't connected, or the water was already in
+  their tanks. With no top-up, it's all recycled. The blend is unknown if a top-up's meter failed,
+  or if a plant's did and there was a top-up.
 - A loss is priced as fresh water unless all of its zones are recycled ones.
 - Water has no price if none of its sort was measured coming in, and a building or a loss with any
   of it then shows no cost. Its line says `none measured`, even if a meter failed too.

@@ -23,7 +23,8 @@ file or no period, and 3 if the report couldn't be written.
 Copy [example/](example) and fill in your own. All six files are needed, even if a file has no
 rows, and so is every column but `max_liters_per_hour`. Times are local, as in `2026-12-01 06:30`,
 and a date alone is the midnight at which it starts. Amounts are whole liters. An accuracy in
-percent is a share of what the meter or slip shows.
+percent is a share of what the meter or slip shows, so if a data sheet means 5% of the true flow,
+write 5.27.
 
 | File | Columns | |
 |-|-|-|
@@ -56,16 +57,23 @@ percent is a share of what the meter or slip shows.
   water leaving than error can explain.
 - **Before digging,** check each meter that's named under the table of losses. It carries water out
   of a flagged zone, and measured none between two readings in the period that are 24 hours or more
-  apart. Readings can't tell stuck from idle, so the flag stays. If it's stuck, record that it failed.
+  apart. Readings can't tell stuck from idle, so the flag stays. If it's stuck, record that it
+  failed.
 - **The overnight baseline** is the median night's flow. A zone's includes its buildings, but not
   what it stores or passes on. It needs hourly readings, or ones at both ends of the night's hours.
 - **Reuse share** is the part of the buildings' use that was recycled. Fresh top-ups don't count.
   If a failed meter hides how much of the recycled zones' water was a top-up, whatever depends on
   that is shown as `-`.
+- **All recycled zones share one blend,** that of the water that entered any of them in the period.
+  That holds even if they aren't connected, and for water that was already in their tanks. So if the
+  plant is off for the period, a small top-up makes all of their water fresh, and it's charged as
+  fresh. With no top-up, it's all recycled, even if their tanks held fresh water. A longer period
+  makes the tanks matter less, but doesn't tell separate networks apart.
 - **Cost** is metered use at the period's average price, for fresh and recycled water separately.
-  If a meter from a well or a plant failed, its sort of water says `price unknown`, and each building
-  or loss with any of it shows `-`. It keeps its price only if that sort had no slip in the period,
-  and all of its meters, working or failed, come from sources of one price.
+  If a meter from a well or a plant failed, its sort of water says `price unknown`, or
+  `none measured` if that's so, and each building or loss with any of it shows `-`. It keeps its
+  price only if that sort had no slip in the period, and all of its meters, working or failed, come
+  from sources of one price.
 
 ## What's proved, and what's tested
 The proofs start from the campus as it was loaded, and stop at the figures that the report is given

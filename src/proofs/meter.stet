@@ -63,9 +63,6 @@ proof fn first_rises_bound_truth(
     first_rises_bound_truth(rows, limit, period, accuracy, passed_by, count - 1)
     (start, end) = (rows[count - 2].time, rows[count - 1].time)
     prove start <= end
-    prove rise_inside(rows, period, count)
-      == rise_inside(rows, period, count - 1)
-        + if is_inside(start, end, period) { rise_to(rows, count - 1) } else { 0 }
     if overlaps(start, end, period) {
       prove is_trusted(rows, limit, count - 1)
 
@@ -122,6 +119,7 @@ proof fn first_rises_are_within_limit(
     (start, end) = (rows[count - 2].time, rows[count - 1].time)
     prove start <= end
     if overlaps(start, end, period) {
+      // The step is trusted, so it's within the limit, and its time is a part of `around`.
       prove is_trusted(rows, hourly, count - 1)
       prove around.start <= start and end <= around.end
     }

@@ -1,11 +1,7 @@
 # Notes
 
 ## Open questions about the spec
-- **Should a standstill that's only partly in the period get a caution?** Only if two readings in
-  the period show a day of it, as the ticket words the rule. So a stuck meter can still get a zone
-  flagged with no caution if the period is under a day long, or has too few of its readings. It has
-  the "didn't move" warning if it measured nothing at all. Readings just outside the period could
-  count too.
+None.
 
 ## Rules that must always hold
 1. Every liter is accounted for: inflow equals outflow plus storage change plus unexplained water,
@@ -21,7 +17,13 @@
    rounding aside.
 8. No liter from a rise faster than its meter's limit is counted, charged or blamed on a zone.
 9. A flagged zone never appears without a caution for each of its outgoing meters that stood still
-   for a day, between two of its readings in the period.
+   for a day, between two of its readings in the period. For a leak in the report by day, that's
+   each one whose standstill overlaps the leak's run by more than an instant.
+10. Every leak is one that `--from` and `--to` would flag, with the same figures, and no zone's day
+    is in two leaks.
+11. No flagged run is missed: it shares a day with a leak of its area whose "Lost at least" is no
+    smaller.
+12. Every liter measured into a building on any day is either charged once or shown as unpriced.
 
 ## Other rules that a user would notice
 - Tolerances add up as the worst case, and not as a root sum of squares. Slips and tank gauges count
@@ -44,7 +46,8 @@
   accuracy counts twice, once for each end of the period.
 - A meter that's estimated at an end of the period is taken to flow steadily between readings. Its
   tolerance grows to cover all or none of that water. An estimated tank's covers empty to full.
-- A meter that fails for any part of the period has failed for all of it.
+- A meter that fails for any part of the period has failed for all of it. With `--by-day`, it has
+  failed for all of each day that's touched.
 - A meter's rows at one time are taken in the order reading, `failed`, `replaced`. So the first two
   are about the old meter, and that reading is a failed meter's, which isn't trusted.
 - When a dial falls without a replacement, or rises faster than its limit, neither reading is
@@ -58,6 +61,7 @@
 - A meter that doesn't move in the whole period gets a warning, but still counts as working.
 - A caution gives a meter's longest standstill, and the earliest on a tie. A standstill runs on
   through a replacement if neither dial rose. A meter inside a joined area gets no caution.
+- Readings outside the period never count toward a standstill, in either report.
 - Cautions come straight after the table of losses, by rank and then in the order of meters.csv.
 - A repeated reading or level is ignored. Two different ones at one time are refused, and so is a
   slip number that a supplier uses twice.
@@ -76,3 +80,23 @@
 - The part of the bill that isn't charged can be negative if tanks were drawn down by more than was
   lost, or if a source's meter failed and its water kept its price.
 - A number of liters is at most 10^12, and all of them together at most 10^15, so that sums fit.
+
+With `--by-day`:
+- `--night` has no effect, but hours that can't be read are still a wrong option.
+- An area's first leak is its flagged run with the greatest "Lost at least". On a tie it's the
+  shorter in time, so a short last day counts for less than a whole one, and then the earlier. The
+  next is chosen in the same way, among the runs that share no day with its leaks.
+- Leaks are ranked by "Lost at least", then by the earlier start, and then by where their first
+  zones are in places.csv.
+- A leak's caution gives the whole standstill, even the part outside its run. Two leaks that overlap
+  one standstill each get the line.
+- The cautions about slips come last, one for each area, by its best rank. Any slip into it that's
+  timed at midnight in the period counts, even outside its leaks, unless days start at midnight.
+- The period is priced in parts, cut wherever the set of failed supply meters changes between days.
+  Those run from a source, or from a fresh zone to a recycled one. A meter's water is blended, and a
+  building's charge rounded, once for each part.
+- If a building's charge for a part would be `-`, all of its water in that part is unpriced. Its
+  cost is `-` only if it has water and all of it is unpriced.
+- The warnings about failed meters are in the order of meters.csv, and each meter's stretches of
+  failed days are earliest first. The other warnings are about the whole period, so a meter that
+  failed on any day isn't also said to be estimated or not to have moved.

@@ -2,6 +2,8 @@
 // here, and every day has 24 hours.
 import time
 
+pub const day_in_seconds = 24 * 3600
+
 // Seconds since the start of 1970.
 pub type LocalTime = distinct Int
 

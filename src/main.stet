@@ -1,8 +1,10 @@
-// water-balance FOLDER [--from TIME] [--to TIME] [--night HOURS]
+// water-balance FOLDER [--from TIME] [--to TIME] [--night HOURS] [--by-day]
 import cli
 import io
 import system
 import ./cost
+import ./day_report
+import ./days
 import ./input
 import ./local_time { LocalTime }
 import ./night
@@ -16,6 +18,7 @@ data Options {
   from: LocalTime?,  // start here, as in 2026-12-01T06:00, and not at the first round of readings
   to: LocalTime?,  // end here, and not at the last round
   night: night.Hours = night.usual_hours,  // when to measure the baseline flow
+  by_day: Bool,  // balance each day, to date leaks and outlast a failed meter
 }
 
 Options is cli.Cli {
@@ -52,8 +55,20 @@ fn run(options: Options) {
     message: "there's no period to balance: it takes two rounds of readings, or --from before --to",
   }
 
-  text = report.write(site, period, options.night) catch cost.TooCostly(_) {
-    fail Failure { exit: :bad_data, message: "the costs are too large to add up" }
+  text = {
+    if options.by_day {
+      day_report.write(site, period)
+    } else {
+      report.write(site, period, options.night)
+    }
+  } catch e {
+    fail match e {
+      cost.TooCostly(_) => Failure { exit: :bad_data, message: "the costs are too large to add up" }
+      days.TooManyDays(_) => Failure {
+        exit: :cannot_run,
+        message: "--by-day takes at most {days.max_days} days: choose fewer with --from and --to",
+      }
+    }
   }
 
   io.write_stdout(text) catch e {

@@ -99,6 +99,18 @@ test "the operator may choose the night's hours" with scenarios {
   })
 }
 
+test "--by-day ignores --night, and refuses more than 366 days" with scenarios {
+  with_example(() => {
+    by_day = run_command("campus --by-day")
+    expect by_day.stdout.starts_with("Water balance by day from 2026-12-01 00:00 to 2026-12-04 00")
+    expect run_command("campus --by-day --night 00:00-04:00") == by_day
+    expect run_command("campus --by-day --to 2027-12-02").exit_code == 0
+    expect run_command("campus --by-day --to 2027-12-02T00:01")
+      == failure(2, "--by-day takes at most 366 days: choose fewer with --from and --to")
+    expect run_command("campus --to 2027-12-02T00:01").exit_code == 0
+  })
+}
+
 test "a name can't send control codes to the terminal" with scenarios {
   with_example(() => {
     for name in ["places.csv", "meters.csv"] { change_file(name, "South loop", "South\u{1b}[2J") }

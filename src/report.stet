@@ -1,5 +1,6 @@
 // Writes the report for people to read.
 import unicode
+import ./audit { Audit }
 import ./balance { Area, Verdict }
 import ./campus { Campus, PlaceId }
 import ./cost { Bills }
@@ -12,14 +13,12 @@ import ./units { Rupees }
 import ./usage { Blend, Building, Intake, Totals }
 
 pub fn write(site: Campus, period: Period, hours: night.Hours) -> Text {
-  readings = Survey.new(site, period)
-  area_of = balance.join_zones(site, readings.gaps)
-  areas = balance.ranked_areas(site, readings, area_of)
+  Audit { readings, area_of, areas, .. } = Audit.new(site, period)
   buildings = usage.buildings(site, readings)
   bills = Bills.new(site, readings)
   intake = usage.recycled_network_intake(site, readings)
   baselines = night.baselines(site, period, hours, area_of)
-  sections: List<Text> = [
+  join_sections([
     "Water balance from {period.start} to {period.end}\n",
     losses_section(site, period, area_of, areas, bills, intake),
     zones_section(site, areas),
@@ -28,7 +27,10 @@ pub fn write(site: Campus, period: Period, hours: night.Hours) -> Text {
     buildings_section(site, buildings, bills),
     cost_section(buildings, bills),
     warnings_section(site, period, readings, intake),
-  ]
+  ])
+}
+
+pub fn join_sections(sections: [Text]) -> Text {
   sections.filter(section => not section.is_empty()).join("\n")
 }
 
@@ -109,7 +111,7 @@ fn zones_section(site: Campus, areas: [Area]) -> Text {
   "ZONES (liters)\n" + grid(rows, words: [0, 6])
 }
 
-table verdict_text(verdict: Verdict) -> Str {
+pub table verdict_text(verdict: Verdict) -> Str {
   :flagged          => "FLAGGED"
   :surplus          => "surplus: check meters and slips"
   :unchecked        => "unchecked"
@@ -265,13 +267,13 @@ fn fault_text(fault: Fault) -> Text {
   }
 }
 
-fn name_of(site: Campus, area: Area) -> Text {
+pub fn name_of(site: Campus, area: Area) -> Text {
   area.zones.map(zone => site.places[zone].name).join(" + ")
 }
 
 // Lines up the columns: those listed in `words` on the left, and the numbers on the right. All
 // names are printed through this, since it also replaces their control characters.
-fn grid(rows: [List<Text>], words: [Int]) -> Text {
+pub fn grid(rows: [List<Text>], words: [Int]) -> Text {
   alignments = List.filled_by(rows[0].size, column => {
     if words.has(column) { unicode.Align.left } else { unicode.Align.right }
   })

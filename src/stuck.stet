@@ -1,9 +1,7 @@
 // Finds the meters to check before anyone digs. A stuck meter's water shows as a loss in the area
 // that it leaves, and readings can't tell a stuck meter from an idle one.
 import ./campus { Campus, Meter, PlaceId }
-import ./local_time { Period }
-
-const day_in_seconds = 24 * 3600
+import ./local_time { Period, day_in_seconds }
 
 // `meter` is a position in `Campus.meters`.
 pub data Caution { meter: Size, still: Period }

@@ -4,6 +4,7 @@ import random { Rng }
 import ./campus { Kind }
 import ./helpers { hour }
 import ./input { Files }
+import ./local_time { LocalTime }
 
 const hour_count = 84
 const greatest_flow = 900  // No dial rises more in an hour, unless it jumps.
@@ -31,13 +32,14 @@ pub data World {
   files: Files,
   period: Stretch,
   is_exact: Bool,  // The instruments are perfect, and are read at both ends of the period.
+  step: Int,       // The files stretch each hour to this many, to make more days.
   places: List<Spot> = [],
   zones: List<Zone> = [],
   pipes: List<Pipe> = [],
   loads: List<Load> = [],
 }
 
-pub fn World.new(edit rng: Rng, is_exact: Bool) -> World {
+pub fn World.new(edit rng: Rng, is_exact: Bool, step: Int = 1) -> World {
   start = if rng.chance(0.5) { rng.below(4) } else { rng.below(hour_count) }
   end = if rng.chance(0.5) { hour_count } else { rng.between(start + 1, hour_count) }
   var world = World {
@@ -51,6 +53,7 @@ pub fn World.new(edit rng: Rng, is_exact: Bool) -> World {
     },
     period: Stretch { start, end },
     is_exact,
+    step,
   }
 
   zone_count = rng.between(1, 6)
@@ -74,6 +77,8 @@ pub fn World.new(edit rng: Rng, is_exact: Bool) -> World {
   for _ in 0..zone_count { world.add_zone(edit rng) }
   world
 }
+
+fn World.time(self, at: Int) -> LocalTime { hour(at * @step) }
 
 pub fn rupees(paise: Int) -> Text {
   "{if paise < 0 { "-" } else { "" }}{paise.abs() / 100}.{(paise.abs() % 100).zero_pad(2)}"
@@ -141,13 +146,13 @@ fn World.add_pipe(edit self, edit rng: Rng, from: Int, to: Int) {
     has_jumped = is_read and is_faulty and has_limit and rng.chance(0.05)
     if has_jumped and last_good is some(last) {
       excess = if rng.chance(0.5) { 1 } else { rng.between(1, 5_000_000) }
-      dial = last.dial + greatest_flow * (at - last.at) + excess
+      dial = last.dial + greatest_flow * @step * (at - last.at) + excess
       for done in last.previous..last.at { pipe.is_trusted[done] = false }
     }
 
     new_dial = if is_faulty and rng.chance(0.2) { dial } else { rng.below(100_000) }
     if is_read {
-      @files.readings.add("{name},{hour(at)},{dial},\n")
+      @files.readings.add("{name},{@time(at)},{dial},\n")
       if last_good is some(last) {
         is_copy = is_replaced and last.dial < dial == new_dial
         is_trusted = not (is_copy or has_jumped or last.has_jumped)
@@ -159,12 +164,12 @@ fn World.add_pipe(edit self, edit rng: Rng, from: Int, to: Int) {
     }
 
     if is_dead and ((is_unreported and (is_read or is_replaced)) or rng.chance(0.1)) {
-      @files.readings.add("{name},{hour(at)},,failed\n")
+      @files.readings.add("{name},{@time(at)},,failed\n")
       is_unreported = false
     }
 
     if is_replaced {
-      @files.readings.add("{name},{hour(at)},{new_dial},replaced\n")
+      @files.readings.add("{name},{@time(at)},{new_dial},replaced\n")
       (dial, is_dead, last_good) = (new_dial, false, Seen { at, dial: new_dial, previous: at })
     }
 
@@ -189,7 +194,7 @@ fn World.add_load(edit self, edit rng: Rng) {
   }
 
   paise = rng.below(200_000)
-  @files.deliveries.add("{@loads.size},{hour(at)},p{from},p{to},6000,{rupees(paise)}\n")
+  @files.deliveries.add("{@loads.size},{@time(at)},p{from},p{to},6000,{rupees(paise)}\n")
   liters = if @is_exact { 6000 } else { 6000 + 300 * rng.between(-1, 1) }
   @loads.push(Load { from, to, at, liters, paise })
 }
@@ -212,7 +217,7 @@ fn World.add_zone(edit self, edit rng: Rng) {
   (is_logged, is_ignored) = (rng.chance(0.8), not @is_exact and rng.chance(0.05))
   for at, level in zone.levels {
     if is_ignored or not @is_read(edit rng, at, is_logged) { continue }
-    @files.levels.add("t{number},{hour(at)},{level + error * rng.between(-1, 1)}\n")
+    @files.levels.add("t{number},{@time(at)},{level + error * rng.between(-1, 1)}\n")
     zone.read_at.add(at)
   }
 

@@ -9,6 +9,7 @@ import ./input
 import ./local_time { Period }
 import ./night
 import ./report
+import ./survey { Survey }
 import ./world { World }
 
 data Case { site: Campus, period: Period, days: List<Period>, text: Text }
@@ -48,4 +49,37 @@ test "the days to look at are each day's zones that aren't within tolerance" (se
       "{day.start} {name} {words[3..].join(" ")}"
     })
   })
+}
+
+fn Case.failed_meters(self, period: Period) -> List<Size> {
+  Survey.new(@site, period).gaps.map(gap => gap.meter)
+}
+
+// Joins each day to the one before it if they have the same key.
+fn Case.stretches<K: Equal>(self, key: fn(Period) -> K) -> List<Period> {
+  var found = List<Period>()
+  for at, day in @days {
+    if at > 0 and key(day) == key(@days[at - 1]) {
+      found[found.size - 1].end = day.end
+    } else {
+      found.push(day)
+    }
+  }
+
+  found
+}
+
+test "a failed meter has a warning for each stretch of its failed days" (seed: u64) {
+  case = new_case(seed)
+  failed = case.failed_meters(case.period)
+  var lines = List<Text>()
+  for meter in failed {
+    for stretch in case.stretches(day => case.failed_meters(day).has(meter)) {
+      at = case.failed_meters(stretch).find(meter) else continue
+      lines.push("From {stretch.start} to {stretch.end}: {case.ordinary(stretch, "WARNINGS")[at]}")
+    }
+  }
+
+  lines.extend(case.ordinary(case.period, "WARNINGS")[failed.size..])
+  expect section(case.text, "WARNINGS") == lines
 }

@@ -4,12 +4,15 @@ import ./campus { Campus }
 import ./days
 import ./local_time { Period }
 import ./report { grid, name_of }
+import ./survey { Gap, Survey }
+import ./usage
 
 pub fn write(site: Campus, period: Period) -> Text {
   audits = days.audit_each(site, period)
   report.join_sections([
     "Water balance by day from {period.start} to {period.end}\n",
     days_section(site, audits),
+    warnings_section(site, period, audits),
   ])
 }
 
@@ -30,4 +33,16 @@ fn days_section(site: Campus, audits: [Audit]) -> Text {
   }
 
   if rows.size == 1 { "" } else { "DAYS TO LOOK AT (liters)\n" + grid(rows, words: [0, 1, 4]) }
+}
+
+fn warnings_section(site: Campus, period: Period, audits: [Audit]) -> Text {
+  readings = Survey.new(site, period)
+  failures = readings.gaps.flat_map(gap => {
+    days.outages(site.meters[gap.meter], audits).map(outage => {
+      "From {outage.period.start} to {outage.period.end}: "
+        + report.failure_text(site, Gap { ..gap, fault: outage.fault })
+    })
+  })
+
+  report.warnings_section(site, period, failures, usage.recycled_network_intake(site, readings))
 }

@@ -1,7 +1,8 @@
 // Cuts a period into days, and balances each of them by itself.
 import ./audit { Audit }
-import ./campus { Campus }
+import ./campus { Campus, Meter }
 import ./local_time { LocalTime, Period, day_in_seconds }
+import ./meter { Fault }
 
 pub const max_days = 366
 
@@ -24,4 +25,24 @@ pub fn cut(period: Period) -> List<Period> {
 
 pub fn audit_each(site: Campus, period: Period) -> List<Audit> {
   cut(period).map(day => Audit.new(site, day))
+}
+
+// The period that some consecutive days make up.
+pub fn span_of(days: [Audit]) -> Period {
+  Period { start: days[0].period.start, end: days[days.size - 1].period.end }
+}
+
+// An unbroken stretch of a meter's failed days, and the fault that it has for that stretch alone.
+pub data Outage { period: Period, fault: Fault }
+
+pub fn outages(pipe: Meter, days: [Audit]) -> List<Outage> {
+  days.chunks_by(day => fault_in(pipe, day.period) is none).filter_map(stretch => {
+    period = span_of(stretch)
+    Outage { period, fault: try fault_in(pipe, period) }
+  })
+}
+
+fn fault_in(pipe: Meter, period: Period) -> Fault? {
+  _ = pipe.history.measure(period, pipe.accuracy) catch fault { return fault }
+  none
 }

@@ -8,7 +8,7 @@ import ./local_time { Period }
 import ./meter { Fault }
 import ./night { Baseline }
 import ./stuck
-import ./survey { Survey }
+import ./survey { Gap, Survey }
 import ./units { Rupees }
 import ./usage { Blend, Building, Intake, Totals }
 
@@ -26,7 +26,7 @@ pub fn write(site: Campus, period: Period, hours: night.Hours) -> Text {
     campus_section(site, readings, buildings),
     buildings_section(site, buildings, bills),
     cost_section(buildings, bills),
-    warnings_section(site, period, readings, intake),
+    warnings_section(site, period, readings.gaps.map(gap => failure_text(site, gap)), intake),
   ])
 }
 
@@ -213,19 +213,20 @@ fn rupees_text(amount: Rupees?) -> Text {
 
 fn share_text(water: Blend) -> Text { water.reuse_share().map(share => "{share}%") else "-" }
 
-fn warnings_section(site: Campus, period: Period, readings: Survey, intake: Intake?) -> Text {
-  var lines = List<Text>()
-  for gap in readings.gaps {
-    (from, to) = (site.places[gap.from].name, site.places[gap.to].name)
-    effect = if site.is_zone(gap.from) and site.is_zone(gap.to) {
-      "{from} and {to} are balanced as one"
-    } else {
-      "The water from {from} to {to} isn't counted"
-    }
-
-    lines.push("Meter {site.meters[gap.meter].name} {fault_text(gap.fault)}. {effect}.")
+pub fn failure_text(site: Campus, gap: Gap) -> Text {
+  (from, to) = (site.places[gap.from].name, site.places[gap.to].name)
+  effect = if site.is_zone(gap.from) and site.is_zone(gap.to) {
+    "{from} and {to} are balanced as one"
+  } else {
+    "The water from {from} to {to} isn't counted"
   }
 
+  "Meter {site.meters[gap.meter].name} {fault_text(gap.fault)}. {effect}."
+}
+
+// `failures` has the warnings about failed meters, which come first.
+pub fn warnings_section(site: Campus, period: Period, failures: [Text], intake: Intake?) -> Text {
+  var lines = copy failures
   if intake is none {
     lines.push(
       "A meter into the recycled zones failed, so it's unknown how much of their water is fresh."

@@ -254,4 +254,4 @@ fn share(rupees: Rupees, part: Int, whole: Int) -> Rupees {
   rupees.mul_div(part, whole, :half_even) else fail TooCostly {}
 }
 
-fn add(a: Rupees, b: Rupees) -> Rupees { a.checked_add(b) else fail TooCostly {} }
+pub fn add(a: Rupees, b: Rupees) -> Rupees { a.checked_add(b) else fail TooCostly {} }

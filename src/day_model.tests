@@ -2,7 +2,8 @@
 // worded by what `--from` and `--to` would give, so the model asks the ordinary calculations about
 // each day, run and part. model.tests compares those with the truth.
 import random
-import ./campus { Campus }
+import ./campus { Campus, Meter }
+import ./cost { Bills }
 import ./day_report
 import ./helpers { hours, section }
 import ./input
@@ -10,6 +11,8 @@ import ./local_time { Period }
 import ./night
 import ./report
 import ./survey { Survey }
+import ./units { Rupees }
+import ./usage { Blend }
 import ./world { World }
 
 data Case { site: Campus, period: Period, days: List<Period>, text: Text }
@@ -82,4 +85,78 @@ test "a failed meter has a warning for each stretch of its failed days" (seed: u
 
   lines.extend(case.ordinary(case.period, "WARNINGS")[failed.size..])
   expect section(case.text, "WARNINGS") == lines
+}
+
+fn Case.failed_supply(self, day: Period) -> List<Size> {
+  @failed_meters(day).filter(at => {
+    route = (@site.kind(@site.meters[at].from), @site.kind(@site.meters[at].to))
+    route is (:well | :treatment_plant, _) | (:zone, :recycled_zone)
+  })
+}
+
+fn measured(pipe: Meter, day: Period) -> Int? {
+  water = pipe.history.measure(day, pipe.accuracy) catch _ { return none }
+  water.liters
+}
+
+// Adds up each meter's working days in the part, and each slip, with the part's blend.
+fn Case.water_into(self, place: Int, part: Period) -> Blend {
+  days = @days.filter(day => part.start <= day.start < part.end)
+  piped = @site.meters
+    .filter(pipe => pipe.to == place)
+    .map(pipe => { (pipe.from, days.sum(day => measured(pipe, day) else 0)) })
+
+  carted = @site.deliveries
+    .filter(slip => slip.to == place and part.start <= slip.time < part.end)
+    .map(slip => (slip.from, Int(slip.liters)))
+  intake = usage.recycled_network_intake(@site, Survey.new(@site, part))
+  blends =
+    (piped + carted).map(((from, liters)) => { usage.blend_from(@site.kind(from), liters, intake) })
+
+  Blend {
+    fresh: blends.sum(each => each.fresh),
+    recycled: blends.sum(each => each.recycled),
+    unknown: blends.sum(each => each.unknown),
+  }
+}
+
+fn Case.building_row(self, place: Int) -> Text {
+  var used = 0, unpriced = 0, rupees: Rupees = 0
+  for part in @stretches(day => @failed_supply(day)) {
+    water = @water_into(place, part)
+    used += water.total()
+    match Bills.new(@site, Survey.new(@site, part)).cost_of(water) {
+      some(charge) => rupees += charge
+      none => unpriced += water.total()
+    }
+  }
+
+  missing = @days.count(day => {
+    @site.meters.any(pipe => pipe.to == place and measured(pipe, day) is none)
+  })
+
+  cost = if used > 0 and unpriced == used { "-" } else { rupees.text().with_commas() }
+  "p{place} {used.with_commas()} {missing} {unpriced.with_commas()} {cost}"
+}
+
+test "a building's water is charged or unpriced, part by part" (seed: u64) {
+  case = new_case(seed)
+  buildings = List
+    .filled_by(case.site.places.size, place => place)
+    .filter(place => case.site.kind(place) == :building)
+  expect rows_of(section(case.text, "BUILDINGS")) == buildings.map(each => case.building_row(each))
+}
+
+test "with no failed meter, a building's use and cost are the ordinary report's" (seed: u64) {
+  var case = new_case(seed)
+  case.site.meters.retain(pipe => measured(pipe, case.period) is not none)
+  by_day = section(day_report.write(case.site, case.period), "BUILDINGS")
+  expect use_and_cost(by_day) == use_and_cost(case.ordinary(case.period, "BUILDINGS"))
+}
+
+fn use_and_cost(lines: [Text]) -> List<(Text, Text)> {
+  rows_of(lines).map(row => {
+    (_, words) = split_row(row)
+    (words[0], words[words.size - 1])
+  })
 }

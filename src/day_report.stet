@@ -1,9 +1,10 @@
 // Writes the report by day, for people to read.
 import ./audit { Audit }
 import ./campus { Campus }
+import ./charges
 import ./days
 import ./local_time { Period }
-import ./report { grid, name_of }
+import ./report { grid, name_of, rupees_text }
 import ./survey { Gap, Survey }
 import ./usage
 
@@ -12,6 +13,7 @@ pub fn write(site: Campus, period: Period) -> Text {
   report.join_sections([
     "Water balance by day from {period.start} to {period.end}\n",
     days_section(site, audits),
+    buildings_section(site, audits),
     warnings_section(site, period, audits),
   ])
 }
@@ -33,6 +35,22 @@ fn days_section(site: Campus, audits: [Audit]) -> Text {
   }
 
   if rows.size == 1 { "" } else { "DAYS TO LOOK AT (liters)\n" + grid(rows, words: [0, 1, 4]) }
+}
+
+fn buildings_section(site: Campus, audits: [Audit]) -> Text {
+  var rows: List<List<Text>> = [["Building", "Used", "Days missing", "Unpriced", "Cost (Rs)"]]
+  for place, account in charges.accounts(site, audits) {
+    if site.kind(place) != :building { continue }
+    rows.push([
+      site.places[place].name,
+      account.used.with_commas(),
+      "{account.days_missing}",
+      account.unpriced.with_commas(),
+      rupees_text(account.cost()),
+    ])
+  }
+
+  "BUILDINGS (liters)\n" + grid(rows, words: [0])
 }
 
 fn warnings_section(site: Campus, period: Period, audits: [Audit]) -> Text {

@@ -207,7 +207,7 @@ fn price_text(bill: cost.Bill) -> Text {
   bill.cost_of(1000).map(price => "{rupees_text(price)} per kL") else "price unknown"
 }
 
-fn rupees_text(amount: Rupees?) -> Text {
+pub fn rupees_text(amount: Rupees?) -> Text {
   amount.map(rupees => rupees.text().with_commas()) else "-"
 }
 

@@ -3,13 +3,16 @@
 // each day, run and part. model.tests compares those with the truth.
 import random
 import ./campus { Campus, Meter }
+import ./audit { Audit }
 import ./cost { Bills }
 import ./day_report
+import ./days
 import ./helpers { hours, section }
 import ./input
 import ./local_time { Period }
 import ./night
 import ./report
+import ./runs { Marks }
 import ./survey { Survey }
 import ./units { Rupees }
 import ./usage { Blend }
@@ -23,10 +26,10 @@ fn new_case(seed: u64) -> Case {
   (is_exact, step) = (rng.chance(0.5), rng.between(1, 6))
   truth = World.new(edit rng, is_exact, step)
   (start, end) = (step * truth.period.start, step * truth.period.end)
-  var days = List<Period>()
-  for at in start..end by 24 { days.push(hours(at, min(at + 24, end))) }
+  var cut = List<Period>()
+  for at in start..end by 24 { cut.push(hours(at, min(at + 24, end))) }
   (site, period) = (input.load(truth.files), hours(start, end))
-  Case { site, period, days, text: day_report.write(site, period) }
+  Case { site, period, days: cut, text: day_report.write(site, period) }
 }
 
 fn Case.ordinary(self, period: Period, heading: Str) -> List<Text> {
@@ -101,10 +104,10 @@ fn measured(pipe: Meter, day: Period) -> Int? {
 
 // Adds up each meter's working days in the part, and each slip, with the part's blend.
 fn Case.water_into(self, place: Int, part: Period) -> Blend {
-  days = @days.filter(day => part.start <= day.start < part.end)
+  inside = @days.filter(day => part.start <= day.start < part.end)
   piped = @site.meters
     .filter(pipe => pipe.to == place)
-    .map(pipe => { (pipe.from, days.sum(day => measured(pipe, day) else 0)) })
+    .map(pipe => { (pipe.from, inside.sum(day => measured(pipe, day) else 0)) })
 
   carted = @site.deliveries
     .filter(slip => slip.to == place and part.start <= slip.time < part.end)
@@ -159,4 +162,40 @@ fn use_and_cost(lines: [Text]) -> List<(Text, Text)> {
     (_, words) = split_row(row)
     (words[0], words[words.size - 1])
   })
+}
+
+data Run { zones: List<Size>, period: Period, excess: Int }
+
+// Balances every run of every area from scratch.
+fn Case.flagged_runs(self) -> List<Run> {
+  daily = @days.map(day => Audit.new(@site, day).areas.filter(area => not area.balance.has_gap))
+  var found = List<Run>()
+  for first in 0..@days.size {
+    for last in first..@days.size {
+      period = Period { start: @days[first].start, end: @days[last].end }
+      for area in Audit.new(@site, period).areas {
+        is_run = daily[first..=last].all(areas => areas.any(each => each.zones == area.zones))
+        if is_run and area.balance.verdict() == :flagged {
+          found.push(Run { zones: area.zones, period, excess: area.balance.excess() })
+        }
+      }
+    }
+  }
+
+  found
+}
+
+test "marks find the same flagged runs as balancing each run from scratch" (seed: u64) {
+  case = new_case(seed)
+  audits = days.audit_each(case.site, case.period)
+  marks = Marks.new(case.site, audits)
+  var found = List<Run>()
+  for zones in runs.checked_areas(audits) {
+    for run in runs.flagged(case.site, audits, marks, zones) {
+      found.push(Run { zones, period: run.period, excess: run.excess })
+    }
+  }
+
+  expected = case.flagged_runs()
+  expect found.size == expected.size and Set.of(found) == Set.of(expected)
 }

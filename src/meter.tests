@@ -220,3 +220,20 @@ test "a measurement covers what really passed, and two periods add up" (
   expect (early.liters - steps[..middle].sum(step => Int(step.flow))).abs() <= early.tolerance
   expect (late.liters - steps[middle..].sum(step => Int(step.flow))).abs() <= late.tolerance
 }
+
+test "two marks give what measuring does, at readings, between them and around a failure" {
+  history = log([
+    (1, :reading(10)),
+    (5, :reading(1011)),
+    (5, :replaced(0)),
+    (8, :reading(70)),
+    (9, :failed),
+    (10, :replaced(5)),
+    (13, :reading(505)),
+  ])
+  marks = history.marks(List.filled_by(15, at => hour(at)))
+  (start, end) = (each(0..15), each(0..15))
+  if start < end and ((1 <= start and end <= 8) or (10 <= start and end <= 13)) {
+    expect marks[end].since(marks[start], 1.5) == history.measure(hours(start, end), 1.5)
+  }
+}

@@ -121,7 +121,7 @@ pub spec fn are_changes(changes: [Stored], tanks: [Tank], period: Period) -> Boo
   }
 }
 
-fn deliveries_in(site: Campus, period: Period) -> [Delivery] {
+pub fn deliveries_in(site: Campus, period: Period) -> [Delivery] {
   claim result == delivered(site.deliveries, period)
 
   later = site.deliveries[site.deliveries.partition_point(slip => slip.time < period.start)..]

@@ -46,9 +46,16 @@ pub fn Gauge.new(capacity: Liters, accuracy: Liters, take levels: List<Level>) -
 pub fn Gauge.change(self, period: Period) -> Measured {
   claim @is_change(result, period)
 
-  if @levels.is_empty() { return Measured { liters: 0, tolerance: @capacity } }
+  @change_between(@mark(period.start), @mark(period.end))
+}
 
-  (start, end) = (@level_at(period.start), @level_at(period.end))
+// Returns what the tank held at a moment, or none if it was never read.
+pub fn Gauge.mark(self, time: LocalTime) -> Measured? {
+  if @levels.is_empty() { none } else { @level_at(time) }
+}
+
+pub fn Gauge.change_between(self, first: Measured?, last: Measured?) -> Measured {
+  (some(start), some(end)) = (first, last) else return Measured { liters: 0, tolerance: @capacity }
   Measured { liters: end.liters - start.liters, tolerance: start.tolerance + end.tolerance }
 }
 

@@ -9,6 +9,7 @@ import ./day_report
 import ./days
 import ./helpers { hours, section }
 import ./input
+import ./leaks
 import ./local_time { Period }
 import ./night
 import ./report
@@ -16,9 +17,9 @@ import ./runs { Marks }
 import ./survey { Survey }
 import ./units { Rupees }
 import ./usage { Blend }
-import ./world { World }
+import ./world { Stretch, World }
 
-data Case { site: Campus, period: Period, days: List<Period>, text: Text }
+data Case { truth: World, site: Campus, period: Period, days: List<Period>, text: Text }
 
 // A period has up to 21 days. Steps of five hours put most days' ends between two readings.
 fn new_case(seed: u64) -> Case {
@@ -29,7 +30,7 @@ fn new_case(seed: u64) -> Case {
   var cut = List<Period>()
   for at in start..end by 24 { cut.push(hours(at, min(at + 24, end))) }
   (site, period) = (input.load(truth.files), hours(start, end))
-  Case { site, period, days: cut, text: day_report.write(site, period) }
+  Case { truth, site, period, days: cut, text: day_report.write(site, period) }
 }
 
 fn Case.ordinary(self, period: Period, heading: Str) -> List<Text> {
@@ -198,4 +199,53 @@ test "marks find the same flagged runs as balancing each run from scratch" (seed
 
   expected = case.flagged_runs()
   expect found.size == expected.size and Set.of(found) == Set.of(expected)
+}
+
+fn share_a_day(a: Period, b: Period) -> Bool { max(a.start, b.start) < min(a.end, b.end) }
+
+fn Case.leaks(self) -> List<Run> {
+  var found = List<Run>()
+  for run in @flagged_runs().sorted_by(run => {
+    (-run.excess, run.period.end - run.period.start, run.period.start)
+  }) {
+    is_free = found.all(leak => leak.zones != run.zones or not share_a_day(leak.period, run.period))
+    if is_free { found.push(run) }
+  }
+
+  found.sorted_by(leak => (-leak.excess, leak.period.start, leak.zones))
+}
+
+fn name_of(zones: [Size]) -> Text { zones.map(zone => "p{zone}").join(" + ") }
+
+fn Case.leak_row(self, rank: Int, leak: Run) -> Text {
+  rows = @ordinary(leak.period, "LOSSES").map(row => split_row(row.cut(' ').1 else ""))
+  (name, figures) =
+    rows.first_where(row => row.0 == name_of(leak.zones)) else panic("the ordinary report ranks it")
+  "{rank} {name} {leak.period.start} {leak.period.end} {figures.join(" ")}"
+}
+
+test "the leaks are each area's best runs, with the ordinary report's figures" (seed: u64) {
+  case = new_case(seed)
+  found = case.leaks()
+  expect rows_of(section(case.text, "LEAKS"))
+    == List.filled_by(found.size, at => case.leak_row(at + 1, found[at]))
+}
+
+test "a leak really lost at least what's said, and no zone's day is in two leaks" (seed: u64) {
+  Case { truth, site, period, .. } = new_case(seed)
+  found = leaks.find(site, days.audit_each(site, period))
+  for at, leak in found {
+    // The truth is kept by whole steps, so this takes in all of those that the leak touches.
+    seconds = 3600 * truth.step
+    during = Stretch {
+      start: Int(leak.period.start) / seconds,
+      end: Int(leak.period.end).ceil_div(seconds),
+    }
+
+    expect truth.leak(leak.area.zones, during) >= leak.area.balance.excess() > 0
+    for other in found[..at] {
+      shares_a_zone = other.area.zones.any(zone => leak.area.zones.has(zone))
+      expect not (shares_a_zone and share_a_day(other.period, leak.period))
+    }
+  }
 }

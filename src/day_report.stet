@@ -3,6 +3,7 @@ import ./audit { Audit }
 import ./campus { Campus }
 import ./charges
 import ./days
+import ./leaks { Leak }
 import ./local_time { Period }
 import ./report { grid, name_of, rupees_text }
 import ./survey { Gap, Survey }
@@ -12,10 +13,26 @@ pub fn write(site: Campus, period: Period) -> Text {
   audits = days.audit_each(site, period)
   report.join_sections([
     "Water balance by day from {period.start} to {period.end}\n",
+    leaks_section(site, leaks.find(site, audits)),
     days_section(site, audits),
     buildings_section(site, audits),
     warnings_section(site, period, audits),
   ])
+}
+
+fn leaks_section(site: Campus, ranked: [Leak]) -> Text {
+  var rows: List<List<Text>> = [
+    ["Rank", "Zone", "From", "To", "Loss", "Tolerance", "Lost at least", "Cost of loss (Rs)"],
+  ]
+  for leak in ranked {
+    rows.push(
+      ["{rows.size}", name_of(site, leak.area), "{leak.period.start}", "{leak.period.end}"]
+        + report.loss_figures(site, leak.area, leak.bills, leak.intake)
+    )
+  }
+
+  "LEAKS (liters)\n"
+    + if ranked.is_empty() { "None found.\n" } else { grid(rows, words: [1, 2, 3]) }
 }
 
 fn days_section(site: Campus, audits: [Audit]) -> Text {

@@ -48,14 +48,7 @@ fn losses_section(
   var cautions = List<List<Text>>()
   for area in areas {
     if area.balance.verdict() != :flagged { continue }
-    rows.push([
-      "{rows.size}",
-      name_of(site, area),
-      area.balance.unexplained().with_commas(),
-      area.balance.tolerance.with_commas(),
-      area.balance.excess().with_commas(),
-      rupees_text(bills.cost_of(lost_water(site, area, intake))),
-    ])
+    rows.push(["{rows.size}", name_of(site, area)] + loss_figures(site, area, bills, intake))
     for each in stuck.cautions(site, period, area_of, area.number) {
       cautions.push([
         "Before digging in {name_of(site, area)}, check meter {site.meters[each.meter].name}."
@@ -74,6 +67,15 @@ fn losses_section(
   }
 
   text
+}
+
+pub fn loss_figures(site: Campus, area: Area, bills: Bills, intake: Intake?) -> List<Text> {
+  [
+    area.balance.unexplained().with_commas(),
+    area.balance.tolerance.with_commas(),
+    area.balance.excess().with_commas(),
+    rupees_text(bills.cost_of(lost_water(site, area, intake))),
+  ]
 }
 
 // A loss is priced as fresh water unless all of its zones are recycled ones.

@@ -1,0 +1,56 @@
+// Dates the leaks, by choosing the runs of days in which each area's loss is surest.
+import ./audit { Audit }
+import ./balance { Area }
+import ./campus { Campus, PlaceId }
+import ./cost { Bills }
+import ./local_time { Period }
+import ./runs { Marks, Run }
+import ./usage { Intake }
+
+// The area, the bills and the intake are those of the leak's own period.
+pub data Leak { period: Period, area: Area, bills: Bills, intake: Intake? }
+
+// Returns the leaks by rank.
+pub fn find(site: Campus, days: [Audit]) -> List<Leak> {
+  var leaks = List<Leak>()
+  for period, areas in areas_by_run(site, days) {
+    // The search only chooses the dates. The figures come from the ordinary report's calculations.
+    whole = Audit.new(site, period)
+    bills = Bills.new(site, whole.readings)
+    intake = usage.recycled_network_intake(site, whole.readings)
+    for zones in areas {
+      area = whole.areas.first_where(each => {
+        each.zones == zones and each.balance.verdict() == :flagged
+      }) else panic("a flagged run is flagged as one period")
+
+      leaks.push(Leak { period, area, bills, intake })
+    }
+  }
+
+  leaks.sort_by(leak => (-leak.area.balance.excess(), leak.period.start, leak.area.zones[0]))
+  leaks
+}
+
+// Gathers the areas whose leaks have the same dates, so that those are surveyed only once.
+fn areas_by_run(site: Campus, days: [Audit]) -> Map<Period, List<List<PlaceId>>> {
+  marks = Marks.new(site, days)
+  var found = Map<Period, List<List<PlaceId>>>()
+  for zones in runs.checked_areas(days) {
+    for run in choose(runs.flagged(site, days, marks, zones)) {
+      found.get_or_insert(run.period, []).push(zones)
+    }
+  }
+
+  found
+}
+
+// Takes the run that surely lost most, and repeats among those that share no day with any taken.
+fn choose(take left: List<Run>) -> List<Run> {
+  var chosen = List<Run>()
+  while left.min_by(run => (-run.excess, run.period.seconds(), run.period.start)) is some(best) {
+    chosen.push(best)
+    left.retain(run => not run.period.overlaps(best.period))
+  }
+
+  chosen
+}

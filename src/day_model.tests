@@ -7,7 +7,7 @@ import ./audit { Audit }
 import ./cost { Bills }
 import ./day_report
 import ./days
-import ./helpers { hours, section }
+import ./helpers { hour, hours, section }
 import ./input
 import ./leaks
 import ./local_time { Period }
@@ -17,7 +17,7 @@ import ./runs { Marks }
 import ./survey { Survey }
 import ./units { Rupees }
 import ./usage { Blend }
-import ./world { Stretch, World }
+import ./world { Pipe, Stretch, World }
 
 data Case { truth: World, site: Campus, period: Period, days: List<Period>, text: Text }
 
@@ -201,14 +201,14 @@ test "marks find the same flagged runs as balancing each run from scratch" (seed
   expect found.size == expected.size and Set.of(found) == Set.of(expected)
 }
 
-fn share_a_day(a: Period, b: Period) -> Bool { max(a.start, b.start) < min(a.end, b.end) }
+fn share_time(a: Period, b: Period) -> Bool { max(a.start, b.start) < min(a.end, b.end) }
 
 fn Case.leaks(self) -> List<Run> {
   var found = List<Run>()
   for run in @flagged_runs().sorted_by(run => {
     (-run.excess, run.period.end - run.period.start, run.period.start)
   }) {
-    is_free = found.all(leak => leak.zones != run.zones or not share_a_day(leak.period, run.period))
+    is_free = found.all(leak => leak.zones != run.zones or not share_time(leak.period, run.period))
     if is_free { found.push(run) }
   }
 
@@ -224,11 +224,38 @@ fn Case.leak_row(self, rank: Int, leak: Run) -> Text {
   "{rank} {name} {leak.period.start} {leak.period.end} {figures.join(" ")}"
 }
 
-test "the leaks are each area's best runs, with the ordinary report's figures" (seed: u64) {
+// Tries every two of the meter's readings in the period.
+fn Case.standstill(self, pipe: Pipe, run: Period) -> Period? {
+  times = pipe.read_at.keys().filter(at => @truth.period.start <= at <= @truth.period.end)
+  times
+    .flat_map(start => times.map(end => Stretch { start, end }))
+    .filter(each => (each.end - each.start) * @truth.step >= 24)
+    .filter(each => pipe.liters(each) == 0 and pipe.works(each))
+    .map(each => hours(each.start * @truth.step, each.end * @truth.step))
+    .filter(still => share_time(still, run))
+    .min_by(still => (still.start - still.end, still.start))
+}
+
+fn Case.meter_cautions(self, leak: Run) -> List<Text> {
+  var lines = List<Text>()
+  for number, pipe in @truth.pipes {
+    if not leak.zones.has(pipe.from) or leak.zones.has(pipe.to) { continue }
+    still = @standstill(pipe, leak.period) else continue
+    lines.push(
+      "Before digging in {name_of(leak.zones)}, check meter m{number}."
+        + " It didn't move from {still.start} to {still.end}."
+    )
+  }
+
+  lines
+}
+
+test "the leaks are each area's best runs, with their figures and cautions" (seed: u64) {
   case = new_case(seed)
   found = case.leaks()
   expect rows_of(section(case.text, "LEAKS"))
     == List.filled_by(found.size, at => case.leak_row(at + 1, found[at]))
+      + found.flat_map(leak => case.meter_cautions(leak))
 }
 
 test "a leak really lost at least what's said, and no zone's day is in two leaks" (seed: u64) {
@@ -245,7 +272,7 @@ test "a leak really lost at least what's said, and no zone's day is in two leaks
     expect truth.leak(leak.area.zones, during) >= leak.area.balance.excess() > 0
     for other in found[..at] {
       shares_a_zone = other.area.zones.any(zone => leak.area.zones.has(zone))
-      expect not (shares_a_zone and share_a_day(other.period, leak.period))
+      expect not (shares_a_zone and share_time(other.period, leak.period))
     }
   }
 }

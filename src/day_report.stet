@@ -6,6 +6,7 @@ import ./days
 import ./leaks { Leak }
 import ./local_time { Period }
 import ./report { grid, name_of, rupees_text }
+import ./stuck
 import ./survey { Gap, Survey }
 import ./usage
 
@@ -13,14 +14,14 @@ pub fn write(site: Campus, period: Period) -> Text {
   audits = days.audit_each(site, period)
   report.join_sections([
     "Water balance by day from {period.start} to {period.end}\n",
-    leaks_section(site, leaks.find(site, audits)),
+    leaks_section(site, period, leaks.find(site, audits)),
     days_section(site, audits),
     buildings_section(site, audits),
     warnings_section(site, period, audits),
   ])
 }
 
-fn leaks_section(site: Campus, ranked: [Leak]) -> Text {
+fn leaks_section(site: Campus, period: Period, ranked: [Leak]) -> Text {
   var rows: List<List<Text>> = [
     ["Rank", "Zone", "From", "To", "Loss", "Tolerance", "Lost at least", "Cost of loss (Rs)"],
   ]
@@ -31,8 +32,18 @@ fn leaks_section(site: Campus, ranked: [Leak]) -> Text {
     )
   }
 
-  "LEAKS (liters)\n"
-    + if ranked.is_empty() { "None found.\n" } else { grid(rows, words: [1, 2, 3]) }
+  var text = "LEAKS (liters)\n"
+  text.add(if ranked.is_empty() { "None found.\n" } else { grid(rows, words: [1, 2, 3]) })
+  cautions = meter_cautions(site, period, ranked)
+  if not cautions.is_empty() { text.add(grid(cautions.map(line => [line]), words: [0])) }
+  text
+}
+
+fn meter_cautions(site: Campus, period: Period, ranked: [Leak]) -> List<Text> {
+  ranked.flat_map(leak => {
+    stuck.cautions(site, period, leak.period, leak.area_of, leak.area.number)
+      .map(each => report.caution_text(site, leak.area, each))
+  })
 }
 
 fn days_section(site: Campus, audits: [Audit]) -> Text {

@@ -7,8 +7,8 @@ import ./local_time { Period }
 import ./runs { Marks, Run }
 import ./usage { Intake }
 
-// The area, the bills and the intake are those of the leak's own period.
-pub data Leak { period: Period, area: Area, bills: Bills, intake: Intake? }
+// All of these are for the leak's own period. `area_of` has each place's area.
+pub data Leak { period: Period, area: Area, area_of: List<PlaceId>, bills: Bills, intake: Intake? }
 
 // Returns the leaks by rank.
 pub fn find(site: Campus, days: [Audit]) -> List<Leak> {
@@ -23,7 +23,7 @@ pub fn find(site: Campus, days: [Audit]) -> List<Leak> {
         each.zones == zones and each.balance.verdict() == :flagged
       }) else panic("a flagged run is flagged as one period")
 
-      leaks.push(Leak { period, area, bills, intake })
+      leaks.push(Leak { period, area, area_of: whole.area_of, bills, intake })
     }
   }
 

@@ -43,7 +43,11 @@ pub data Period { start: LocalTime, end: LocalTime } where start < end
 pub fn Period.seconds(self) -> Int { Int(@end - @start) }
 
 // Says whether they share more than an instant.
-pub fn Period.overlaps(self, other: Period) -> Bool { @start < other.end and other.start < @end }
+pub fn Period.overlaps(self, other: Period) -> Bool {
+  claim result == (max(@start, other.start) < min(@end, other.end))
+
+  @start < other.end and other.start < @end
+}
 
 // The failure for a log that says two different things about one moment.
 pub data Conflict { time: LocalTime }

@@ -248,12 +248,14 @@ pub fn History.was_read_around(self, time: LocalTime, interval: Duration) -> Boo
 }
 
 // Returns the longest stretch between two readings in the period in which no water was measured, or
-// the earliest of the longest. It may run on through a replacement.
-pub fn History.longest_standstill(self, period: Period) -> Period? {
+// the earliest of the longest. It has to overlap `run`, and may go on through a replacement.
+pub fn History.longest_standstill(self, period: Period, run: Period) -> Period? {
   claim if result is some(longest) {
-    @is_longest_standstill(longest, period)
+    @is_longest_standstill(longest, period, run)
   } else {
-    every other: Period { not @stood_still(other.start, other.end, period) }
+    every other: Period {
+      not (@stood_still(other.start, other.end, period) and other.overlaps(run))
+    }
   }
 
   var since = try @first?.time, longest: Period? = none
@@ -262,11 +264,13 @@ pub fn History.longest_standstill(self, period: Period) -> Period? {
 
     invariant has_row_at(@rows, since), since == now or @stood_still(since, now, period)
     invariant if longest is some(best) {
-      best.end <= now and @stood_still(best.start, best.end, period)
+      best.end <= now and @stood_still(best.start, best.end, period) and best.overlaps(run)
     }
 
     invariant every other: Period {
-      if @stood_still(other.start, other.end, period) and other.start < now {
+      if @stood_still(other.start, other.end, period)
+          and other.overlaps(run)
+          and other.start < now {
         if other.end <= now {
           longest is some(best) and outlasts(best, other)
         } else {
@@ -282,7 +286,7 @@ pub fn History.longest_standstill(self, period: Period) -> Period? {
     }
 
     still = Period { start: since, end: span.end }
-    if still.seconds() > (longest?.seconds() else 0) { longest = still }
+    if still.overlaps(run) and still.seconds() > (longest?.seconds() else 0) { longest = still }
   }
 
   longest
@@ -301,9 +305,16 @@ pub spec fn History.stood_still(self, start: LocalTime, end: LocalTime, period: 
     }
 }
 
-pub spec fn History.is_longest_standstill(self, still: Period, period: Period) -> Bool {
-  @stood_still(still.start, still.end, period) and every other: Period {
-    if @stood_still(other.start, other.end, period) { outlasts(still, other) }
+pub spec fn History.is_longest_standstill(
+  self,
+  still: Period,
+  period: Period,
+  run: Period,
+) -> Bool {
+  @stood_still(still.start, still.end, period) and still.overlaps(run) and every other: Period {
+    if @stood_still(other.start, other.end, period) and other.overlaps(run) {
+      outlasts(still, other)
+    }
   }
 }
 

@@ -181,14 +181,23 @@ test "a standstill runs on through a replacement, unless the old meter's last st
     (3, :reading(90)),
     (4, :reading(91)),
   ]
-  expect log(rows).longest_standstill(hours(0, 4)) == hours(0, 3)
-  expect log(rows[..1] + rows[2..]).longest_standstill(hours(0, 4)) == hours(2, 3)
+  expect log(rows).longest_standstill(hours(0, 4), hours(0, 4)) == hours(0, 3)
+  expect log(rows[..1] + rows[2..]).longest_standstill(hours(0, 4), hours(0, 4)) == hours(2, 3)
 }
 
 test "a standstill begins and ends at readings in the period" {
   history = log([(0, :reading(7)), (2, :reading(7)), (4, :reading(7)), (6, :reading(7))])
-  expect history.longest_standstill(each(hours(1, 5), hours(2, 4))) == hours(2, 4)
-  expect history.longest_standstill(hours(1, 3)) is none
+  period = each(hours(1, 5), hours(2, 4))
+  expect history.longest_standstill(period, period) == hours(2, 4)
+  expect history.longest_standstill(hours(1, 3), hours(1, 3)) is none
+}
+
+test "a standstill counts whole if it overlaps the run, and not at all if it only touches it" {
+  history =
+    log([(0, :reading(5)), (4, :reading(5)), (5, :reading(9)), (6, :reading(9)), (8, :reading(9))])
+  expect history.longest_standstill(hours(0, 8), hours(3, 6)) == hours(0, 4)
+  expect history.longest_standstill(hours(0, 8), hours(4, 6)) == hours(5, 8)
+  expect history.longest_standstill(hours(0, 8), hours(4, 5)) is none
 }
 
 data Step { flow: u16, is_read: Bool, new_dial: u32? }

@@ -7,7 +7,7 @@ import ./cost { Bills }
 import ./local_time { Period }
 import ./meter { Fault }
 import ./night { Baseline }
-import ./stuck
+import ./stuck { Caution }
 import ./survey { Gap, Survey }
 import ./units { Rupees }
 import ./usage { Blend, Building, Intake, Totals }
@@ -49,11 +49,8 @@ fn losses_section(
   for area in areas {
     if area.balance.verdict() != :flagged { continue }
     rows.push(["{rows.size}", name_of(site, area)] + loss_figures(site, area, bills, intake))
-    for each in stuck.cautions(site, period, area_of, area.number) {
-      cautions.push([
-        "Before digging in {name_of(site, area)}, check meter {site.meters[each.meter].name}."
-          + " It didn't move from {each.still.start} to {each.still.end}.",
-      ])
+    for each in stuck.cautions(site, period, period, area_of, area.number) {
+      cautions.push([caution_text(site, area, each)])
     }
   }
 
@@ -67,6 +64,11 @@ fn losses_section(
   }
 
   text
+}
+
+pub fn caution_text(site: Campus, area: Area, caution: Caution) -> Text {
+  "Before digging in {name_of(site, area)}, check meter {site.meters[caution.meter].name}."
+    + " It didn't move from {caution.still.start} to {caution.still.end}."
 }
 
 pub fn loss_figures(site: Campus, area: Area, bills: Bills, intake: Intake?) -> List<Text> {

@@ -7,11 +7,18 @@ import ./local_time { Period, day_in_seconds }
 pub data Caution { meter: Size, still: Period }
 
 // Lists the area's outgoing meters that stood still for a day or more, in the order of the meters.
-pub fn cautions(site: Campus, period: Period, area_of: [PlaceId], area: PlaceId) -> List<Caution> {
-  claim every each in result { is_due(each, site, period, area_of, area) }
+// Only the standstills that overlap `run`, the time of the loss, count.
+pub fn cautions(
+  site: Campus,
+  period: Period,
+  run: Period,
+  area_of: [PlaceId],
+  area: PlaceId,
+) -> List<Caution> {
+  claim every each in result { is_due(each, site, period, run, area_of, area) }
   claim every at in 1..result.size { result[at - 1].meter < result[at].meter }
   claim every at, pipe in site.meters {
-    if leaves(pipe, area_of, area) and stood_still_for_a_day(pipe, period) {
+    if leaves(pipe, area_of, area) and stood_still_for_a_day(pipe, period, run) {
       result.any(each => each.meter == at)
     }
   }
@@ -19,17 +26,24 @@ pub fn cautions(site: Campus, period: Period, area_of: [PlaceId], area: PlaceId)
   var found = List<Caution>()
   for meter, pipe in site.meters {
     if area_of[pipe.from] != area or area_of[pipe.to] == area { continue }
-    still = pipe.history.longest_standstill(period) else continue
+    still = pipe.history.longest_standstill(period, run) else continue
     if still.seconds() >= day_in_seconds { found.push(Caution { meter, still }) }
   }
 
   found
 }
 
-spec fn is_due(each: Caution, site: Campus, period: Period, area_of: [PlaceId], area: Int) -> Bool {
+spec fn is_due(
+  each: Caution,
+  site: Campus,
+  period: Period,
+  run: Period,
+  area_of: [PlaceId],
+  area: Int,
+) -> Bool {
   each.meter < site.meters.size
     and leaves(site.meters[each.meter], area_of, area)
-    and site.meters[each.meter].history.is_longest_standstill(each.still, period)
+    and site.meters[each.meter].history.is_longest_standstill(each.still, period, run)
     and lasts_a_day(each.still)
 }
 
@@ -37,9 +51,11 @@ spec fn leaves(pipe: Meter, area_of: [PlaceId], area: Int) -> Bool {
   area_of.get(pipe.from) == area and area_of.get(pipe.to) != area
 }
 
-spec fn stood_still_for_a_day(pipe: Meter, period: Period) -> Bool {
+spec fn stood_still_for_a_day(pipe: Meter, period: Period, run: Period) -> Bool {
   any still: Period {
-    pipe.history.stood_still(still.start, still.end, period) and lasts_a_day(still)
+    pipe.history.stood_still(still.start, still.end, period)
+      and still.overlaps(run)
+      and lasts_a_day(still)
   }
 }
 

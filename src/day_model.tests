@@ -7,7 +7,7 @@ import ./audit { Audit }
 import ./cost { Bills }
 import ./day_report
 import ./days
-import ./helpers { hour, hours, section }
+import ./helpers { hours, section }
 import ./input
 import ./leaks
 import ./local_time { Period }
@@ -250,12 +250,23 @@ fn Case.meter_cautions(self, leak: Run) -> List<Text> {
   lines
 }
 
+fn Case.slip_cautions(self, ranked: [Run]) -> List<Text> {
+  if @truth.period.start * @truth.step % 24 == 0 { return [] }
+  at_midnight =
+    @truth.loads.filter(load => load.is_in(@truth.period) and load.at * @truth.step % 24 == 0)
+  areas = Set.of(ranked.map(leak => leak.zones)).keys()
+  areas
+    .filter(zones => at_midnight.any(load => zones.has(load.to)))
+    .map(zones => "Before digging in {name_of(zones)}, check the times of its slips.")
+}
+
 test "the leaks are each area's best runs, with their figures and cautions" (seed: u64) {
   case = new_case(seed)
   found = case.leaks()
   expect rows_of(section(case.text, "LEAKS"))
     == List.filled_by(found.size, at => case.leak_row(at + 1, found[at]))
       + found.flat_map(leak => case.meter_cautions(leak))
+      + case.slip_cautions(found)
 }
 
 test "a leak really lost at least what's said, and no zone's day is in two leaks" (seed: u64) {

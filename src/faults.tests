@@ -1,12 +1,10 @@
 // Checks what the report says about small campuses with faulty meters, from their files onward.
-import ./helpers { section }
-import ./input { Files }
+import ./helpers { daily, first_round, load_rows, log, section }
 import ./local_time { LocalTime }
 import ./night
 import ./report
 import ./rounds
 
-// Each list has one file's rows.
 fn report_on(
   places: [Text],
   meters: [Text],
@@ -16,32 +14,9 @@ fn report_on(
   from: LocalTime? = none,
   to: LocalTime? = none,
 ) -> Text {
-  limit_column = if has_limits { ",max_liters_per_hour" } else { "" }
-  site = input.load(Files {
-    places: "place,kind,rupees_per_kl,slip_accuracy_percent\n" + places.join("\n"),
-    meters: "meter,from,to,accuracy_percent{limit_column}\n" + meters.join("\n"),
-    readings: "meter,time,liters,event\n" + readings.join("\n"),
-    tanks: "tank,zone,capacity_liters,accuracy_liters\n",
-    levels: "tank,time,liters\n",
-    deliveries: "slip,time,from,to,liters,rupees\n" + slips.join("\n"),
-  })
-
+  site = load_rows(places, meters, readings, slips, has_limits)
   period = rounds.choose_period(site, from, to) else panic("there are two rounds")
   report.write(site, period, night.usual_hours)
-}
-
-const first_round = LocalTime.read("2026-12-01 08:00") else panic("that's a time")
-
-fn daily(name: Str, dials: [Int?]) -> Text { log(name, 24h, dials) }
-
-// Writes a meter's rows from the first round on. A dial that's none is a `failed` row.
-fn log(name: Str, interval: Duration, dials: [Int?]) -> Text {
-  rows = List.filled_by(dials.size, at => {
-    "{name},{first_round.plus(interval * at)},"
-      + (dials[at].map(liters => "{liters},") else ",failed")
-  })
-
-  rows.join("\n")
 }
 
 const unpriced = "That last figure includes the water of each building that shows no cost."

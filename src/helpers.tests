@@ -1,4 +1,5 @@
 import ./campus { Campus, Delivery, Kind, Meter, Place, PlaceId, Tank }
+import ./input { Files }
 import ./local_time { LocalTime, Period }
 import ./meter
 import ./tank
@@ -47,6 +48,39 @@ pub fn add_delivery(
   cost: Price = 0,
 ) {
   site.deliveries.push(Delivery { time: hour(at), from, to, liters, accuracy: 5, cost })
+}
+
+// Each list has one file's rows.
+pub fn load_rows(
+  places: [Text],
+  meters: [Text],
+  readings: [Text],
+  slips: [Text] = [],
+  has_limits: Bool = false,
+) -> Campus {
+  limit_column = if has_limits { ",max_liters_per_hour" } else { "" }
+  input.load(Files {
+    places: "place,kind,rupees_per_kl,slip_accuracy_percent\n" + places.join("\n"),
+    meters: "meter,from,to,accuracy_percent{limit_column}\n" + meters.join("\n"),
+    readings: "meter,time,liters,event\n" + readings.join("\n"),
+    tanks: "tank,zone,capacity_liters,accuracy_liters\n",
+    levels: "tank,time,liters\n",
+    deliveries: "slip,time,from,to,liters,rupees\n" + slips.join("\n"),
+  })
+}
+
+pub const first_round = LocalTime.read("2026-12-01 08:00") else panic("that's a time")
+
+pub fn daily(name: Str, dials: [Int?]) -> Text { log(name, 24h, dials) }
+
+// Writes a meter's rows from the first round on. A dial that's none is a `failed` row.
+pub fn log(name: Str, interval: Duration, dials: [Int?]) -> Text {
+  rows = List.filled_by(dials.size, at => {
+    "{name},{first_round.plus(interval * at)},"
+      + (dials[at].map(liters => "{liters},") else ",failed")
+  })
+
+  rows.join("\n")
 }
 
 // Returns the lines under one of a report's headings, with single spaces between their words.

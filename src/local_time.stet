@@ -31,6 +31,8 @@ pub fn LocalTime.at(date: time.Date, clock: time.TimeOfDay) -> LocalTime {
 
 pub fn LocalTime.date(self) -> time.Date { time.date(@moment()) }
 
+pub fn LocalTime.is_midnight(self) -> Bool { Int(self) % day_in_seconds == 0 }
+
 pub fn LocalTime.since(self, earlier: LocalTime) -> Duration { @moment() - earlier.moment() }
 
 pub fn LocalTime.plus(self, length: Duration) -> LocalTime { self + LocalTime(length.seconds()) }

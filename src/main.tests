@@ -107,6 +107,8 @@ test "--by-day ignores --night, and refuses more than 366 days" with scenarios {
     expect run_command("campus --by-day --to 2027-12-02").exit_code == 0
     expect run_command("campus --by-day --to 2027-12-02T00:01")
       == failure(2, "--by-day takes at most 366 days: choose fewer with --from and --to")
+    expect run_command("campus --by-day --from 2026-12-01T08:00 --to 2027-12-02T08:01")
+      == run_command("campus --by-day --to 2027-12-02T00:01")
     expect run_command("campus --to 2027-12-02T00:01").exit_code == 0
   })
 }

@@ -36,3 +36,13 @@ grep -Eq '^ +1 +zone100 +875,900 +367,878 +508,022 +8,759.00$' out
 grep -Eq '^zone100 +1,100 +22 +365$' out
 [ "$(grep '^Before digging' out)" = \
   "Before digging in zone50, check meter out50. It didn't move from 2026-12-29 23:00 to 2026-12-31 23:00." ]
+
+# The report by day has to take under ten seconds. A steady loss is surest over the whole year.
+timeout 10 "$PROGRAM" campus --by-day > by_day
+year='2026-01-01 00:00  2026-12-31 23:00'
+[ "$(grep -Ec '^ +[0-9]+  zone' by_day)" = 60 ]
+[ "$(grep -c "$year" by_day)" = 60 ]
+grep -Eq "^ +1 +zone100 +$year +875,900 +367,878 +508,022 +8,759.00\$" by_day
+[ "$(grep -c FLAGGED by_day)" = $((60 * 365)) ]
+grep -Eq '^hall50 +8,711,000 +0 +0 +87,110.00$' by_day
+[ "$(grep '^Before digging' by_day)" = "$(grep '^Before digging' out)" ]

@@ -262,7 +262,7 @@ spec fn may_precede(first: Balance, second: Balance) -> Bool {
   }
 }
 
-spec fn is_flagged(sums: Balance) -> Bool { not sums.has_gap and exceeds_tolerance(sums) }
+pub spec fn is_flagged(sums: Balance) -> Bool { not sums.has_gap and exceeds_tolerance(sums) }
 
 spec fn excess_of(sums: Balance) -> Int {
   sums.inflow - sums.outflow - sums.storage_change - sums.tolerance

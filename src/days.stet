@@ -11,16 +11,28 @@ pub data TooManyDays {}
 
 // Days are cut every 24 hours from the period's start, so the last may be shorter.
 pub fn cut(period: Period) -> List<Period> {
+  claim fails == (Int(period.end) - Int(period.start) > 366 * 86_400)
+  claim if succeeds { are_days_of(result, period) }
+
   if period.seconds() > max_days * day_in_seconds { fail TooManyDays {} }
 
   var days = List<Period>(), start = period.start
   while start < period.end {
+    invariant Int(start) == min(Int(period.start) + 86_400 * days.size, Int(period.end))
+
     end = min(start + LocalTime(day_in_seconds), period.end)
     days.push(Period { start, end })
     start = end
   }
 
   days
+}
+
+pub spec fn are_days_of(days: [Period], period: Period) -> Bool {
+  days.last()?.end == period.end and every at, day in days {
+    Int(day.start) == Int(period.start) + 86_400 * at
+      and Int(day.end) == min(Int(day.start) + 86_400, Int(period.end))
+  }
 }
 
 pub fn audit_each(site: Campus, period: Period) -> List<Audit> {

@@ -12,6 +12,19 @@ pub data Leak { period: Period, area: Area, area_of: List<PlaceId>, bills: Bills
 
 // Returns the leaks by rank.
 pub fn find(site: Campus, days: [Audit]) -> List<Leak> {
+  // The ordinary report for a leak's period flags it, with the same balance, prices and blend.
+  claim if succeeds {
+    every leak in result {
+      whole = Audit.new(site, leak.period)
+      whole.areas.has(leak.area)
+        and balance.is_flagged(leak.area.balance)
+        and leak.area_of == whole.area_of
+        and leak.intake == usage.recycled_network_intake(site, whole.readings)
+        and Bills.new(site, whole.readings) returns bills
+        and leak.bills == bills
+    }
+  }
+
   var leaks = List<Leak>()
   for period, areas in areas_by_run(site, days) {
     // The search only chooses the dates. The figures come from the ordinary report's calculations.
@@ -46,11 +59,24 @@ fn areas_by_run(site: Campus, days: [Audit]) -> Map<Period, List<List<PlaceId>>>
 
 // Takes the run that surely lost most, and repeats among those that share no day with any taken.
 fn choose(take left: List<Run>) -> List<Run> {
+  claim every leak in result { (old left).has(leak) }
+  claim every run in old left { is_covered(run, result) }
+  claim every j in 0..result.size {
+    every i in 0..j { not result[i].period.overlaps(result[j].period) }
+  }
+
   var chosen = List<Run>()
   while left.min_by(run => (-run.excess, run.period.seconds(), run.period.start)) is some(best) {
+    invariant every run in old left { left.has(run) or is_covered(run, chosen) }
+
     chosen.push(best)
     left.retain(run => not run.period.overlaps(best.period))
   }
 
   chosen
+}
+
+// The run isn't missed, since it shares a day with a leak whose "Lost at least" is no smaller.
+spec fn is_covered(run: Run, leaks: [Run]) -> Bool {
+  leaks.any(leak => leak.period.overlaps(run.period) and leak.excess >= run.excess)
 }

@@ -38,6 +38,8 @@ fn is_checked(day: Audit, zones: [PlaceId]) -> Bool {
 pub data Run { period: Period, excess: Int }
 
 pub fn flagged(site: Campus, days: [Audit], marks: Marks, zones: [PlaceId]) -> List<Run> {
+  claim every run in result { is_run(run.period, days, zones) and run.excess > 0 }
+
   boundary = Boundary.new(site, days, zones)
   checked = days.map(day => is_checked(day, zones))
   var found = List<Run>()
@@ -53,6 +55,19 @@ pub fn flagged(site: Campus, days: [Audit], marks: Marks, zones: [PlaceId]) -> L
   }
 
   found
+}
+
+// The period is some consecutive days, on each of which just these zones make up a checked area.
+spec fn is_run(period: Period, days: [Audit], zones: [PlaceId]) -> Bool {
+  any first in 0..days.size {
+    any last in first..days.size {
+      period.start == days[first].period.start
+        and period.end == days[last].period.end
+        and every at in first..last + 1 {
+          days[at].areas.any(area => area.zones == zones and not area.balance.has_gap)
+        }
+    }
+  }
 }
 
 // What an area's balance depends on. The meters and tanks are positions in the campus's lists.

@@ -331,6 +331,11 @@ pub fn History.measure(self, period: Period, accuracy: Accuracy) -> Measured {
   claim succeeds == can_measure(@rows, @limit, period)
   claim if succeeds { is_measure_of(result, @rows, period, accuracy) }
 
+  // Periods in a row add up to the liter, even if they're cut between two readings.
+  claim if succeeds {
+    result.liters == @total_by(period.end) - @total_by(period.start)
+  }
+
   // A meter that's found to have failed in the period is never relied on.
   claim every row in @rows {
     if row.entry == :failed and period.start < row.time <= period.end { fails }
@@ -345,6 +350,7 @@ pub fn History.measure(self, period: Period, accuracy: Accuracy) -> Measured {
   }
 
   proof spans_add_up(@spans, @rows, @limit, period, skipped, skipped + during.size)
+  proof only_overlaps_count(@spans, period, skipped, skipped + during.size)
   water = add_up(during, period, accuracy)
 
   // These come second, since a failure explains more than the missing readings that follow it.
@@ -431,6 +437,17 @@ spec fn known_in_all(spans: [Span]) -> Int {
   spans.sum(span => if span.start < span.end { span.known() } else { 0 })
 }
 
+// All the known water up to a time, with a steady flow between readings.
+pub spec fn History.total_by(self, time: LocalTime) -> Int { known_by(@spans, time) }
+
+spec fn known_by(spans: [Span], time: LocalTime) -> Int { spans.sum(span => span.known_by(time)) }
+
+spec fn Span.known_by(self, time: LocalTime) -> Int {
+  if time <= @start or @start >= @end { return 0 }
+  if time >= @end { return @known() }
+  @known() * (Int(time) - Int(@start)) / (Int(@end) - Int(@start))
+}
+
 fn add_up(spans: [Span], period: Period, accuracy: Accuracy) -> Measured {
   // If the period begins and ends at readings, the answer is exactly the sum of the dials' rises.
   claim if succeeds and spans.all(span => period.start <= span.start and span.end <= period.end) {
@@ -444,12 +461,17 @@ fn add_up(spans: [Span], period: Period, accuracy: Accuracy) -> Measured {
     is_estimate(result, known_inside(spans, period), known_in_all(spans), accuracy)
   }
 
+  claim if succeeds {
+    result.liters == known_by(spans, period.end) - known_by(spans, period.start)
+  }
+
   var liters = 0, doubt = 0
   for at, span in spans {
     spec least = known_inside(spans[..at], period)
     spec most = known_in_all(spans[..at])
 
     invariant liters - doubt <= least and most <= liters + doubt and doubt <= most - least
+    invariant liters == known_by(spans[..at], period.end) - known_by(spans[..at], period.start)
 
     if span.start >= span.end { continue }  // No water passes during an instant replacement.
     passed = match span.passed {

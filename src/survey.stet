@@ -91,7 +91,12 @@ pub spec fn are_meter_flows(flows: [Flow], pipes: [Meter], period: Period) -> Bo
       and flow.to == pipes[at].to
       and flow.slip_cost is none
       and meter.is_measure_of(flow.water, pipes[at].history.rows, period, pipes[at].accuracy)
+      and flow.water.liters == passed(pipes[at], period)
   }
+}
+
+pub spec fn passed(pipe: Meter, period: Period) -> Int {
+  pipe.history.total_by(period.end) - pipe.history.total_by(period.start)
 }
 
 pub spec fn are_slip_flows(flows: [Flow], slips: [Delivery]) -> Bool {

@@ -179,3 +179,18 @@ proof fn first_spans_add_up(
     prove is_span_to(spans[count - 1], rows, limit, count)
   }
 }
+
+proof fn only_overlaps_count(spans: [Span], period: Period, from: Int, to: Int) {
+  require 0 <= from <= to <= spans.size
+  require every at, span in spans {
+    if overlaps(span.start, span.end, period) { from <= at < to }
+  }
+
+  claim known_by(spans, period.end) - known_by(spans, period.start)
+    == known_by(spans[from..to], period.end) - known_by(spans[from..to], period.start)
+
+  if spans.size > 0 {
+    last = spans.size - 1
+    only_overlaps_count(spans[..last], period, min(from, last), min(to, last))
+  }
+}

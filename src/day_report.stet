@@ -83,6 +83,8 @@ fn days_section(site: Campus, audits: [Audit]) -> Text {
 }
 
 fn buildings_section(site: Campus, audits: [Audit]) -> Text {
+  proved require days.are_surveyed(audits, site)
+
   var rows: List<List<Text>> = [["Building", "Used", "Days missing", "Unpriced", "Cost (Rs)"]]
   for place, account in charges.accounts(site, audits) {
     if site.kind(place) != :building { continue }

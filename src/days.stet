@@ -28,7 +28,7 @@ pub fn cut(period: Period) -> List<Period> {
   days
 }
 
-pub spec fn are_days_of(days: [Period], period: Period) -> Bool {
+spec fn are_days_of(days: [Period], period: Period) -> Bool {
   days.last()?.end == period.end and every at, day in days {
     Int(day.start) == Int(period.start) + 86_400 * at
       and Int(day.end) == min(Int(day.start) + 86_400, Int(period.end))
@@ -36,7 +36,21 @@ pub spec fn are_days_of(days: [Period], period: Period) -> Bool {
 }
 
 pub fn audit_each(site: Campus, period: Period) -> List<Audit> {
+  claim if succeeds { are_surveyed(result, site) and make_up(result, period) }
+
   cut(period).map(day => Audit.new(site, day))
+}
+
+// Each day starts as the one before it ends, and has its own readings.
+pub spec fn are_surveyed(days: [Audit], site: Campus) -> Bool {
+  days.all(day => day.readings.is_of(site, day.period))
+    and every at in 1..days.size { days[at - 1].period.end == days[at].period.start }
+}
+
+pub spec fn make_up(days: [Audit], period: Period) -> Bool {
+  days.size > 0
+    and days[0].period.start == period.start
+    and days[days.size - 1].period.end == period.end
 }
 
 // The period that some consecutive days make up.

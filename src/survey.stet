@@ -166,3 +166,23 @@ pub proof fn gaps_are_the_failed_meters(readings: Survey, site: Campus, period: 
     }
   }
 }
+
+pub proof fn gaps_add_up(readings: Survey, site: Campus, period: Period, liters: fn(Meter) -> Int) {
+  require readings.is_of(site, period)
+  claim readings.gaps.sum(gap => if gap.meter < site.meters.size {
+    liters(site.meters[gap.meter])
+  } else {
+    0
+  }) == site.meters.sum(pipe => if works(pipe, period) { 0 } else { liters(pipe) })
+
+  failed_add_up(site.meters, period, site.meters.size, liters)
+}
+
+proof fn failed_add_up(meters: [Meter], period: Period, count: Int, liters: fn(Meter) -> Int) {
+  require 0 <= count <= meters.size
+  claim failed(meters, period, count)
+      .sum(at => if 0 <= at < meters.size { liters(meters[at]) } else { 0 })
+    == meters[..count].sum(pipe => if works(pipe, period) { 0 } else { liters(pipe) })
+
+  if count > 0 { failed_add_up(meters, period, count - 1, liters) }
+}

@@ -18,8 +18,6 @@ pub fn cut(period: Period) -> List<Period> {
 
   var days = List<Period>(), start = period.start
   while start < period.end {
-    invariant Int(start) == min(Int(period.start) + 86_400 * days.size, Int(period.end))
-
     end = min(start + LocalTime(day_in_seconds), period.end)
     days.push(Period { start, end })
     start = end

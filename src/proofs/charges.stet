@@ -92,7 +92,6 @@ proof fn working_meter_adds_up(audits: [Audit], site: Campus, period: Period, pi
 
   last = audits.size - 1
   if last > 0 {
-    days_are_in_order(audits[..last], site)
     earlier = Period { start: period.start, end: audits[last].period.start }
     working_meter_adds_up(audits[..last], site, earlier, pipe)
   }

@@ -64,6 +64,7 @@ proof fn first_rises_bound_truth(
     (start, end) = (rows[count - 2].time, rows[count - 1].time)
     prove start <= end
     if overlaps(start, end, period) {
+      // The meter's accuracy is only known to hold on a trusted step.
       prove is_trusted(rows, limit, count - 1)
 
       // Somewhere between none and all of this step's water passed in the period.

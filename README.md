@@ -7,6 +7,7 @@ and each building's use, reuse share and cost.
     stet build
     tmp/main example
     tmp/main example --from 2026-12-01 --to 2026-12-02 --night 00:00-04:00
+    tmp/main example --by-day
 
 The first run ranks two losses, and [test/example.out](test/example.out) has all of it:
 
@@ -17,7 +18,7 @@ The first run ranks two losses, and [test/example.out](test/example.out) has all
 
 The period runs from the first round of readings to the last, unless you give `--from` or `--to`.
 The exit code is 0 for a report, 1 for a mistake in the data, 2 for a wrong option, an unreadable
-file or no period, and 3 if the report couldn't be written.
+file, no period or too many days, and 3 if the report couldn't be written.
 
 ## The files
 Copy [example/](example) and fill in your own. All six files are needed, even if a file has no
@@ -75,6 +76,27 @@ write 5.27.
   price only if that sort had no slip in the period, and all of its meters, working or failed, come
   from sources of one price.
 
+## The report by day
+Over a month, a short burst can hide within the tolerance, and a meter that's out briefly is out for
+all of it. `--by-day` cuts the period every 24 hours from its start, and balances each day as
+`--from` and `--to` would. It takes at most 366 days, and ignores `--night`.
+
+- **LEAKS** ranks runs of days on which an area, which is a zone or joined zones, was checked and
+  kept the same zones. A run is balanced as one period, so a slow leak can show though none of its
+  days is flagged. An area's leaks are its flagged runs with the greatest "Lost at least" that share
+  no day. Give a leak's dates to `--from` and `--to` for its whole balance.
+- **A leak's dates only bound where its loss is surest.** It may have begun earlier, or still be
+  running.
+- **A misread dial or a mistimed slip can show as a leak,** often with a surplus on the day before
+  or after. So check the readings at a leak's ends, and the meters and slips that are named under the
+  table. A slip with a date alone is timed at midnight, which may put it in the wrong day.
+- **DAYS TO LOOK AT** lists each day's areas that are flagged, unchecked or in surplus.
+- **BUILDINGS** adds up the water that was measured each day. **Days missing** counts the days on
+  which a meter into the building failed. Its other meters and slips still count on those days.
+  Prices are worked out anew wherever a supply meter fails or recovers, and water that can't be
+  priced is shown as **Unpriced** and isn't charged.
+- **WARNINGS** gives the dates of each stretch of days on which a meter failed.
+
 ## What's proved, and what's tested
 The proofs start from the campus as it was loaded, and stop at the figures that the report is given
 to print. They cover every campus and period for which the calculation finishes.
@@ -107,8 +129,8 @@ These are proved too, with no such assumption:
   exceeds its tolerance. Flagged zones come first, in the order of their loss beyond the tolerance.
 - **Cautions.** An area's cautions name exactly its outgoing meters that measured no water between
   two readings in the period, a day or more apart. They're in the order of meters.csv, and each has
-  its meter's longest such stretch, the earliest on a tie. Printing them for each flagged area is
-  only tested.
+  its meter's longest such stretch, the earliest on a tie. For a leak, only the stretches that
+  overlap its run count. Printing them for each flagged area or leak is only tested.
 - **Recycled water.** New supply, and the bill for it, is the water from wells and tankers, and none
   from a treatment plant. A top-up is fresh wherever it comes from. A building's recycled water is
   at least what came straight from a plant, and at most that and what came from recycled zones. When
@@ -121,16 +143,29 @@ These are proved too, with no such assumption:
 - **Prices.** A sort of water has a price exactly when some was measured coming in, and either none
   of its sources' meters failed, or it had no slip and those meters all have one price. So a failed
   meter's water could never change a price that's charged, rounding aside.
+- **Days.** They cover the period with no gap or overlap, and each but the last has 24 hours. There
+  are too many exactly when the period is longer than 366 days.
+- **Choosing leaks.** Each run that's found for an area is consecutive days on which it's checked
+  and has the same zones. Its leaks are some of those runs, and no two share a day. Every run that
+  was found shares a day with a leak whose "Lost at least" is no smaller. That the search finds
+  every flagged run, with the right "Lost at least", is only tested.
+- **Buildings by day.** "Used" is all that was measured into a building on each day, and the liters
+  that are charged and unpriced add up to exactly that. "Days missing" counts the days on which a
+  meter into it failed. Where the parts are cut, and what they cost in all, is only tested.
 
 **Checked on every run,** as the campus is loaded: the slips are in order of time, water takes only
-the routes that are allowed, and each tank is in a zone. The proofs rely on that.
+the routes that are allowed, and each tank is in a zone. The proofs rely on that. Each leak is
+checked too, by balancing its dates as the ordinary report does, and the program stops unless that
+flags it. Its balance, prices and blend are proved to be the ones from that calculation.
 
 **Only tested:** reading the files, choosing the period, where in its range an estimate falls, which
 reason a failed meter is given, baselines, the exact reuse shares, the total charged, the warnings,
-the printing of each figure in its place, and that no sum overflows. Tests run water through random
+the ranking of leaks, that two areas' leaks never share a zone's day, the cautions about slips, the
+printing of each figure in its place, and that no sum overflows. Tests run water through random
 campuses with fresh and recycled zones, faulty meters, jumping dials, idle pipes and known leaks, for
 random periods. With perfect instruments, they compare the cautions and every figure in the report's
 tables with the truth. With imperfect ones, they check that losses and baselines are within their
-tolerances.
+tolerances. They compare the report by day with a slow model that balances every run from scratch.
 
-A year of hourly readings from 200 meters takes about a second and 150 MB.
+A year of hourly readings from 200 meters takes about a second and 150 MB. With `--by-day` it takes
+up to about two seconds.

@@ -1,7 +1,11 @@
 # Notes
 
 ## Open questions about the spec
-None.
+- What should "Share of new supply" show for a treatment plant that sends slips? The ticket for
+  `--suppliers` makes it a supplier, and takes each share from all of a row's liters. That would
+  count recycled water as new supply, against rule 2, and could put a share above 100%. So for now
+  the plant's share is 0.0%, and the total's share leaves its liters out. Its loads, liters and
+  rupees count as any supplier's do.
 
 ## Rules that must always hold
 1. Every liter is accounted for: inflow equals outflow plus storage change plus unexplained water,
@@ -24,6 +28,9 @@ None.
 11. No flagged run is missed: it shares a day with a leak of its area whose "Lost at least" is no
     smaller.
 12. Every liter measured into a building on any day is either charged once or shown as unpriced.
+13. Every slip in the period is counted under exactly one supplier, and the rows' loads, liters and
+    rupees add up to the total exactly.
+14. Asking for the table of suppliers changes no other line of the report.
 
 ## Other rules that a user would notice
 - Tolerances add up as the worst case, and not as a root sum of squares. Slips and tank gauges count
@@ -100,3 +107,11 @@ With `--by-day`:
 - The warnings about failed meters are in the order of meters.csv, and each meter's stretches of
   failed days are earliest first. The other warnings are about the whole period, so a meter that
   failed on any day isn't also said to be estimated or not to have moved.
+
+With `--suppliers`:
+- A price for a kiloliter and a share are rounded to the nearest, and a half to the even digit. Each
+  share is rounded by itself, so the rows' shares may not add up to the total's.
+- A failed meter from any well hides every share, wherever its pipe goes. No other meter does. With
+  `--by-day`, a failure on one day is enough.
+- If a cost or a price in the table is beyond about 9 × 10^16 rupees, the run is refused with "the
+  costs are too large to add up", as it is for a figure under COST.

@@ -10,14 +10,16 @@ import ./stuck
 import ./survey { Gap, Survey }
 import ./usage
 
-pub fn write(site: Campus, period: Period) -> Text {
+pub fn write(site: Campus, period: Period, with_suppliers: Bool = false) -> Text {
   audits = days.audit_each(site, period)
+  readings = Survey.new(site, period)
   report.join_sections([
     "Water balance by day from {period.start} to {period.end}\n",
     leaks_section(site, period, leaks.find(site, audits)),
     days_section(site, audits),
     buildings_section(site, audits),
-    warnings_section(site, period, audits),
+    if with_suppliers { report.suppliers_section(site, period, readings) } else { "" },
+    warnings_section(site, period, readings, audits),
   ])
 }
 
@@ -100,8 +102,7 @@ fn buildings_section(site: Campus, audits: [Audit]) -> Text {
   "BUILDINGS (liters)\n" + grid(rows, words: [0])
 }
 
-fn warnings_section(site: Campus, period: Period, audits: [Audit]) -> Text {
-  readings = Survey.new(site, period)
+fn warnings_section(site: Campus, period: Period, readings: Survey, audits: [Audit]) -> Text {
   failures = readings.gaps.flat_map(gap => {
     days.outages(site.meters[gap.meter], audits).map(outage => {
       "From {outage.period.start} to {outage.period.end}: "

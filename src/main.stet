@@ -1,4 +1,4 @@
-// water-balance FOLDER [--from TIME] [--to TIME] [--night HOURS] [--by-day]
+// water-balance FOLDER [--from TIME] [--to TIME] [--night HOURS] [--by-day] [--suppliers]
 import cli
 import io
 import system
@@ -19,6 +19,7 @@ data Options {
   to: LocalTime?,  // end here, and not at the last round
   night: night.Hours = night.usual_hours,  // when to measure the baseline flow
   by_day: Bool,  // balance each day, to date leaks and outlast a failed meter
+  suppliers: Bool,  // add a table of each supplier's slips, to check its invoice
 }
 
 Options is cli.Cli {
@@ -57,9 +58,9 @@ fn run(options: Options) {
 
   text = {
     if options.by_day {
-      day_report.write(site, period)
+      day_report.write(site, period, options.suppliers)
     } else {
-      report.write(site, period, options.night)
+      report.write(site, period, options.night, options.suppliers)
     }
   } catch e {
     fail match e {

@@ -113,6 +113,36 @@ test "--by-day ignores --night, and refuses more than 366 days" with scenarios {
   })
 }
 
+test "--suppliers adds its table to either report, and nothing else" with scenarios {
+  with_example(() => {
+    command = each("campus", "campus --by-day")
+    added = """
+      SUPPLIERS
+      Supplier         Loads   Liters  Cost (Rs)  Rs per kL  Share of new supply
+      Varthur Tankers     12  144,000  18,000.00     125.00                50.2%
+      Total               12  144,000  18,000.00     125.00                50.2%
+
+      WARNINGS
+      """
+    plain = run_command(command).stdout
+    expect not plain.contains("SUPPLIERS") and plain.contains("WARNINGS")
+    expect run_command("{command} --suppliers")
+      == CommandResult { stdout: plain.replace("WARNINGS", added) }
+  })
+}
+
+test "a supplier's price that's too large to work with is refused" with scenarios {
+  with_example(() => {
+    write_file(
+      "campus/deliveries.csv",
+      "slip,time,from,to,liters,rupees\n1,2026-12-02,Varthur Tankers,Main sump,1,100000000000000\n",
+    )
+    command = each("campus", "campus --by-day")
+    expect run_command(command).exit_code == 0
+    expect run_command("{command} --suppliers") == failure(1, "the costs are too large to add up")
+  })
+}
+
 test "a name can't send control codes to the terminal" with scenarios {
   with_example(() => {
     for name in ["places.csv", "meters.csv"] { change_file(name, "South loop", "South\u{1b}[2J") }

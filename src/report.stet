@@ -8,11 +8,17 @@ import ./local_time { Period }
 import ./meter { Fault }
 import ./night { Baseline }
 import ./stuck { Caution }
+import ./suppliers { Statement, Tally }
 import ./survey { Gap, Survey }
 import ./units { Rupees }
-import ./usage { Blend, Building, Intake, Totals }
+import ./usage { Blend, Building, Intake, Percent, Totals }
 
-pub fn write(site: Campus, period: Period, hours: night.Hours) -> Text {
+pub fn write(
+  site: Campus,
+  period: Period,
+  hours: night.Hours,
+  with_suppliers: Bool = false,
+) -> Text {
   Audit { readings, area_of, areas, .. } = Audit.new(site, period)
   buildings = usage.buildings(site, readings)
   bills = Bills.new(site, readings)
@@ -26,6 +32,7 @@ pub fn write(site: Campus, period: Period, hours: night.Hours) -> Text {
     campus_section(site, readings, buildings),
     buildings_section(site, buildings, bills),
     cost_section(buildings, bills),
+    if with_suppliers { suppliers_section(site, period, readings) } else { "" },
     warnings_section(site, period, readings.gaps.map(gap => failure_text(site, gap)), intake),
   ])
 }
@@ -211,11 +218,41 @@ fn price_text(bill: cost.Bill) -> Text {
   bill.cost_of(1000).map(price => "{rupees_text(price)} per kL") else "price unknown"
 }
 
+// `readings` is the survey of the whole period, in either report.
+pub fn suppliers_section(site: Campus, period: Period, readings: Survey) -> Text {
+  statement = Statement.new(site, period)
+  if statement.rows.is_empty() { return "SUPPLIERS\nNo slips in this period.\n" }
+
+  new_supply = suppliers.known_new_supply(site, readings)
+  var rows: List<List<Text>> = [
+    ["Supplier", "Loads", "Liters", "Cost (Rs)", "Rs per kL", "Share of new supply"],
+  ]
+  for supplier in statement.rows {
+    rows.push(supplier_row(site.places[supplier.place].name, supplier.sent, new_supply))
+  }
+
+  rows.push(supplier_row("Total", statement.total, new_supply))
+  "SUPPLIERS\n" + grid(rows, words: [0])
+}
+
+fn supplier_row(name: Str, sent: Tally, new_supply: Int?) -> List<Text> {
+  [
+    name,
+    "{sent.loads}",
+    sent.liters.with_commas(),
+    rupees_text(sent.rupees),
+    rupees_text(sent.price_per_kl()),
+    percent_text(sent.share_of(new_supply)),
+  ]
+}
+
 pub fn rupees_text(amount: Rupees?) -> Text {
   amount.map(rupees => rupees.text().with_commas()) else "-"
 }
 
-fn share_text(water: Blend) -> Text { water.reuse_share().map(share => "{share}%") else "-" }
+fn share_text(water: Blend) -> Text { percent_text(water.reuse_share()) }
+
+fn percent_text(share: Percent?) -> Text { share.map(known => "{known}%") else "-" }
 
 pub fn failure_text(site: Campus, gap: Gap) -> Text {
   (from, to) = (site.places[gap.from].name, site.places[gap.to].name)

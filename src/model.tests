@@ -2,11 +2,12 @@
 // happened on a made-up campus. It calls none of the program's calculations.
 import random { Rng }
 import ./campus { Kind }
+import ./day_report
 import ./helpers { hour, hours, section }
 import ./input
 import ./night
 import ./report
-import ./world { Pipe, Stretch, World }
+import ./world { Load, Pipe, Stretch, World }
 
 // The report on a campus, and the nights that lie in its period.
 data Case { truth: World, nights: List<Stretch>, night_length: Int, text: Text }
@@ -34,6 +35,11 @@ fn money(paise: Int?) -> Text {
 
 fn part_of(amount: Int, part: Int, whole: Int) -> Int {
   amount.mul_div(part, whole, :half_even) else panic("the whole isn't 0")
+}
+
+fn percent(part: Int, whole: Int) -> Text {
+  tenths = part_of(1000, part, whole)
+  "{tenths / 10}.{tenths % 10}%"
 }
 
 // Water that a working meter or a slip recorded in the period.
@@ -100,8 +106,7 @@ fn World.used_by(self, buildings: [Int]) -> Int { @recorded((_, to) => buildings
 fn World.reuse_share(self, buildings: [Int]) -> Text {
   if @used_by(buildings) == 0 { return "-" }
   reused = @reused_by(buildings) else return "-"
-  tenths = part_of(1000, reused, @used_by(buildings))
-  "{tenths / 10}.{tenths % 10}%"
+  percent(reused, @used_by(buildings))
 }
 
 fn World.supplied(self, sources: [Kind]) -> Int { @recorded((from, _) => @is_a(from, sources)) }
@@ -247,6 +252,49 @@ fn World.bill(self, sources: [Kind]) -> Text {
   if @supplied(sources) == 0 { return "{money(@paid(sources))} none measured" }
   price = @worth(1000, sources).map(paise => "{money(paise)} per kL") else "price unknown"
   "{money(@paid(sources))} {price}"
+}
+
+fn World.supplier_figures(self, loads: [Load]) -> Text {
+  (liters, paise) = (loads.sum(load => load.liters), loads.sum(load => load.paise))
+  price = if liters == 0 { "-" } else { money(part_of(paise, 1000, liters)) }
+  fresh = loads.filter(load => @is_a(load.from, [:well, :tanker])).sum(load => load.liters)
+  new_supply = @supplied([:well, :tanker])
+  is_known = @pipes.all(pipe => pipe.works(@period) or not @is_a(pipe.from, [:well]))
+  share = if is_known and new_supply != 0 { percent(fresh, new_supply) } else { "-" }
+  "{loads.size} {liters.with_commas()} {money(paise)} {price} {share}"
+}
+
+fn World.supplier_lines(self) -> List<Text> {
+  loads = @loads.filter(load => load.is_in(@period))
+  if loads.is_empty() { return ["No slips in this period."] }
+  rows = loads
+    .group_by(load => load.from)
+    .values()
+    .sorted_by(sent => (-sent.sum(load => load.liters), sent[0].from))
+    .map(sent => "p{sent[0].from} {@supplier_figures(sent)}")
+  ["Supplier Loads Liters Cost (Rs) Rs per kL Share of new supply"]
+    + rows
+    + ["Total {@supplier_figures(loads)}"]
+}
+
+test "the suppliers' figures are the true ones, and no other line changes" (
+  seed: u64,
+  by_day: Bool,
+) {
+  truth = new_case(seed, true).truth
+  (site, period) = (input.load(truth.files), hours(truth.period.start, truth.period.end))
+  [plain, text] = [false, true].map(with_suppliers => if by_day {
+    day_report.write(site, period, with_suppliers)
+  } else {
+    report.write(site, period, night.usual_hours, with_suppliers)
+  }) else panic("there are two reports")
+
+  expect section(text, "SUPPLIERS") == truth.supplier_lines()
+
+  (before, warnings) = plain.cut_text("\nWARNINGS\n")
+  after = warnings.map(lines => "\nWARNINGS\n{lines}") else ""
+  added = text.strip_prefix("{before}\nSUPPLIERS\n")?.strip_suffix(after)
+  expect added?.count("\n") == truth.supplier_lines().size
 }
 
 // What an area or a building really took on each night that it could be measured.

@@ -238,7 +238,7 @@ pub fn suppliers_section(site: Campus, period: Period, readings: Survey) -> Text
 fn supplier_row(name: Str, sent: Tally, new_supply: Int?) -> List<Text> {
   [
     name,
-    "{sent.loads}",
+    sent.loads.with_commas(),
     sent.liters.with_commas(),
     rupees_text(sent.rupees),
     rupees_text(sent.price_per_kl()),

@@ -46,3 +46,21 @@ grep -Eq "^ +1 +zone100 +$year +875,900 +367,878 +508,022 +8,759.00\$" by_day
 [ "$(grep -c FLAGGED by_day)" = $((60 * 365)) ]
 grep -Eq '^hall50 +8,711,000 +0 +0 +87,110.00$' by_day
 [ "$(grep '^Before digging' by_day)" = "$(grep '^Before digging' out)" ]
+
+# Each of 1,000 tankers now brings a load every day, and tanker t's has 8t liters for t rupees.
+awk 'BEGIN {
+  split("31 28 31 30 31 30 31 31 30 31 30 31", days)
+  for (t = 1; t <= 1000; t++) {
+    print "tanker" t ",tanker,,3" >> "campus/places.csv"
+    for (m = 1; m <= 12; m++) for (d = 1; d <= days[m]; d++) {
+      printf "%d-%d,2026-%02d-%02d 10:00,tanker%d,hall1,%d,%d\n", m, d, m, d, t, 8 * t, t >> "campus/deliveries.csv"
+    }
+  }
+}'
+
+"$PROGRAM" campus --suppliers | sed -n '/^SUPPLIERS$/,/^$/p' > suppliers
+[ "$(grep -c '^tanker' suppliers)" = 1000 ]
+sed -n 3p suppliers | grep -Eq '^tanker1000 +365 +2,920,000 +365,000.00 +125.00 +0.1%$'
+grep -Eq '^Total +365,000 +1,461,460,000 +182,682,500.00 +125.00 +61.4%$' suppliers
+timeout 10 "$PROGRAM" campus --by-day --suppliers > by_day
+sed -n '/^SUPPLIERS$/,/^$/p' by_day | diff suppliers -

@@ -2,7 +2,7 @@
 import ./campus { Campus, Delivery, PlaceId }
 import ./cost { Bill }
 import ./local_time { Period }
-import ./survey { Survey }
+import ./survey { Flow, Survey }
 import ./units { Rupees }
 import ./usage { Percent, Totals }
 
@@ -135,4 +135,42 @@ pub fn known_new_supply(site: Campus, readings: Survey) -> Int? {
 
   if readings.gaps.any(gap => site.kind(gap.from) == :well) { return none }
   Totals.new(site, readings).new_supply()
+}
+
+// No row, and not the total, is ever given more than all of the new supply.
+pub proof fn no_share_is_above_the_whole(
+  site: Campus,
+  period: Period,
+  readings: Survey,
+  sent: Tally,
+  whole: Int,
+) {
+  require readings == Survey.new(site, period), known_new_supply(site, readings) == whole
+  require Statement.new(site, period) returns found
+    and (sent == found.total or found.rows.any(row => row.sent == sent))
+  claim 0 <= sent.new_liters <= whole
+  claim if sent.share_of(whole) is some(share) { 0 <= share <= 100 }
+
+  spec slips = survey.delivered(site.deliveries, period)
+  spec metered = survey.working(site.meters, period).size
+  slips_are_new_supply(site, readings.flows[metered..], slips)
+  sum_join(readings.flows[..metered], readings.flows[metered..], flow => new_liters_in(site, flow))
+  prove readings.flows[..metered] + readings.flows[metered..] == readings.flows
+  prove whole == readings.flows.sum(flow => new_liters_in(site, flow))
+  prove readings.flows[..metered].sum(flow => new_liters_in(site, flow)) >= 0
+  prove sent.new_liters <= slips.sum(slip => if is_new(site, slip.from) { slip.liters } else { 0 })
+}
+
+spec fn new_liters_in(site: Campus, flow: Flow) -> Int {
+  if is_new(site, flow.from) { flow.water.liters } else { 0 }
+}
+
+proof fn slips_are_new_supply(site: Campus, flows: [Flow], slips: [Delivery]) {
+  require survey.are_slip_flows(flows, slips)
+  claim flows.sum(flow => new_liters_in(site, flow))
+    == slips.sum(slip => if is_new(site, slip.from) { slip.liters } else { 0 })
+
+  if slips.size > 0 {
+    slips_are_new_supply(site, flows[..flows.size - 1], slips[..slips.size - 1])
+  }
 }

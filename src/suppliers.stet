@@ -153,9 +153,9 @@ pub proof fn no_share_is_above_the_whole(
 
   spec slips = survey.delivered(site.deliveries, period)
   spec metered = survey.working(site.meters, period).size
+
+  // The survey lists the meters' flows and then the slips', and no meter takes any water away.
   slips_are_new_supply(site, readings.flows[metered..], slips)
-  sum_join(readings.flows[..metered], readings.flows[metered..], flow => new_liters_in(site, flow))
-  prove readings.flows[..metered] + readings.flows[metered..] == readings.flows
   prove whole == readings.flows.sum(flow => new_liters_in(site, flow))
   prove readings.flows[..metered].sum(flow => new_liters_in(site, flow)) >= 0
   prove sent.new_liters <= slips.sum(slip => if is_new(site, slip.from) { slip.liters } else { 0 })

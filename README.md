@@ -8,6 +8,7 @@ and each building's use, reuse share and cost.
     tmp/main example
     tmp/main example --from 2026-12-01 --to 2026-12-02 --night 00:00-04:00
     tmp/main example --by-day
+    tmp/main example --suppliers
 
 The first run ranks two losses, and [test/example.out](test/example.out) has all of it:
 
@@ -97,6 +98,31 @@ all of it. `--by-day` cuts the period every 24 hours from its start, and balance
   priced is shown as **Unpriced** and isn't charged.
 - **WARNINGS** gives the dates of each stretch of days on which a meter failed.
 
+## Checking an invoice
+`--suppliers` adds a table of the period's slips to either report, just before the warnings. With
+`--by-day` it's the same table, for the whole period. To check an invoice for December, give its
+first day and the day after its last, since a slip at the period's end doesn't count:
+
+    tmp/main example --suppliers --from 2026-12-01 --to 2027-01-01
+
+    SUPPLIERS
+    Supplier         Loads   Liters  Cost (Rs)  Rs per kL  Share of new supply
+    Varthur Tankers     12  144,000  18,000.00     125.00                    -
+    Total               12  144,000  18,000.00     125.00                    -
+
+Compare the invoice's loads, liters and amount with its supplier's row. If they differ, look in
+deliveries.csv for a slip that's missing, mistyped or dated in another month. Always give both dates,
+or slips before the first round of readings and from the last one on are left out.
+
+- **A supplier** is any place that sent a slip in the period, wherever the load went. Its metered
+  water isn't in the table. The most liters come first, and a tie is in the order of places.csv.
+- **Loads** counts its slips, even one of 0 liters. **Rs per kL** is their cost for each 1,000
+  liters, which shows who's dearest. It's `-` if there are no liters.
+- **Share of new supply** is its liters as a part of "New supply" in the ordinary report. A
+  treatment plant's water is recycled, so its share is 0.0%, and the total's share leaves it out.
+  Every share is `-` if the new supply is 0, or if a well's meter failed. That's so above, because
+  the example's readings stop on December 4. The other columns need no readings.
+
 ## What's proved, and what's tested
 The proofs start from the campus as it was loaded, and stop at the figures that the report is given
 to print. They cover every campus and period for which the calculation finishes.
@@ -152,6 +178,13 @@ These are proved too, with no such assumption:
 - **Buildings by day.** "Used" is all that was measured into a building on each day, and the liters
   that are charged and unpriced add up to exactly that. "Days missing" counts the days on which a
   meter into it failed. Where the parts are cut, and what they cost in all, is only tested.
+- **Suppliers.** Every slip in the period is counted under exactly one supplier, the place that sent
+  it, and no other place has a row. The rows' loads, liters and rupees add up to the total exactly.
+  They're in order of liters, and then of places.csv. A price is right to within half a paisa, and
+  is missing exactly when there are no liters. A share counts only water from wells and tankers, is
+  right to within 0.05 of a percentage point, and is never above 100%. It's missing exactly when the
+  new supply is 0 or a well's meter failed. That the table changes no other line of the report, that
+  it's the same with `--by-day`, and which way a half is rounded, are only tested.
 
 **Checked on every run,** as the campus is loaded: the slips are in order of time, water takes only
 the routes that are allowed, and each tank is in a zone. The proofs rely on that. Each leak is

@@ -127,21 +127,25 @@ or slips before the first round of readings and from the last one on are left ou
 The proofs start from the campus as it was loaded, and stop at the figures that the report is given
 to print. They cover every campus and period for which the calculation finishes.
 
-**Nobody digs up a sound pipe.** If every meter, slip and tank gauge is as accurate as it's said to
-be, and no water runs backward through a meter, a checked zone's real loss is within its tolerance
-of the loss that's found. So a flagged zone has really lost at least its "Lost at least", and a
-sound one is never flagged. That holds however unevenly water ran between readings. A meter that's
-stuck, a logger that repeats a false number and an unrecorded replacement aren't accurate, so
-they're outside this proof, and can get a sound zone flagged until they're recorded.
+"Failed" below means a failure that shows in the meter's log. A stuck meter, a logger that repeats a
+false number and an unrecorded replacement may pass for working meters. Until they're recorded, they
+can get a sound zone flagged, and make prices, charges and shares wrong.
 
-These are proved too, with no such assumption:
-- **Meters.** A meter is measured exactly when its log covers the period, and none of that time is
-  distrusted for a failure, a dial that falls or rises faster than its limit, or a replacement with
-  no trusted final reading. Only the rise of one dial counts, and never the step to a reading marked
-  `replaced`. If it was read at both ends, its water is the sum of those rises, and its tolerance is
-  its accuracy, rounded up. A meter with a `failed` row after the period's start, up to and
-  including its end, is never measured. One with a limit never counts more water than that allows
-  between the readings that enclose the period.
+**Nobody digs up a sound pipe.** A checked zone's real loss is within its tolerance of the loss
+that's found, however unevenly water ran between readings. So a flagged zone has really lost at least
+its "Lost at least", and a sound one is never flagged. This proof assumes that:
+- every meter, slip and tank gauge is as accurate as it's said to be
+- every pipe, tank and load is in the files, and no water runs backward through a meter
+- the times are right. A slip with a date alone may fall in the wrong period, and get a sound zone
+  flagged.
+
+These are proved too, with no such assumptions:
+- **Meters.** A meter is measured exactly when its log covers the period, and all of that time is
+  trusted. What loses trust is a `failed` row, even at the period's very end, a dial that falls or
+  rises faster than its limit, or a replacement with no trusted final reading. Only a dial's rises
+  count as water, and never the step to a reading marked `replaced`. If a meter was read at both
+  ends, its water is the sum of those rises, and its tolerance is its accuracy times that, rounded
+  up. It never counts more than its limit allows between the readings that enclose the period.
 - **Tanks.** If a tank was read at both ends, its change is the difference, and its tolerance is
   twice its accuracy.
 - **Records.** Putting a log in order loses no reading or level. Every meter, tank and slip of the
@@ -149,8 +153,9 @@ These are proved too, with no such assumption:
 - **Balances.** A zone's inflow, outflow, storage change and tolerance are the sums of the
   measurements that cross its boundary and of its tanks. Inflow equals outflow plus storage change
   plus unexplained water, for each zone and for the campus, and the zones add up to the campus.
-- **Joining.** Zones are joined exactly when failed meters between zones connect them. A zone is
-  unchecked exactly when a meter on its boundary failed.
+- **Joining.** Zones are joined exactly when failed meters between zones connect them. A zone, with
+  any that are joined to it, is unchecked exactly when one of their meters from a source, or to a
+  building or a drain, failed.
 - **Ranking.** Every zone is listed once. It's flagged exactly when it's checked and its loss
   exceeds its tolerance. Flagged zones come first, in the order of their loss beyond the tolerance.
 - **Cautions.** An area's cautions name exactly its outgoing meters that measured no water between
@@ -165,19 +170,22 @@ These are proved too, with no such assumption:
 - **Costs.** Each bill is its slips plus its metered water at the source's price, to within half a
   paisa for each meter. A building's water adds up to what was measured going into it, and its
   charge is that water at the two average prices, to within a paisa. With no water measured, it pays
-  nothing. It has no charge exactly when some of its water has no price or is of an unknown sort.
+  nothing. Its cost is `-` exactly when some of its water has no price or is of an unknown sort. Just
+  how much of its water from recycled zones is charged as fresh is only tested.
 - **Prices.** A sort of water has a price exactly when some was measured coming in, and either none
   of its sources' meters failed, or it had no slip and those meters all have one price. So a failed
   meter's water could never change a price that's charged, rounding aside.
 - **Days.** They cover the period with no gap or overlap, and each but the last has 24 hours. There
   are too many exactly when the period is longer than 366 days.
 - **Choosing leaks.** Each run that's found for an area is consecutive days on which it's checked
-  and has the same zones. Its leaks are some of those runs, and no two share a day. Every run that
-  was found shares a day with a leak whose "Lost at least" is no smaller. That the search finds
-  every flagged run, with the right "Lost at least", is only tested.
+  and has the same zones. Of those runs, no two that are chosen share a day. Each one that's left out
+  shares a day with a chosen one whose "Lost at least" is no smaller. That the report misses no leak
+  is only tested: that takes finding every area's flagged runs, with the right "Lost at least", and
+  listing each chosen run once.
 - **Buildings by day.** "Used" is all that was measured into a building on each day, and the liters
   that are charged and unpriced add up to exactly that. "Days missing" counts the days on which a
-  meter into it failed. Where the parts are cut, and what they cost in all, is only tested.
+  meter into it failed. Which liters are unpriced, and what the others cost, is only tested. So the
+  rules under Costs and Prices aren't proved for this table.
 - **Suppliers.** Every slip in the period is counted under exactly one supplier, the place that sent
   it, and no other place has a row. The rows' loads, liters and rupees add up to the total exactly.
   They're in order of liters, and then of places.csv. A price is right to within half a paisa, and
@@ -193,12 +201,15 @@ flags it. Its balance, prices and blend are proved to be the ones from that calc
 
 **Only tested:** reading the files, choosing the period, where in its range an estimate falls, which
 reason a failed meter is given, baselines, the exact reuse shares, the total charged, the warnings,
-the ranking of leaks, that two areas' leaks never share a zone's day, the cautions about slips, the
-printing of each figure in its place, and that no sum overflows. Tests run water through random
-campuses with fresh and recycled zones, faulty meters, jumping dials, idle pipes and known leaks, for
-random periods. With perfect instruments, they compare the cautions and every figure in the report's
-tables with the truth. With imperfect ones, they check that losses and baselines are within their
-tolerances. They compare the report by day with a slow model that balances every run from scratch.
+the ranking of leaks, that two areas' leaks never share a zone's day, the cautions about slips, that
+the reports put the proved steps together and print each figure in its place, and that no sum
+overflows.
+
+Tests run water through random campuses with fresh and recycled zones, faulty meters, jumping dials,
+idle pipes and known leaks, for random periods. With perfect instruments, they compare the cautions
+and every figure in the report's tables with the truth. With imperfect ones, they check that losses
+and baselines are within their tolerances. They compare the report by day with a slow model that
+balances every run from scratch.
 
 A year of hourly readings from 200 meters takes about a second and 150 MB. With `--by-day` it takes
 up to about two seconds.

@@ -61,3 +61,51 @@ The owner has already settled these, and they behave as README.md says:
 - Two rounds a day apart, with the meters read five minutes apart, call an 80% loss "within tolerance".
 - A building's meter that sticks for 23 hours gets its zone flagged with no caution.
 - With the plant off, a top-up of 100 liters makes 24,000 from a recycled tank fresh.
+
+## 2027-01-08, at 8b1217c
+**No bug found.** This review looked where the one above didn't. Case 10 is the nearest to a bug,
+since two written rules disagree about it.
+
+### What I tried
+- About 6,000 random campuses against a new model of the default period, the baselines, the CAMPUS
+  table, DAYS TO LOOK AT, and both reports' cautions and warnings. They had loops of zones, faulty
+  and idle meters, late rounds, repeated rows, and short, long and past-midnight nights. All matched.
+  Of a failed meter's reason, I checked only that it's true of the log.
+- Links, odd folder names, wrong and repeated options, mistyped years from 0026 to 9999, odd
+  spellings of numbers and events, and a full disk. None panicked. See 15 and 16 below.
+- A year with `--by-day`. 100 zones with tanks and hourly readings, joined differently each day, took
+  2 seconds. With daily readings and many short leaks, 2,000 meters took 7, and 5,000 took 31.
+
+### For the owner to decide
+The worst come first. The numbers, and the campus of one sound zone, carry on from above.
+
+10. **With `--by-day`, giving a meter a limit can remove its caution.** Both meters are read every
+    12 hours for five days. The building's shows the same from 12-02 12:00 to 12-03 12:00, and then
+    catches up. The sound zone gets a leak of 12,000 liters on 12-02, with a caution. Add a limit of
+    2,000, and the leak stays but the caution goes. The only warning is for 12-03 to 12-05. Rule 9
+    in NOTES.md asks for the caution, but another rule distrusts the reading before a jump. Should
+    that reading still count toward a standstill?
+11. **A replacement that's recorded at the wrong time can count as use.** The building's dial starts
+    at 5,000,000, has no limit and is read hourly for five days. It's changed just after 12-03 14:00,
+    and the only row that's added is `replaced`, at 0 liters, with the date alone.
+    `--by-day --from "2026-12-01 06:00"` charges Rs 71,932 of a Rs 1,596 bill, and shows a surplus
+    and a fall. A limit stops that charge. With a higher new dial, a row that's 30 minutes late can
+    do the same. README.md names this risk only for a replacement that's unrecorded.
+12. **A dial that's read in whole kiloliters gives false leaks and baselines.** The zone passes 200
+    liters an hour for ten days. The dials are 500 liters out of step, and are read hourly, rounded
+    down to 1,000. `--by-day` finds two leaks of at least 820 liters, and the baseline is 0 with a
+    tolerance of 0. No accuracy in percent can cover that. Should a meter have one in liters too?
+13. **A tank gauge that sticks gets no caution or warning.** The well gives 2,000 liters an hour for
+    three days, and half goes into a tank whose hourly level never changes. The zone is flagged for
+    at least 66,680 liters, with no other sign.
+14. **A small supply sets the price of all the water that's drawn from a tank.** A tank gives 100,000
+    liters in a day. If the well gave 1,000, and a cancelled load's slip has 0 liters for Rs 500, the
+    building pays Rs 51,914 of a Rs 514 bill. If the well gave 1 liter and there's no slip, rounding
+    makes its Rs 14 into Rs 10 per kL.
+15. **A slip that's entered twice can count twice,** if its number is once `4411` and once `04411`,
+    or has a no-break space after it. There's no warning.
+16. **Monthly folders can't share a file by a link.** If places.csv links to a file outside the
+    folder, the run stops with exit code 2, and tells the operator to edit package.stet. A link to
+    the whole folder works.
+17. **A logger that drifts gets no baseline.** Readings 3,601 seconds apart give `-` and 0 nights
+    out of ten.

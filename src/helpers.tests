@@ -71,13 +71,17 @@ pub fn load_rows(
 
 pub const first_round = LocalTime.read("2026-12-01 08:00") else panic("that's a time")
 
+// Days are those of December 2026.
+pub fn december(day: Int, clock: Str = "00:00") -> LocalTime {
+  LocalTime.read("2026-12-{day.zero_pad(2)} {clock}") else panic("that's a time")
+}
+
 pub fn daily(name: Str, dials: [Int?]) -> Text { log(name, 24h, dials) }
 
-// Writes a meter's rows from the first round on. A dial that's none is a `failed` row.
-pub fn log(name: Str, interval: Duration, dials: [Int?]) -> Text {
+// Writes a meter's rows from `start` on. A dial that's none is a `failed` row.
+pub fn log(name: Str, interval: Duration, dials: [Int?], start: LocalTime = first_round) -> Text {
   rows = List.filled_by(dials.size, at => {
-    "{name},{first_round.plus(interval * at)},"
-      + (dials[at].map(liters => "{liters},") else ",failed")
+    "{name},{start.plus(interval * at)}," + (dials[at].map(liters => "{liters},") else ",failed")
   })
 
   rows.join("\n")

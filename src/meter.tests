@@ -124,6 +124,30 @@ test "neither reading of a rise that's too fast is trusted, even on its other si
   expect history.measure(each(hours(0, 1), hours(4, 5)), 0).liters == 10
 }
 
+test "a reading that a dial jumped to is untrusted while it's shown, and as the dial moves on" {
+  (wrong, fault): (Liters, Fault) =
+    each((0, :ran_backward(hour(2))), (9000, :rose_too_fast(hour(2))))
+  dials: List<Liters> = [100, 110, wrong, wrong, wrong, wrong, wrong + 5, wrong + 15]
+  history = log(List.filled_by(8, at => (at, Entry.reading(dials[at]))), limit: 10)
+  start = each(0..6)
+  expect history.measure(hours(start, start + 1), 0) fails fault
+  expect history.measure(hours(6, 7), 0).liters == 10
+}
+
+test "a replacement ends that, even if the new dial starts at the same number" {
+  history = log([
+    (0, :reading(100)),
+    (1, :reading(0)),
+    (2, :reading(0)),
+    (3, :reading(0)),
+    (3, :replaced(0)),
+    (4, :reading(0)),
+    (5, :reading(7)),
+  ])
+  expect history.measure(hours(2, 3), 0) fails :ran_backward(hour(1))
+  expect history.measure(hours(3, 5), 0).liters == 7
+}
+
 test "a limit is held to the second, with nothing rounded or added for accuracy" {
   (limit, seconds, allowed): (Limit, Int, Liters) = each(
     (100, 35, 0),

@@ -341,6 +341,16 @@ pub fn History.measure(self, period: Period, accuracy: Accuracy) -> Measured {
     if row.entry == :failed and period.start < row.time <= period.end { fails }
   }
 
+  // Nor is a reading that a dial fell or rose too fast to, however often it's repeated.
+  claim every jump in 1..@rows.size {
+    every at in 1..@rows.size {
+      if rests_on_jump(@rows, @limit, jump, at)
+          and overlaps(@rows[at - 1].time, @rows[at].time, period) {
+        fails
+      }
+    }
+  }
+
   later = @spans[@spans.partition_point(span => span.end <= period.start)..]
   during = later[..later.partition_point(span => span.start < period.end)]
   spec skipped = @spans.size - later.size
@@ -358,6 +368,14 @@ pub fn History.measure(self, period: Period, accuracy: Accuracy) -> Measured {
   if first.time > period.start { fail Fault.first_read_late(first.time) }
   if last.time < period.end { fail Fault.last_read_early(last.time) }
   water
+}
+
+// The dial fell or rose too fast to the row at `jump`, and the step to the row at `at` is that one,
+// or starts from that reading or a repeat of it.
+spec fn rests_on_jump(rows: [Row], limit: Limit?, jump: Int, at: Int) -> Bool {
+  1 <= jump <= at < rows.size
+    and not is_possible(rows, limit, jump)
+    and every between in jump..at { rows[between].entry == rows[jump].entry }
 }
 
 // The log runs from the period's start to its end, and each step that overlaps it is trusted.

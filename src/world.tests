@@ -112,13 +112,19 @@ fn World.is_read(self, edit rng: Rng, at: Int, is_logged: Bool) -> Bool {
 }
 
 // The latest reading of a meter that hasn't broken. `previous` is the hour of that dial's reading
-// before it, or its own if there's none.
-data Seen { at: Int, dial: Int, previous: Int, has_jumped: Bool = false }
+// before it, or its own if there's none. It's doubtful if the dial jumped to that number.
+data Seen { at: Int, dial: Int, previous: Int, is_doubtful: Bool = false }
+
+// The most that a dial with a limit may show at a later hour.
+fn World.highest_after(self, last: Seen, at: Int) -> Int {
+  last.dial + greatest_flow * @step * (at - last.at)
+}
 
 // A meter that's wrong is as wrong as it's allowed to be. A faulty one may fail, miss its first or
 // last reading, or be replaced without a final reading that can be trusted. Once it breaks, it
 // misses some of the water, and it's recorded as failed by the next time that it's looked at.
-// If it has a limit, its dial may jump by more than that, which spoils the steps on each side too.
+// Its dial may jump by more than its limit. Or its logger may drop out, and show 0 or a number
+// that's too high while the dial runs on. A jump, up or down, spoils the steps on each side too.
 fn World.add_pipe(edit self, edit rng: Rng, from: Int, to: Int) {
   name = "m{@pipes.size}"
   percent = if @is_exact { 0 } else { rng.below(6) }
@@ -128,7 +134,7 @@ fn World.add_pipe(edit self, edit rng: Rng, from: Int, to: Int) {
   @files.meters.add("{name},p{from},p{to},{percent},{limit}\n")
 
   var pipe = Pipe { from, to, is_trusted: List.filled(hour_count, false) }
-  var dial = rng.below(100_000), last_good: Seen? = none
+  var dial = rng.below(100_000), last_good: Seen? = none, false_number: Int? = none
   var is_dead = is_faulty and rng.chance(0.02)
   var is_unreported = is_dead
 
@@ -143,23 +149,32 @@ fn World.add_pipe(edit self, edit rng: Rng, from: Int, to: Int) {
       @is_read(edit rng, at, is_logged) or (not is_faulty and (at == 0 or at == hour_count))
     }
 
-    has_jumped = is_read and is_faulty and has_limit and rng.chance(0.05)
-    if has_jumped and last_good is some(last) {
+    if rng.chance(0.1) { false_number = none }
+    if is_read and is_faulty and last_good is some(last) {
       excess = if rng.chance(0.5) { 1 } else { rng.between(1, 5_000_000) }
-      dial = last.dial + greatest_flow * @step * (at - last.at) + excess
-      for done in last.previous..last.at { pipe.is_trusted[done] = false }
+      too_high = @highest_after(last, at) + excess
+      if has_limit and rng.chance(0.05) { dial = too_high }
+      if has_limit and rng.chance(0.01) { false_number = too_high }
+      if last.dial > 0 and rng.chance(0.02) { false_number = 0 }
     }
 
-    new_dial = if is_faulty and rng.chance(0.2) { dial } else { rng.below(100_000) }
+    reading = false_number else dial
+    new_dial = if is_faulty and rng.chance(0.2) { reading } else { rng.below(100_000) }
     if is_read {
-      @files.readings.add("{name},{@time(at)},{dial},\n")
+      @files.readings.add("{name},{@time(at)},{reading},\n")
       if last_good is some(last) {
-        is_copy = is_replaced and last.dial < dial == new_dial
-        is_trusted = not (is_copy or has_jumped or last.has_jumped)
+        has_jumped = reading < last.dial or (has_limit and reading > @highest_after(last, at))
+        if has_jumped {
+          for done in last.previous..last.at { pipe.is_trusted[done] = false }
+        }
+
+        is_copy = is_replaced and last.dial < reading == new_dial
+        is_trusted = not (is_copy or has_jumped or last.is_doubtful)
         for done in last.at..at { pipe.is_trusted[done] = is_trusted }
-        last_good = Seen { at, dial, previous: last.at, has_jumped }
+        is_doubtful = has_jumped or (last.is_doubtful and reading == last.dial)
+        last_good = Seen { at, dial: reading, previous: last.at, is_doubtful }
       } else if not is_dead {
-        last_good = Seen { at, dial, previous: at }
+        last_good = Seen { at, dial: reading, previous: at }
       }
     }
 
@@ -171,6 +186,7 @@ fn World.add_pipe(edit self, edit rng: Rng, from: Int, to: Int) {
     if is_replaced {
       @files.readings.add("{name},{@time(at)},{new_dial},replaced\n")
       (dial, is_dead, last_good) = (new_dial, false, Seen { at, dial: new_dial, previous: at })
+      false_number = none
     }
 
     if is_read or is_replaced { pipe.read_at.add(at) }

@@ -19,7 +19,8 @@
 6. A building is charged only for water that was measured going into it.
 7. No water is charged at an average price that a failed meter's missing water could change,
    rounding aside.
-8. No liter from a rise faster than its meter's limit is counted, charged or blamed on a zone.
+8. No liter from a rise faster than its meter's limit is counted, charged or blamed on a zone. Nor
+   is any from a reading that a dial fell or rose too fast to, however often it's repeated.
 9. A flagged zone never appears without a caution for each of its outgoing meters that stood still
    for a day, between two of its readings in the period. For a leak in the report by day, that's
    each one whose standstill overlaps the leak's run by more than an instant.
@@ -58,7 +59,9 @@
 - A meter's rows at one time are taken in the order reading, `failed`, `replaced`. So the first two
   are about the old meter, and that reading is a failed meter's, which isn't trusted.
 - When a dial falls without a replacement, or rises faster than its limit, neither reading is
-  trusted, even on its other side. The warning gives the later reading's time.
+  trusted, even on its other side. The warning gives the later reading's time, also for the steps
+  that repeat that reading or move on from it. A step with a fault of its own, such as a jump back
+  that's too fast, gives that one.
 - A rise of exactly the limit is allowed, with nothing rounded or added for accuracy. The step to a
   `replaced` row is no rise, and a limit doesn't narrow any estimate.
 - Columns that the program doesn't know are ignored, so a misspelled `max_liters_per_hour` heading

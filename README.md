@@ -42,6 +42,10 @@ write 5.27.
 - **Give each meter a limit,** the most that its dial could rise in an hour. That catches a logger's
   jump back from zero, and an unrecorded replacement with a higher dial. A jump within the limit, or
   with none given, still counts as use, and the longer between readings, the larger it can be.
+- **A logger's dropout** isn't counted. The reading that a dial fell to, or rose too fast to, is
+  distrusted for as long as the dial shows it, and so is the step by which it moves on. A `replaced`
+  row ends that. But false readings that vary, or a replacement that's recorded at the wrong time,
+  can still count as use.
 - **A failed meter** is distrusted from the last reading that's earlier than its `failed` row, until
   a `replaced` row. So give that row the time of the first reading that you doubt. A meter also
   fails if it runs backward or rises faster than its limit, or its readings don't cover the period.
@@ -127,9 +131,10 @@ or slips before the first round of readings and from the last one on are left ou
 The proofs start from the campus as it was loaded, and stop at the figures that the report is given
 to print. They cover every campus and period for which the calculation finishes.
 
-"Failed" below means a failure that shows in the meter's log. A stuck meter, a logger that repeats a
-false number and an unrecorded replacement may pass for working meters. Until they're recorded, they
-can get a sound zone flagged, and make prices, charges and shares wrong.
+"Failed" below means a failure that shows in the meter's log. A stuck meter, a logger whose false
+readings vary or begin within the limit, and a replacement that's unrecorded or recorded at the wrong
+time may pass for working meters. Until they're recorded, they can get a sound zone flagged, and make
+prices, charges and shares wrong.
 
 **Nobody digs up a sound pipe.** A checked zone's real loss is within its tolerance of the loss
 that's found, however unevenly water ran between readings. So a flagged zone has really lost at least
@@ -142,7 +147,8 @@ its "Lost at least", and a sound one is never flagged. This proof assumes that:
 These are proved too, with no such assumptions:
 - **Meters.** A meter is measured exactly when its log covers the period, and all of that time is
   trusted. What loses trust is a `failed` row, even at the period's very end, a dial that falls or
-  rises faster than its limit, or a replacement with no trusted final reading. Only a dial's rises
+  rises faster than its limit, or a replacement with no trusted final reading. No water is measured
+  from a reading that a dial jumped to, however often it's repeated in a row. Only a dial's rises
   count as water, and never the step to a reading marked `replaced`. If a meter was read at both
   ends, its water is the sum of those rises, and its tolerance is its accuracy times that, rounded
   up. It never counts more than its limit allows between the readings that enclose the period.

@@ -108,9 +108,11 @@ fn spans_of(rows: [Row], limit: Limit?) -> List<Span> {
   claim describes(result, rows, limit)
 
   var spans = List<Span>(), failed_at: LocalTime? = none
+  var jump: Fault? = none  // The jump that brought the dial to what it shows, if one did.
   for at in 1..rows.size {
     invariant spans.size == at - 1
     invariant (failed_at is not none) == is_out_of_service(rows, at - 2)
+    invariant (jump is not none) == shows_jump(rows, limit, at - 1)
 
     (before, after) = (rows[at - 1], rows[at])
     if before.entry is :replaced(_) { failed_at = none }
@@ -118,10 +120,11 @@ fn spans_of(rows: [Row], limit: Limit?) -> List<Span> {
     passed: Passed = if failed_at is some(time) {
       :unknown(:reported_failed(time))
     } else {
-      passed_before(rows, limit, at)
+      passed_before(rows, limit, at, jump)
     }
 
     spans.push(Span { start: before.time, end: after.time, passed })
+    if after.entry != before.entry { jump = jump_at(rows, limit, at) }
   }
 
   spans
@@ -160,15 +163,22 @@ spec fn is_possible(rows: [Row], limit: Limit?, at: Int) -> Bool {
     and if limit is some(hourly) { rise_to(rows, at) * 3600 <= hourly * seconds } else { true }
 }
 
+// The row at `at` is a reading that the dial fell or rose too fast to, or a repeat of one.
+spec fn shows_jump(rows: [Row], limit: Limit?, at: Int) -> Bool {
+  if at < 1 or at >= rows.size { return false }
+  not is_possible(rows, limit, at)
+    or (rows[at].entry == rows[at - 1].entry and shows_jump(rows, limit, at - 1))
+}
+
 // The step to the row at `at` is trusted if it ends at a reading of a meter that hadn't failed by
-// that time, both it and the steps next to it are possible, and the dial didn't rise to what a new
-// meter showed at that moment.
+// that time, it doesn't start from a reading that the dial jumped to, both it and the next step are
+// possible, and the dial didn't rise to what a new meter showed at that moment.
 pub spec fn is_trusted(rows: [Row], limit: Limit?, at: Int) -> Bool {
   1 <= at < rows.size
     and rows[at].entry is :reading(end)
     and not is_out_of_service(rows, at - 1)
     and not rows.has(Row { time: rows[at].time, entry: :failed })
-    and is_possible(rows, limit, at - 1)
+    and not shows_jump(rows, limit, at - 1)
     and is_possible(rows, limit, at)
     and is_possible(rows, limit, at + 1)
     and not (rise_to(rows, at) > 0 and rows.has(Row { time: rows[at].time, entry: :replaced(end) }))
@@ -184,9 +194,11 @@ spec fn is_out_of_service(rows: [Row], at: Int) -> Bool {
   }
 }
 
-// Returns the water that passed between the row at `at` and the row before it.
-fn passed_before(rows: [Row], limit: Limit?, at: Size) -> Passed {
+// Returns the water that passed between the row at `at` and the row before it. `earlier_jump` is
+// the one that brought the dial to that earlier row's reading, if any did.
+fn passed_before(rows: [Row], limit: Limit?, at: Size, earlier_jump: Fault?) -> Passed {
   require 1 <= at < rows.size
+  proved require (earlier_jump is not none) == shows_jump(rows, limit, at - 1)
   claim if is_in_order(rows) and not is_out_of_service(rows, at - 1) {
     (result is :liters(_)) == is_trusted(rows, limit, at)
   }
@@ -215,7 +227,7 @@ fn passed_before(rows: [Row], limit: Limit?, at: Size) -> Passed {
   }
 
   // When a dial jumps, either reading may be the wrong one, so neither is used on its other side.
-  if jump_at(rows, limit, at - 1) is some(fault) { return :unknown(fault) }
+  if earlier_jump is some(fault) { return :unknown(fault) }
   if jump_at(rows, limit, at + 1) is some(fault) { return :unknown(fault) }
 
   :liters(end - start)
@@ -349,6 +361,8 @@ pub fn History.measure(self, period: Period, accuracy: Accuracy) -> Measured {
         fails
       }
     }
+  } by {
+    jump_is_never_trusted(@rows, @limit, jump, at)
   }
 
   later = @spans[@spans.partition_point(span => span.end <= period.start)..]

@@ -127,6 +127,15 @@ proof fn first_rises_are_within_limit(
   }
 }
 
+proof fn jump_is_never_trusted(rows: [Row], limit: Limit?, jump: Int, at: Int) {
+  decreases at
+  claim if rests_on_jump(rows, limit, jump, at) {
+    not is_trusted(rows, limit, at) and (at == jump or shows_jump(rows, limit, at - 1))
+  }
+
+  if 1 <= jump < at { jump_is_never_trusted(rows, limit, jump, at - 1) }
+}
+
 spec fn nearest_in(period: Period, time: LocalTime) -> LocalTime {
   if time < period.start { period.start } else if time > period.end { period.end } else { time }
 }

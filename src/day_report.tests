@@ -263,6 +263,9 @@ test "leaks that tie are ranked by their starts, and then in the order of the pl
     A         8,000             0         0     112.00
     B         4,000             0         0      56.00
 
+    WARNINGS
+    Meter w didn't move from 2026-12-06 00:00 to 2026-12-09 00:00. If it's stuck, record that it failed.
+
     """
 }
 

@@ -202,6 +202,44 @@ test "the ranked losses, their cautions and the zones are the true ones" (seed: 
   expect section(text, "ZONES")[1..] == rows
 }
 
+fn World.idle_warnings(self) -> List<Text> {
+  var lines = List<Text>()
+  for number, pipe in @pipes {
+    if not pipe.works(@period) { continue }
+    if pipe.liters(@period) == 0 {
+      lines.push("Meter m{number} didn't move. If it's stuck, record that it failed.")
+    } else if @is_a(pipe.from, [:well, :treatment_plant]) and @standstill(pipe) is some(still) {
+      lines.push(
+        "Meter m{number} didn't move from {hour(still.start)} to {hour(still.end)}."
+          + " If it's stuck, record that it failed."
+      )
+    }
+  }
+
+  lines
+}
+
+test "the meters that are said not to have moved are the true ones" (seed: u64) {
+  Case { truth, text, .. } = new_case(seed, true)
+  expect section(text, "WARNINGS").filter(line => line.contains("didn't move"))
+    == truth.idle_warnings()
+}
+
+test "either report names each well's or plant's meter that stood still for a day" (
+  seed: u64,
+  is_exact: Bool,
+) {
+  Case { truth, text, .. } = new_case(seed, is_exact)
+  by_day = day_report.write(input.load(truth.files), hours(truth.period.start, truth.period.end))
+  for number, pipe in truth.pipes {
+    if truth.is_a(pipe.from, [:well, :treatment_plant]) and truth.standstill(pipe) is not none {
+      expect [text, by_day].all(each => {
+        section(each, "WARNINGS").any(line => line.contains("Meter m{number} "))
+      })
+    }
+  }
+}
+
 test "the campus's totals are the true ones" (seed: u64) {
   Case { truth, text, .. } = new_case(seed, true)
   inflow = truth.supplied([:well, :tanker, :treatment_plant])

@@ -32,6 +32,8 @@
 13. Every slip in the period is counted under exactly one supplier, and the rows' loads, liters and
     rupees add up to the total exactly.
 14. Asking for the table of suppliers changes no other line of the report.
+15. A well's or plant's meter that stood still for a day in the period is always named in the
+    warnings.
 
 ## Other rules that a user would notice
 - Tolerances add up as the worst case, and not as a root sum of squares. Slips and tank gauges count
@@ -69,6 +71,8 @@
 - A final reading that equals the new meter's first isn't trusted if the dial rose to it, since it
   may be the new meter's reading listed twice.
 - A meter that doesn't move in the whole period gets a warning, but still counts as working.
+- A well's or plant's meter that failed in the period, or never moved, gets just that warning, and
+  none that dates a standstill. One that does date it gives the longest, and the earliest on a tie.
 - A caution gives a meter's longest standstill, and the earliest on a tie. A standstill runs on
   through a replacement if neither dial rose. A meter inside a joined area gets no caution.
 - Readings outside the period never count toward a standstill, in either report.

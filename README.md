@@ -65,6 +65,9 @@ write 5.27.
   of a flagged zone, and measured none between two readings in the period that are 24 hours or more
   apart. Readings can't tell stuck from idle, so the flag stays. If it's stuck, record that it
   failed.
+- **A well's or plant's meter that stood still** for 24 hours or more gets a warning, in either
+  report. It may be idle, so the figures stay. If it's stuck, its water is missing from the average
+  price, and the buildings may be charged too much.
 - **The overnight baseline** is the median night's flow. A zone's includes its buildings, but not
   what it stores or passes on. It needs hourly readings, or ones at both ends of the night's hours.
 - **Reuse share** is the part of the buildings' use that was recycled. Fresh top-ups don't count.
@@ -167,7 +170,8 @@ These are proved too, with no such assumptions:
 - **Cautions.** An area's cautions name exactly its outgoing meters that measured no water between
   two readings in the period, a day or more apart. They're in the order of meters.csv, and each has
   its meter's longest such stretch, the earliest on a tie. For a leak, only the stretches that
-  overlap its run count. Printing them for each flagged area or leak is only tested.
+  overlap its run count. A well's or plant's meter's longest standstill is found in the same way.
+  Printing them, for each flagged area or leak and in the warnings, is only tested.
 - **Recycled water.** New supply, and the bill for it, is the water from wells and tankers, and none
   from a treatment plant. A top-up is fresh wherever it comes from. A building's recycled water is
   at least what came straight from a plant, and at most that and what came from recycled zones. When

@@ -277,7 +277,9 @@ pub fn warnings_section(site: Campus, period: Period, failures: [Text], intake: 
   for pipe in site.meters {
     water = pipe.history.measure(period, pipe.accuracy) catch _ { continue }  // It's listed above.
     if water.liters == 0 {
-      lines.push("Meter {pipe.name} didn't move. If it's stuck, record that it failed.")
+      lines.push("Meter {pipe.name} didn't move. {if_stuck}")
+    } else if stuck.supply_standstill(site, pipe, period) is some(still) {
+      lines.push("Meter {pipe.name} didn't move from {still.start} to {still.end}. {if_stuck}")
     }
 
     if not (pipe.history.was_read_at(period.start) and pipe.history.was_read_at(period.end)) {
@@ -293,6 +295,8 @@ pub fn warnings_section(site: Campus, period: Period, failures: [Text], intake: 
 
   if lines.is_empty() { "" } else { "WARNINGS\n" + grid(lines.map(line => [line]), words: [0]) }
 }
+
+const if_stuck = "If it's stuck, record that it failed."
 
 const estimated =
   "wasn't read at both ends of the period, so it's estimated, with a wider tolerance."

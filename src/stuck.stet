@@ -1,5 +1,5 @@
-// Finds the meters to check before anyone digs. A stuck meter's water shows as a loss in the area
-// that it leaves, and readings can't tell a stuck meter from an idle one.
+// Finds the meters to check before anyone digs or pays. A stuck meter's water shows as a loss in
+// the area that it leaves, or is missing from the supply, and readings can't tell stuck from idle.
 import ./campus { Campus, Meter, PlaceId }
 import ./local_time { Period, day_in_seconds }
 
@@ -26,11 +26,26 @@ pub fn cautions(
   var found = List<Caution>()
   for meter, pipe in site.meters {
     if area_of[pipe.from] != area or area_of[pipe.to] == area { continue }
-    still = pipe.history.longest_standstill(period, run) else continue
-    if still.seconds() >= day_in_seconds { found.push(Caution { meter, still }) }
+    if long_standstill(pipe, period, run) is some(still) { found.push(Caution { meter, still }) }
   }
 
   found
+}
+
+// Returns the longest standstill of a well's or a plant's meter, if it lasts a day or more.
+pub fn supply_standstill(site: Campus, pipe: Meter, period: Period) -> Period? {
+  claim (result is not none)
+    == (site.kind(pipe.from) is :well | :treatment_plant
+      and stood_still_for_a_day(pipe, period, period))
+  claim if result is some(still) { pipe.history.is_longest_standstill(still, period, period) }
+
+  if site.kind(pipe.from) is not :well | :treatment_plant { return none }
+  long_standstill(pipe, period, period)
+}
+
+fn long_standstill(pipe: Meter, period: Period, run: Period) -> Period? {
+  still = try pipe.history.longest_standstill(period, run)
+  if still.seconds() >= day_in_seconds { still } else { none }
 }
 
 spec fn is_due(

@@ -209,6 +209,28 @@ test "a standstill runs on through a replacement, unless the old meter's last st
   expect log(rows[..1] + rows[2..]).longest_standstill(hours(0, 4), hours(0, 4)) == hours(2, 3)
 }
 
+test "a standstill counts readings that aren't trusted, on either side of a jump" {
+  (before, after): (Liters, Liters) = each((50, 9000), (50, 0), (9000, 50))
+  dials: List<Liters> = [before, before, before, after, after, after, after]
+  history = log(List.filled_by(7, at => (at, Entry.reading(dials[at]))), limit: 10)
+  expect history.longest_standstill(hours(0, 6), hours(0, 1)) == hours(0, 2)
+  expect history.longest_standstill(hours(0, 6), hours(0, 6)) == hours(3, 6)
+}
+
+test "a failed row doesn't begin, end or break a standstill, wherever it is" {
+  rows: List<(Int, Entry)> = [
+    (1, :reading(7)),
+    (3, :reading(7)),
+    (3, :replaced(90)),
+    (5, :reading(90)),
+    (7, :replaced(90)),
+    (8, :reading(90)),
+  ]
+  history = log(rows + [(each(0..10), :failed)])
+  expect history.longest_standstill(hours(0, 9), hours(0, 9)) == hours(1, 5)
+  expect history.longest_standstill(hours(0, 9), hours(5, 9)) == hours(7, 8)
+}
+
 test "a standstill begins and ends at readings in the period" {
   history = log([(0, :reading(7)), (2, :reading(7)), (4, :reading(7)), (6, :reading(7))])
   period = each(hours(1, 5), hours(2, 4))

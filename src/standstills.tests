@@ -109,3 +109,51 @@ test "a supply meter that failed, or never moved, gets no second warning" {
   expect plant_warnings([0, 5, 5, 5, 9, none]).map(line => line.contains("reported failed"))
     == [true]
 }
+
+test "a leak keeps its caution when the meter then catches up too fast, or is recorded failed" {
+  site = load_rows(
+    ["Borewell,well,14.00,", "North,zone,,\nHall,building,,\nSouth,zone,,\nLab,building,,"],
+    [
+      "well,Borewell,North,2,", "hall,North,Hall,2,2000", "feed,Borewell,South,2,",
+      "lab,South,Lab,2,",
+    ],
+    [
+      log("well", 12h, List.filled_by(11, at => some(12_000 * at)), december(1)),
+      log("hall", 12h, [0, 12_000, 24_000, 36_000, 36_000, 36_000], december(1)),
+      log("hall", 12h, [72_000, 84_000, 96_000, 108_000, 120_000], december(4)),
+      log("feed", 12h, List.filled_by(11, at => some(6000 * at)), december(1)),
+      log("lab", 12h, [0, 6000, 12_000, 18_000, 18_000, 18_000], december(1)),
+      "lab,2026-12-03 09:00,,failed\nlab,2026-12-04 00:00,0,replaced",
+      log("lab", 12h, [6000, 12_000, 18_000, 24_000], december(4, "12:00")),
+    ],
+    has_limits: true,
+  )
+  expect day_report.write(site, Period { start: december(1), end: december(6) }) == """
+    Water balance by day from 2026-12-01 00:00 to 2026-12-06 00:00
+
+    LEAKS (liters)
+    Rank  Zone   From              To                  Loss  Tolerance  Lost at least  Cost of loss (Rs)
+       1  North  2026-12-02 00:00  2026-12-03 00:00  12,000        720         11,280             168.00
+       2  South  2026-12-02 00:00  2026-12-03 00:00   6,000        360          5,640              84.00
+    Before digging in North, check meter hall. It didn't move from 2026-12-02 12:00 to 2026-12-03 12:00.
+    Before digging in South, check meter lab. It didn't move from 2026-12-02 12:00 to 2026-12-03 12:00.
+
+    DAYS TO LOOK AT (liters)
+    Day from          Zone   Unexplained  Tolerance  Result
+    2026-12-02 00:00  North       12,000        720  FLAGGED
+    2026-12-02 00:00  South        6,000        360  FLAGGED
+    2026-12-03 00:00  North       24,000        480  unchecked
+    2026-12-03 00:00  South       12,000        240  unchecked
+    2026-12-04 00:00  North       24,000        480  unchecked
+
+    BUILDINGS (liters)
+    Building    Used  Days missing  Unpriced  Cost (Rs)
+    Hall      60,000             2         0     840.00
+    Lab       42,000             1         0     588.00
+
+    WARNINGS
+    From 2026-12-03 00:00 to 2026-12-05 00:00: Meter hall rose too fast at 2026-12-04 00:00. The water from North to Hall isn't counted.
+    From 2026-12-03 00:00 to 2026-12-04 00:00: Meter lab was reported failed at 2026-12-03 09:00. The water from South to Lab isn't counted.
+
+    """
+}

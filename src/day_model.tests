@@ -230,7 +230,7 @@ fn Case.standstill(self, pipe: Pipe, run: Period) -> Period? {
   times
     .flat_map(start => times.map(end => Stretch { start, end }))
     .filter(each => (each.end - each.start) * @truth.step >= 24)
-    .filter(each => pipe.liters(each) == 0 and pipe.works(each))
+    .filter(each => pipe.looks_still(each))
     .map(each => hours(each.start * @truth.step, each.end * @truth.step))
     .filter(still => share_time(still, run))
     .min_by(still => (still.start - still.end, still.start))
@@ -267,6 +267,15 @@ test "the leaks are each area's best runs, with their figures and cautions" (see
     == List.filled_by(found.size, at => case.leak_row(at + 1, found[at]))
       + found.flat_map(leak => case.meter_cautions(leak))
       + case.slip_cautions(found)
+}
+
+test "each meter's longest standstill goes by what its dial showed" (seed: u64) {
+  case = new_case(seed)
+  for number, pipe in case.truth.pipes {
+    found = case.site.meters[number].history.longest_standstill(case.period, case.period)
+    is_long = (found?.seconds() else 0) >= 24 * 3600
+    expect case.standstill(pipe, case.period) == if is_long { found } else { none }
+  }
 }
 
 test "a leak really lost at least what's said, and no zone's day is in two leaks" (seed: u64) {

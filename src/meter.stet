@@ -304,18 +304,21 @@ pub fn History.longest_standstill(self, period: Period, run: Period) -> Period? 
   longest
 }
 
-// Both times are rows of the log that lie in the period, and between them it's trusted and no dial
-// rose.
+// Both times are readings that lie in the period, and between them each reading repeats the one
+// before it, unless the dial was replaced at that moment. The limit and `failed` rows have no say.
 pub spec fn History.stood_still(self, start: LocalTime, end: LocalTime, period: Period) -> Bool {
+  readings = readings_of(@rows)
   is_inside(start, end, period)
-    and has_row_at(@rows, start)
-    and has_row_at(@rows, end)
-    and every at in 1..@rows.size {
-      if start <= @rows[at - 1].time < @rows[at].time <= end {
-        is_trusted(@rows, @limit, at) and rise_to(@rows, at) == 0
+    and has_row_at(readings, start)
+    and has_row_at(readings, end)
+    and every at in 1..readings.size {
+      if start <= readings[at - 1].time < readings[at].time <= end {
+        readings[at].entry is :reading(_) and rise_to(readings, at) == 0
       }
     }
 }
+
+spec fn readings_of(rows: [Row]) -> [Row] { rows.filter(row => row.entry != :failed) }
 
 pub spec fn History.is_longest_standstill(
   self,

@@ -19,6 +19,7 @@ pub data Pipe {
   to: Int,
   passed: List<Int> = [],       // What really passed in each hour.
   is_trusted: List<Bool> = [],  // The hour lies between two good readings of one dial.
+  is_still: List<Bool> = [],    // It lies between two readings of one dial that are the same.
   read_at: Set<Int> = Set(),
 }
 
@@ -133,7 +134,9 @@ fn World.add_pipe(edit self, edit rng: Rng, from: Int, to: Int) {
   limit = if has_limit { "{greatest_flow}" } else { "" }
   @files.meters.add("{name},p{from},p{to},{percent},{limit}\n")
 
-  var pipe = Pipe { from, to, is_trusted: List.filled(hour_count, false) }
+  no_hours = List.filled(hour_count, false)
+  var pipe = Pipe { from, to, is_trusted: no_hours, is_still: no_hours }
+  var last_shown: (Int, Int)? = none  // The hour and the number of the latest reading, good or not.
   var dial = rng.below(100_000), last_good: Seen? = none, false_number: Int? = none
   var is_dead = is_faulty and rng.chance(0.02)
   var is_unreported = is_dead
@@ -162,6 +165,10 @@ fn World.add_pipe(edit self, edit rng: Rng, from: Int, to: Int) {
     new_dial = if is_faulty and rng.chance(0.2) { reading } else { rng.below(100_000) }
     if is_read {
       @files.readings.add("{name},{@time(at)},{reading},\n")
+      if last_shown is some((since, number)) {
+        for done in since..at { pipe.is_still[done] = reading == number }
+      }
+
       if last_good is some(last) {
         has_jumped = reading < last.dial or (has_limit and reading > @highest_after(last, at))
         if has_jumped {
@@ -189,7 +196,11 @@ fn World.add_pipe(edit self, edit rng: Rng, from: Int, to: Int) {
       false_number = none
     }
 
-    if is_read or is_replaced { pipe.read_at.add(at) }
+    if is_read or is_replaced {
+      pipe.read_at.add(at)
+      last_shown = (at, if is_replaced { new_dial } else { reading })
+    }
+
     if is_faulty and rng.chance(0.02) { (is_dead, is_unreported, last_good) = (true, true, none) }
     flow = if @is_exact { min(rng.below(1000), greatest_flow) } else { 100 * rng.below(10) }
     shown = if at % cycle == busy_hour { flow } else { 0 }
@@ -244,6 +255,10 @@ pub fn Pipe.liters(self, during: Stretch) -> Int { @passed[during.start..during.
 
 pub fn Pipe.works(self, during: Stretch) -> Bool {
   not @is_trusted[during.start..during.end].has(false)
+}
+
+pub fn Pipe.looks_still(self, during: Stretch) -> Bool {
+  not @is_still[during.start..during.end].has(false)
 }
 
 pub fn Load.is_in(self, during: Stretch) -> Bool { during.start <= @at < during.end }

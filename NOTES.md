@@ -23,7 +23,8 @@
    is any from a reading that a dial fell or rose too fast to, however often it's repeated.
 9. A flagged zone never appears without a caution for each of its outgoing meters that stood still
    for a day, between two of its readings in the period. For a leak in the report by day, that's
-   each one whose standstill overlaps the leak's run by more than an instant.
+   each one whose standstill overlaps the leak's run by more than an instant. Neither a limit
+   nor a `failed` row ever hides a standstill.
 10. Every leak is one that `--from` and `--to` would flag, with the same figures, and no zone's day
     is in two leaks.
 11. No flagged run is missed: it shares a day with a leak of its area whose "Lost at least" is no
@@ -75,6 +76,8 @@
   none that dates a standstill. One that does date it gives the longest, and the earliest on a tie.
 - A caution gives a meter's longest standstill, and the earliest on a tie. A standstill runs on
   through a replacement if neither dial rose. A meter inside a joined area gets no caution.
+- A standstill goes by what the dial showed. Two successive readings that are the same count toward
+  it, trusted or not, even with a `failed` row between them. That row never begins or ends one.
 - Readings outside the period never count toward a standstill, in either report.
 - Cautions come straight after the table of losses, by rank and then in the order of meters.csv.
 - A repeated reading or level is ignored. Two different ones at one time are refused, and so is a

@@ -62,9 +62,9 @@ write 5.27.
   **unchecked** if a meter from a source, or to a building or a drain, failed. A **surplus** is more
   water leaving than error can explain.
 - **Before digging,** check each meter that's named under the table of losses. It carries water out
-  of a flagged zone, and measured none between two readings in the period that are 24 hours or more
-  apart. Readings can't tell stuck from idle, so the flag stays. If it's stuck, record that it
-  failed.
+  of a flagged zone, and its dial didn't move between two readings in the period that are 24 hours
+  or more apart, whether or not they're trusted. Readings can't tell stuck from idle, so the flag
+  stays. If it's stuck, record that it failed.
 - **A well's or plant's meter that stood still** for 24 hours or more gets a warning, in either
   report. It may be idle, so the figures stay. If it's stuck, its water is missing from the average
   price, and the buildings may be charged too much.
@@ -167,8 +167,8 @@ These are proved too, with no such assumptions:
   building or a drain, failed.
 - **Ranking.** Every zone is listed once. It's flagged exactly when it's checked and its loss
   exceeds its tolerance. Flagged zones come first, in the order of their loss beyond the tolerance.
-- **Cautions.** An area's cautions name exactly its outgoing meters that measured no water between
-  two readings in the period, a day or more apart. They're in the order of meters.csv, and each has
+- **Cautions.** An area's cautions name exactly its outgoing meters whose dials didn't move between
+  two readings in the period, a day or more apart, whatever their limits and `failed` rows. They're in the order of meters.csv, and each has
   its meter's longest such stretch, the earliest on a tie. For a leak, only the stretches that
   overlap its run count. A well's or plant's meter's longest standstill is found in the same way.
   Printing them, for each flagged area or leak and in the warnings, is only tested.

@@ -123,17 +123,21 @@ fn read_meters(places: Named<PlaceRow>, meters: Str, readings: Str) -> List<Mete
     pipes.rows[at].log.push(meter.Row { time: row.time, entry: entry_of(row) })
   })
 
-  pipes.rows.map(pipe => {
+  var found = List<Meter>()
+  for pipe in take pipes.rows {
     name = pipe.row.meter
-    history = meter.History.new(pipe.log, pipe.row.max_liters_per_hour) catch conflict {
+    history = meter.History.new(take pipe.log, pipe.row.max_liters_per_hour) catch conflict {
       fail Mistake {
         file: "readings.csv",
         message: "\"{name}\" has two different readings at {conflict.time}",
       }
     }
 
-    Meter { name, from: pipe.from, to: pipe.to, accuracy: pipe.row.accuracy_percent, history }
-  })
+    accuracy = pipe.row.accuracy_percent
+    found.push(Meter { name, from: pipe.from, to: pipe.to, accuracy, history })
+  }
+
+  found
 }
 
 fn entry_of(row: ReadingRow) -> meter.Entry {

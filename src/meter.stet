@@ -28,12 +28,14 @@ data Span { start: LocalTime, end: LocalTime, passed: Passed }
 
 pub type History {
   spans: List<Span>,
+  readings: List<Row>,  // All that the dials showed, trusted or not.
   pub readonly first: Row?,
   pub readonly last: Row?,
   pub readonly rows: ProofOnly<List<Row>>,
   pub readonly limit: ProofOnly<Limit?>,
 }
   claim is_in_order(@rows), describes(@spans, @rows, @limit)
+  claim is_in_order(@readings), @readings == readings_of(@rows)
   claim @first == @rows.first(), @last == @rows.last()
 
 // The rows may be in any order, and may be repeated.
@@ -59,11 +61,15 @@ pub fn History.new(take rows: List<Row>, limit: Limit? = none) -> History {
     }
   }
 
+  spec all_rows = rows
+  (spans, first, last) = (spans_of(rows, limit), rows.first(), rows.last())
+  rows.retain(row => row.entry != :failed)
   History {
-    spans: spans_of(rows, limit),
-    first: rows.first(),
-    last: rows.last(),
-    rows: proof_only(rows),
+    spans,
+    readings: rows,
+    first,
+    last,
+    rows: proof_only(all_rows),
     limit: proof_only(limit),
   }
 }
@@ -259,7 +265,7 @@ pub fn History.was_read_around(self, time: LocalTime, interval: Duration) -> Boo
     or (span.start < time and span.end.since(span.start) <= interval)
 }
 
-// Returns the longest stretch between two readings in the period in which no water was measured, or
+// Returns the longest stretch between two readings in the period in which the dial didn't move, or
 // the earliest of the longest. It has to overlap `run`, and may go on through a replacement.
 pub fn History.longest_standstill(self, period: Period, run: Period) -> Period? {
   claim if result is some(longest) {
@@ -270,11 +276,11 @@ pub fn History.longest_standstill(self, period: Period, run: Period) -> Period? 
     }
   }
 
-  var since = try @first?.time, longest: Period? = none
-  for at, span in @spans {
-    spec now = @rows[at].time
+  var since = try @readings.first()?.time, longest: Period? = none
+  for at in 1..@readings.size {
+    spec now = @readings[at - 1].time
 
-    invariant has_row_at(@rows, since), since == now or @stood_still(since, now, period)
+    invariant has_row_at(@readings, since), since == now or @stood_still(since, now, period)
     invariant if longest is some(best) {
       best.end <= now and @stood_still(best.start, best.end, period) and best.overlaps(run)
     }
@@ -291,13 +297,15 @@ pub fn History.longest_standstill(self, period: Period, run: Period) -> Period? 
       }
     }
 
-    if span.start >= span.end { continue }  // No water passes during an instant replacement.
-    if span.start < period.start or span.end > period.end or span.passed != :liters(0) {
-      since = span.end
+    (before, after) = (@readings[at - 1], @readings[at])
+    if before.time == after.time { continue }  // No water passes during an instant replacement.
+    is_repeat = after.entry is :reading(dial) and before.entry.dial() == dial
+    if before.time < period.start or after.time > period.end or not is_repeat {
+      since = after.time
       continue
     }
 
-    still = Period { start: since, end: span.end }
+    still = Period { start: since, end: after.time }
     if still.overlaps(run) and still.seconds() > (longest?.seconds() else 0) { longest = still }
   }
 

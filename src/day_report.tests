@@ -1,16 +1,21 @@
 import ./campus { Tank }
-import ./helpers { daily, first_round, load_rows, log, section }
+import ./helpers { daily, december, first_round, load_rows, log, section }
 import ./local_time { LocalTime }
 import ./rounds
 import ./tank { Gauge, Level }
 
-fn report_on(site: Campus, from: LocalTime? = none) -> Text {
-  write(site, rounds.choose_period(site, from, none) else panic("there are two rounds"))
+fn report_on(site: Campus, from: LocalTime? = none, until: LocalTime? = none) -> Text {
+  write(site, rounds.choose_period(site, from, until) else panic("there are two rounds"))
 }
 
 // The sump loses water before and after a day on which it's unchecked, and its meters are read at
 // midnight as well as at 08:00.
-fn cautions_with_slip(time: Str, to: Str, from: LocalTime? = none) -> List<Text> {
+fn cautions_with_slip(
+  time: Str,
+  to: Str,
+  from: LocalTime? = none,
+  until: LocalTime? = none,
+) -> List<Text> {
   site = load_rows(
     ["Borewell,well,14.00,", "Varthur,tanker,,3", "Sump\u{1b},zone,,", "A,building,,"],
     ["well,Borewell,Sump\u{1b},2", "a,Sump\u{1b},A,2"],
@@ -21,7 +26,7 @@ fn cautions_with_slip(time: Str, to: Str, from: LocalTime? = none) -> List<Text>
     ],
     ["1,{time},Varthur,{to},6000,900.00"],
   )
-  lines = section(report_on(site, from), "LEAKS")
+  lines = section(report_on(site, from, until), "LEAKS")
   expect lines[1].starts_with("1 Sump") and lines[2].starts_with("2 Sump")
   lines[3..]
 }
@@ -31,11 +36,16 @@ test "an area with two leaks gets one caution for a slip at midnight, even outsi
     == ["Before digging in Sump\u{fffd}, check the times of its slips."]
 }
 
-test "a slip needs no caution if it's timed or elsewhere, or if days start at midnight" {
+test "a slip needs no caution if it's timed or elsewhere" {
   expect cautions_with_slip("2026-12-02 00:01", "Sump\u{1b}") == []
   expect cautions_with_slip(each("2026-12-01", "2026-12-06"), "Sump\u{1b}") == []
   expect cautions_with_slip("2026-12-02", "A") == []
-  expect cautions_with_slip("2026-12-03", "Sump\u{1b}", from: first_round.plus(16h)) == []
+}
+
+test "nor does it if the period both starts and ends at midnight" {
+  expect cautions_with_slip("2026-12-03", "Sump\u{1b}", december(2), december(5)) == []
+  expect cautions_with_slip("2026-12-03", "Sump\u{1b}", from: december(2)).size == 1
+  expect cautions_with_slip("2026-12-03", "Sump\u{1b}", until: december(5)).size == 1
 }
 
 // A meter that's read daily from zero, and rises by the same amount each day.

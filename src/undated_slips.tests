@@ -1,0 +1,132 @@
+// Checks both reports on campuses whose slips have a date alone, and so are timed at midnight.
+import ./campus { Campus, Tank }
+import ./day_report
+import ./helpers { daily, december, load_rows, log, section }
+import ./local_time { Period }
+import ./night { Hours }
+import ./report
+import ./tank { Gauge, Level }
+
+const until_four = Period { start: december(1), end: december(2, "04:00") }
+const small_hours = Hours.read("00:00-04:00") else panic("those are hours")
+
+// The sump is sound, and each date's load comes after 04:00.
+fn sump_filled_by_day() -> Campus {
+  var site = load_rows(
+    ["Tankers,tanker,,1", "Sump,zone,,", "Hall,building,,"],
+    ["hall,Sump,Hall,2"],
+    [log("hall", 4h, [0, 400], december(1)), log("hall", 4h, [12_000, 12_400], december(2))],
+    [1, 2].map(day => "{day},2026-12-0{day},Tankers,Sump,12000,1500.00"),
+  )
+  levels = [1, 2].flat_map(day => [
+    Level { time: december(day), liters: 20_000 },
+    Level { time: december(day, "04:00"), liters: 19_600 },
+  ])
+  site.tanks.push(Tank { name: "tank", zone: 1, gauge: Gauge.new(50_000, 100, levels) })
+  site
+}
+
+test "a load that came after the period's end gets a caution, and isn't taken for night flow" {
+  expect report.write(sump_filled_by_day(), until_four, small_hours) == """
+    Water balance from 2026-12-01 00:00 to 2026-12-02 04:00
+
+    LOSSES BEYOND METER ERROR (liters)
+    Rank  Zone    Loss  Tolerance  Lost at least  Cost of loss (Rs)
+       1  Sump  12,000        688         11,312           1,500.00
+    Before digging in Sump, check the times of its slips.
+
+    ZONES (liters)
+    Zone  Inflow  Outflow  Storage change  Unexplained  Tolerance  Result
+    Sump  24,000   12,400            -400       12,000        688  FLAGGED
+
+    OVERNIGHT BASELINE, 00:00-04:00 (liters an hour)
+    Zone or building  Flow  Tolerance  Nights
+    Sump                 -          -       0
+    Hall               100          2       2
+
+    CAMPUS (liters)
+    New supply           24,000
+      from wells              0
+      from tankers       24,000
+    Recycled                  0
+    Inflow               24,000
+      used by buildings  12,400
+      drained                 0
+      storage change       -400
+      unexplained        12,000
+    Reuse share            0.0%
+
+    BUILDINGS (liters)
+    Building    Used   Fresh  Recycled  Reuse share  Cost (Rs)
+    Hall      12,400  12,400         0         0.0%   1,550.00
+
+    COST (Rs)
+    Fresh water                           3,000.00  125.00 per kL
+    Recycled water                            0.00  none measured
+    Total                                 3,000.00
+      charged to buildings                1,550.00
+      lost, drained, stored or unmetered  1,450.00
+
+    """
+}
+
+test "it gets that caution by day too, though the days start at midnight" {
+  expect day_report.write(sump_filled_by_day(), until_four) == """
+    Water balance by day from 2026-12-01 00:00 to 2026-12-02 04:00
+
+    LEAKS (liters)
+    Rank  Zone  From              To                  Loss  Tolerance  Lost at least  Cost of loss (Rs)
+       1  Sump  2026-12-02 00:00  2026-12-02 04:00  12,000        328         11,672           1,500.00
+    Before digging in Sump, check the times of its slips.
+
+    DAYS TO LOOK AT (liters)
+    Day from          Zone  Unexplained  Tolerance  Result
+    2026-12-02 00:00  Sump       12,000        328  FLAGGED
+
+    BUILDINGS (liters)
+    Building    Used  Days missing  Unpriced  Cost (Rs)
+    Hall      12,400             0         0   1,550.00
+
+    """
+}
+
+test "slips' cautions come by rank, after the meters' and before the count of unchecked zones" {
+  site = load_rows(
+    ["Tankers,tanker,,0", "East,zone,,\nWest,zone,,\nNorth,zone,,\nHall,building,,"],
+    ["east,East,Hall,0", "west,West,Hall,0", "north,North,Hall,0"],
+    [daily("east", [0, 0]), daily("west", [0, 1000])],
+    [("East", 2000), ("West", 9000), ("North", 9000)].map(((zone, liters)) => {
+      "{zone},2026-12-02,Tankers,{zone},{liters},0"
+    }),
+  )
+  period = Period { start: december(1, "08:00"), end: december(2, "08:00") }
+  expect section(report.write(site, period, night.usual_hours), "LOSSES")[3..] == [
+    "Before digging in East, check meter east."
+      + " It didn't move from 2026-12-01 08:00 to 2026-12-02 08:00.",
+    "Before digging in West, check the times of its slips.",
+    "Before digging in East, check the times of its slips.",
+    "1 zone couldn't be checked. See the warnings.",
+  ]
+}
+
+// Counts the nights of the sump's baseline and of the hall's, out of two.
+fn nights_with_slip(time: Str, to: Str, quiet: Str) -> List<Text> {
+  dials = List.filled_by(61, at => some(100 * at))
+  site = load_rows(
+    ["Borewell,well,14.00,", "Tankers,tanker,,1", "Sump,zone,,", "Hall,building,,"],
+    ["well,Borewell,Sump,2", "hall,Sump,Hall,2"],
+    ["well", "hall"].map(name => log(name, 1h, dials, december(1))),
+    ["1,{time},Tankers,{to},6000,900.00"],
+  )
+  period = Period { start: december(1, "12:00"), end: december(3, "12:00") }
+  text = report.write(site, period, Hours.read(quiet) else panic("those are hours"))
+  section(text, "OVERNIGHT")[1..].map(row => "{row.cut_last(' ').1 else ""}")
+}
+
+test "a slip at midnight costs only the night that it's in, and only the place that it's for" {
+  quiet = each("00:00-04:00", "23:00-01:00")
+  expect nights_with_slip("2026-12-02", "Sump", quiet) == ["1", "2"]
+  expect nights_with_slip("2026-12-02", "Hall", quiet) == ["2", "1"]
+  expect nights_with_slip("2026-12-02 00:01", "Sump", quiet) == ["2", "2"]
+  expect nights_with_slip("2026-12-02", "Sump", each("22:00-00:00", "02:00-04:00")) == ["2", "2"]
+}

@@ -251,12 +251,9 @@ fn Case.meter_cautions(self, leak: Run) -> List<Text> {
 }
 
 fn Case.slip_cautions(self, ranked: [Run]) -> List<Text> {
-  if @truth.period.start * @truth.step % 24 == 0 { return [] }
-  at_midnight =
-    @truth.loads.filter(load => load.is_in(@truth.period) and load.at * @truth.step % 24 == 0)
   areas = Set.of(ranked.map(leak => leak.zones)).keys()
   areas
-    .filter(zones => at_midnight.any(load => zones.has(load.to)))
+    .filter(zones => @truth.has_doubtful_slips(zones.map(zone => Int(zone))))
     .map(zones => "Before digging in {name_of(zones)}, check the times of its slips.")
 }
 

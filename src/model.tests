@@ -173,6 +173,7 @@ fn World.cautions(self, zones: [Int]) -> List<Text> {
 test "the ranked losses, their cautions and the zones are the true ones" (seed: u64) {
   Case { truth, text, .. } = new_case(seed, true)
   var losses = List<Text>(), cautions = List<Text>(), rows = List<Text>(), unchecked = 0
+  var slip_cautions = List<Text>()
   for zones in truth.ranking() {
     inflow = truth.recorded((from, to) => zones.has(to) and not zones.has(from))
     outflow = truth.recorded((from, to) => zones.has(from) and not zones.has(to))
@@ -190,10 +191,13 @@ test "the ranked losses, their cautions and the zones are the true ones" (seed: 
       cost = if recycled is some(part) { truth.cost(leak, part) } else { none }
       losses.push("{losses.size + 1} {name_of(zones)} {numbers([leak, 0, leak])} {money(cost)}")
       cautions.append(truth.cautions(zones))
+      if truth.has_doubtful_slips(zones) {
+        slip_cautions.push("Before digging in {name_of(zones)}, check the times of its slips.")
+      }
     }
   }
 
-  losses.append(cautions)
+  losses.append(cautions + slip_cautions)
   if unchecked > 0 {
     losses.push("{unchecked.with_noun("zone", "zones")} couldn't be checked. See the warnings.")
   }
@@ -347,6 +351,7 @@ fn World.night_flows(self, places: [Int], nights: [Stretch]) -> List<Int> {
     ends = Set.of([each.start, each.end])
     boundary.all(pipe => pipe.works(each) and pipe.read_at.has_all(ends))
       and zones.all(zone => @zones[zone].read_at.has_all(ends))
+      and not @has_midnight_slip(places, each)
   })
 
   measured.map(each => {

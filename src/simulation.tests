@@ -1,7 +1,8 @@
 // Compares the balance with the truth, on made-up campuses whose leaks are known.
 import random { Rng }
 import ./balance
-import ./helpers { hours }
+import ./day_report
+import ./helpers { hours, section }
 import ./input { Files }
 import ./night
 import ./report
@@ -37,6 +38,31 @@ test "a sound zone is never flagged, and a real loss is within the tolerance of 
   totals = Totals.new(site, readings)
   expect areas.sum(area => area.balance.unexplained()) == totals.unexplained()
   expect usage.total_use(usage.buildings(site, readings)).total() == totals.used
+}
+
+// Lists the ranked areas that lost nothing, and have no caution about their slips.
+fn dug_up_for_nothing(truth: World, lines: [Text]) -> List<Text> {
+  lines.filter_map(line => {
+    words = line.words().list()
+    if words[0].to_int() is none or line.contains("couldn't be checked") { return none }
+    zones = words.filter_map(word => word.strip_prefix("p")?.to_int())
+    name = zones.map(zone => "p{zone}").join(" + ")
+    has_caution = lines.has("Before digging in {name}, check the times of its slips.")
+    if has_caution or truth.leak(zones, truth.period) > 0 { none } else { name }
+  })
+}
+
+test "slips with a date alone never get a sound zone flagged without a caution" (
+  seed: u64,
+  is_exact: Bool,
+) {
+  var rng = random.new(seed)
+  truth = World.new(edit rng, is_exact)
+  site = input.load(truth.with_undated_slips())
+  period = hours(truth.period.start, truth.period.end)
+  losses = section(report.write(site, period, night.usual_hours), "LOSSES")
+  expect dug_up_for_nothing(truth, losses) == []
+  expect dug_up_for_nothing(truth, section(day_report.write(site, period), "LEAKS")) == []
 }
 
 fn shuffled(edit rng: Rng, text: Str) -> Text {

@@ -216,6 +216,8 @@ fn World.add_load(edit self, edit rng: Rng) {
   to = @pick_outflow(edit rng, from)
   at = if rng.chance(0.3) {
     [@period.start, @period.end][rng.below(2)]
+  } else if rng.chance(0.2) {
+    24 * rng.below(4)  // This is midnight.
   } else {
     rng.below(hour_count)
   }
@@ -249,6 +251,28 @@ fn World.add_zone(edit self, edit rng: Rng) {
   }
 
   @zones.push(zone)
+}
+
+// The files as they'd be if each slip had only the date on which its load came.
+pub fn World.with_undated_slips(self) -> Files {
+  var deliveries = @files.deliveries
+  for load in @loads {
+    deliveries = deliveries.replace("{@time(load.at)}", "{@time(load.at).date()}")
+  }
+
+  Files { ..@files, deliveries }
+}
+
+pub fn World.is_midnight(self, at: Int) -> Bool { at * @step % 24 == 0 }
+
+pub fn World.has_midnight_slip(self, places: [Int], during: Stretch) -> Bool {
+  @loads.any(load => places.has(load.to) and load.is_in(during) and @is_midnight(load.at))
+}
+
+// Says whether the area's slips need a caution, if it's flagged or has leaks.
+pub fn World.has_doubtful_slips(self, zones: [Int]) -> Bool {
+  @has_midnight_slip(zones, @period)
+    and not (@is_midnight(@period.start) and @is_midnight(@period.end))
 }
 
 pub fn Pipe.liters(self, during: Stretch) -> Int { @passed[during.start..during.end].sum() }

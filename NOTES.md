@@ -80,6 +80,7 @@
   it, trusted or not, even with a `failed` row between them. That row never begins or ends one.
 - Readings outside the period never count toward a standstill, in either report.
 - Cautions come straight after the table of losses, by rank and then in the order of meters.csv.
+  Those about slips follow them by rank, before any count of unchecked zones.
 - A repeated reading or level is ignored. Two different ones at one time are refused, and so is a
   slip number that a supplier uses twice.
 - A level above its tank's capacity is refused, even if it's within the gauge's accuracy of it.
@@ -87,6 +88,8 @@
   each instrument was read at its ends, or on both sides of them at most an hour apart. It's
   rounded to the nearest liter an hour. Its tolerance covers that, and the errors of all the nights,
   since they may change which night is the median.
+- A slip at midnight costs a baseline the night that it's in, so not one that ends at midnight. A
+  slip into a building costs only the building's, and not its zone's.
 - All recycled zones share the period's blend: recycled water and fresh top-ups, in the proportion
   that was measured going in. That holds even if they aren't connected, or the water was already in
   their tanks. With no top-up, it's all recycled. The blend is unknown if a top-up's meter failed,
@@ -107,8 +110,8 @@ With `--by-day`:
   zones are in places.csv.
 - A leak's caution gives the whole standstill, even the part outside its run. Two leaks that overlap
   one standstill each get the line.
-- The cautions about slips come last, one for each area, by its best rank. Any slip into it that's
-  timed at midnight in the period counts, even outside its leaks, unless days start at midnight.
+- An area gets one caution about its slips, by its best rank. Any slip into it that's timed at
+  midnight in the period counts, even outside its leaks.
 - The period is priced in parts, cut wherever the set of failed supply meters changes between days.
   Those run from a source, or from a fresh zone to a recycled one. A meter's water is blended, and a
   building's charge rounded, once for each part.

@@ -65,11 +65,16 @@ write 5.27.
   of a flagged zone, and its dial didn't move between two readings in the period that are 24 hours
   or more apart, whether or not they're trusted. Readings can't tell stuck from idle, so the flag
   stays. If it's stuck, record that it failed.
+- **Check the times of its slips** is said of a flagged zone, or one with leaks, if a slip into it in
+  the period is timed at midnight. That slip may have a date alone, and its load may have come after
+  the period or the day ended. The flag stays. A period that both starts and ends at midnight needs
+  no such caution.
 - **A well's or plant's meter that stood still** for 24 hours or more gets a warning, in either
   report. It may be idle, so the figures stay. If it's stuck, its water is missing from the average
   price, and the buildings may be charged too much.
 - **The overnight baseline** is the median night's flow. A zone's includes its buildings, but not
   what it stores or passes on. It needs hourly readings, or ones at both ends of the night's hours.
+  A night doesn't count for a zone or a building if a slip into it that night is timed at midnight.
 - **Reuse share** is the part of the buildings' use that was recycled. Fresh top-ups don't count.
   If a failed meter hides how much of the recycled zones' water was a top-up, whatever depends on
   that is shown as `-`.

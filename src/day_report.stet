@@ -1,6 +1,6 @@
 // Writes the report by day, for people to read.
 import ./audit { Audit }
-import ./campus { Campus, PlaceId }
+import ./campus { Campus }
 import ./charges
 import ./days
 import ./leaks { Leak }
@@ -36,7 +36,8 @@ fn leaks_section(site: Campus, period: Period, ranked: [Leak]) -> Text {
 
   var text = "LEAKS (liters)\n"
   text.add(if ranked.is_empty() { "None found.\n" } else { grid(rows, words: [1, 2, 3]) })
-  cautions = meter_cautions(site, period, ranked) + slip_cautions(site, period, ranked)
+  cautions = meter_cautions(site, period, ranked)
+    + report.slip_cautions(site, period, ranked.map(leak => leak.area))
   if not cautions.is_empty() { text.add(grid(cautions.map(line => [line]), words: [0])) }
   text
 }
@@ -46,23 +47,6 @@ fn meter_cautions(site: Campus, period: Period, ranked: [Leak]) -> List<Text> {
     stuck.cautions(site, period, leak.period, leak.area_of, leak.area.number)
       .map(each => report.caution_text(site, leak.area, each))
   })
-}
-
-// A slip with a date alone is timed at midnight, which may put it in the wrong day.
-fn slip_cautions(site: Campus, period: Period, ranked: [Leak]) -> List<Text> {
-  if period.start.is_midnight() { return [] }
-  doubtful = survey.deliveries_in(site, period).filter(slip => slip.time.is_midnight())
-  var seen = Set<List<PlaceId>>(), lines = List<Text>()
-  for leak in ranked {
-    zones = leak.area.zones
-    if not seen.has(zones) and doubtful.any(slip => zones.has(slip.to)) {
-      lines.push("Before digging in {name_of(site, leak.area)}, check the times of its slips.")
-    }
-
-    seen.add(zones)
-  }
-
-  lines
 }
 
 fn days_section(site: Campus, audits: [Audit]) -> Text {

@@ -119,7 +119,8 @@ fn taken_during(site: Campus, night: Period, area_of: [PlaceId]) -> List<Measure
 // An estimate from readings that are further apart than this would mix in the daytime's flow.
 const max_interval = 1h
 
-// Says which areas depend on a meter or a tank that wasn't read often enough that night.
+// Says which areas depend on a meter or a tank that wasn't read often enough that night, or on a
+// slip that may have only a date.
 fn coarse_areas(site: Campus, night: Period, area_of: [PlaceId]) -> List<Bool> {
   ends = [night.start, night.end]
   var is_coarse = List.filled(area_of.size, false)
@@ -136,5 +137,6 @@ fn coarse_areas(site: Campus, night: Period, area_of: [PlaceId]) -> List<Bool> {
     }
   }
 
+  for place in survey.places_with_midnight_slips(site, night) { is_coarse[area_of[place]] = true }
   is_coarse
 }

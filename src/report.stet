@@ -52,18 +52,19 @@ fn losses_section(
   var rows: List<List<Text>> = [
     ["Rank", "Zone", "Loss", "Tolerance", "Lost at least", "Cost of loss (Rs)"],
   ]
-  var cautions = List<List<Text>>()
-  for area in areas {
-    if area.balance.verdict() != :flagged { continue }
+  var cautions = List<Text>()
+  flagged = areas.filter(area => area.balance.verdict() == :flagged)
+  for area in flagged {
     rows.push(["{rows.size}", name_of(site, area)] + loss_figures(site, area, bills, intake))
     for each in stuck.cautions(site, period, period, area_of, area.number) {
-      cautions.push([caution_text(site, area, each)])
+      cautions.push(caution_text(site, area, each))
     }
   }
 
+  cautions.append(slip_cautions(site, period, flagged))
   var text = "LOSSES BEYOND METER ERROR (liters)\n"
   text.add(if rows.size == 1 { "None found.\n" } else { grid(rows, words: [1]) })
-  if not cautions.is_empty() { text.add(grid(cautions, words: [0])) }
+  if not cautions.is_empty() { text.add(grid(cautions.map(line => [line]), words: [0])) }
   unchecked =
     areas.filter(area => area.balance.verdict() == :unchecked).sum(area => area.zones.size)
   if unchecked > 0 {
@@ -76,6 +77,21 @@ fn losses_section(
 pub fn caution_text(site: Campus, area: Area, caution: Caution) -> Text {
   "Before digging in {name_of(site, area)}, check meter {site.meters[caution.meter].name}."
     + " It didn't move from {caution.still.start} to {caution.still.end}."
+}
+
+// A slip with a date alone may be counted in the wrong period or day, unless those are whole dates.
+// An area that's ranked twice gets one caution.
+pub fn slip_cautions(site: Campus, period: Period, ranked: [Area]) -> List<Text> {
+  if period.start.is_midnight() and period.end.is_midnight() { return [] }
+  doubtful = survey.places_with_midnight_slips(site, period)
+  var seen = Set<List<PlaceId>>(), lines = List<Text>()
+  for area in ranked {
+    if seen.add(area.zones) and area.zones.any(zone => doubtful.has(zone)) {
+      lines.push("Before digging in {name_of(site, area)}, check the times of its slips.")
+    }
+  }
+
+  lines
 }
 
 pub fn loss_figures(site: Campus, area: Area, bills: Bills, intake: Intake?) -> List<Text> {

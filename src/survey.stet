@@ -140,6 +140,17 @@ pub fn deliveries_in(site: Campus, period: Period) -> [Delivery] {
   during
 }
 
+// The places that got a slip in the period that's timed at midnight. Such a slip may have a date
+// alone, and its load may have come at any hour of that day.
+pub fn places_with_midnight_slips(site: Campus, period: Period) -> Set<PlaceId> {
+  var places = Set<PlaceId>()
+  for slip in deliveries_in(site, period) {
+    if slip.time.is_midnight() { places.add(slip.to) }
+  }
+
+  places
+}
+
 proof fn are_consecutive(slips: [Delivery], period: Period, from: Int, to: Int) {
   require 0 <= from <= to <= slips.size
   require every at, slip in slips {

@@ -1,6 +1,6 @@
 // These tests run the real main on a simulated machine.
 import server/scenarios { CommandResult, read_file, run_command, write_file }
-import ./helpers { section }
+import ./helpers { december, log, section }
 
 const example = embed "../example/"
 const example_report: Str = embed "../test/example.out"
@@ -159,6 +159,31 @@ test "a limit of 0 is a mistake in the data" with scenarios {
     )
     expect run_command("campus")
       == failure(1, "meters.csv, line 2: max_liters_per_hour: must be 1 to 1000000000000")
+  })
+}
+
+test "a misspelled heading for the limits is refused, so a jump isn't charged for" with scenarios {
+  with_example(() => {
+    write_file(
+      "campus/places.csv",
+      "place,kind,rupees_per_kl,slip_accuracy_percent\n"
+        + "Borewell,well,14.00,\nNorth,zone,,\nHall,building,,\n",
+    )
+    write_file(
+      "campus/meters.csv",
+      "meter,from,to,accuracy_percent,max_litres_per_hour\n"
+        + "well,Borewell,North,2,\nhall,North,Hall,2,2000\n",
+    )
+    well = log("well", 24h, [0, 24_000, 48_000, 72_000], december(1))
+    hall = log("hall", 24h, [0, 24_000, 5_048_000, 5_072_000], december(1))
+    write_file("campus/readings.csv", "meter,time,liters,event\n{well}\n{hall}\n")
+    write_file("campus/tanks.csv", "tank,zone,capacity_liters,accuracy_liters\n")
+    write_file("campus/levels.csv", "tank,time,liters\n")
+    write_file("campus/deliveries.csv", "slip,time,from,to,liters,rupees\n")
+    expect run_command("campus") == failure(
+      1,
+      `meters.csv: the heading "max_litres_per_hour" may be a misspelling of max_liters_per_hour`,
+    )
   })
 }
 

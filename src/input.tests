@@ -1,3 +1,4 @@
+import random
 import ./helpers { hours }
 import ./survey { Survey }
 
@@ -86,6 +87,49 @@ test "a limit is blank, or a whole number from 1 to 10^12" {
   expect mistake_in(with_limit(each("", " ", "1", " 50 ", "1000000000000"))) == "none"
   bad = each("0", "-1", "1000000000001", "99999999999999999999", "1.5", "1e3", "none", `"1,000"`)
   expect mistake_in(with_limit(bad)).starts_with("meters.csv, line 2: max_liters_per_hour: must be")
+}
+
+// Meter W rises 500 liters in 12 hours, so it fails if its limit of 1 is read. Each of the headings
+// has that number under it.
+fn with_headings(headings: [Text]) -> Files {
+  header = "meter,from,to,accuracy_percent,{headings.join(",")}"
+  (ones, blanks) = (",1".repeat(headings.size), ",".repeat(headings.size))
+  Files { ..small, meters: "{header}\nW,Well,Main,2{ones}\nH,Main,Hall,1.5{blanks}\n" }
+}
+
+fn is_limit_used(files: Files) -> Bool {
+  Survey.new(load(files), hours(0, 24)).gaps.any(gap => gap.meter == 0)
+}
+
+test "limits under a heading that begins with max are used or refused, and never dropped" (
+  seed: u64,
+) {
+  var rng = random.new(seed), ending = "_liters_per_hour"
+  for _ in 0..rng.below(3) {
+    at = rng.below(ending.size)
+    ending = "{ending[..at]}{["", " ", "e", "S", "/"][rng.below(5)]}{ending[at + 1..]}"
+  }
+
+  if rng.chance(0.2) { ending.truncate(rng.below(ending.size)) }
+  spaces = ["", " ", "\t ", "\u{a0}"]
+  start = spaces[rng.below(4)] + ["max", "Max", "MAX"][rng.below(3)]
+  heading = start + ending + spaces[rng.below(4)]
+  files = with_headings([heading])
+  if heading.trim().lower_ascii() == "max_liters_per_hour" {
+    expect is_limit_used(files)
+  } else {
+    expect mistake_in(files)
+      == "meters.csv: the heading \"{heading.trim()}\" may be a misspelling of max_liters_per_hour"
+  }
+}
+
+test "other unknown columns are ignored, even one that begins with max if the limits have theirs" {
+  expect is_limit_used(with_headings(["max_pressure_bar", "max_liters_per_hour"]))
+  expect is_limit_used(with_headings([" Max_Liters_Per_Hour ", "max_pressure_bar"]))
+  expect not is_limit_used(with_headings([each("ma", "make", "pressure_max")]))
+
+  tanks = "tank,zone,capacity_liters,accuracy_liters,max_depth\nSump,Main,9000,10,3\n"
+  expect mistake_in(Files { ..small, tanks }) == "none"
 }
 
 test "mistakes in readings.csv" {

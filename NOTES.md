@@ -68,7 +68,7 @@
 - A rise of exactly the limit is allowed, with nothing rounded or added for accuracy. The step to a
   `replaced` row is no rise, and a limit doesn't narrow any estimate.
 - Columns that the program doesn't know are ignored, so a misspelled `max_liters_per_hour` heading
-  leaves every meter without a limit.
+  that doesn't begin with `max` leaves every meter without a limit.
 - A final reading that equals the new meter's first isn't trusted if the dial rose to it, since it
   may be the new meter's reading listed twice.
 - A meter that doesn't move in the whole period gets a warning, but still counts as working.

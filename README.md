@@ -26,7 +26,8 @@ Copy [example/](example) and fill in your own. All six files are needed, even if
 rows, and so is every column but `max_liters_per_hour`. Times are local, as in `2026-12-01 06:30`,
 and a date alone is the midnight at which it starts. Amounts are whole liters. An accuracy in
 percent is a share of what the meter or slip shows, so if a data sheet means 5% of the true flow,
-write 5.27.
+write 5.27. If meters.csv has no `max_liters_per_hour`, a heading that begins with `max` is refused as
+a misspelling of it, whatever its case. Other unknown columns are ignored.
 
 | File | Columns | |
 |-|-|-|

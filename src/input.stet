@@ -3,7 +3,7 @@ import csv
 import ./campus { Campus, Delivery, Kind, Meter, Place, PlaceId, Tank }
 import ./local_time { LocalTime }
 import ./meter
-import ./sheet { BadRow, Mistake, each_row }
+import ./sheet { BadRow, Mistake, OptionalColumn, each_row }
 import ./tank
 import ./units { Accuracy, Limit, Liters, Price }
 
@@ -109,7 +109,8 @@ data Pipe { row: MeterRow, from: PlaceId, to: PlaceId, log: List<meter.Row> = []
 
 fn read_meters(places: Named<PlaceRow>, meters: Str, readings: Str) -> List<Meter> {
   var pipes = Named<Pipe> { file: "meters.csv" }
-  each_row<MeterRow>("meters.csv", meters, optional: ["max_liters_per_hour"], row => {
+  limits = OptionalColumn { name: "max_liters_per_hour", prefix: "max" }
+  each_row<MeterRow>("meters.csv", meters, optional: [limits], row => {
     (from, to) = find_route(places, row.from, row.to)
     if places.rows[from].kind == :tanker {
       refuse("a tanker's water is counted by its slips, so a meter would count it twice")

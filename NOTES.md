@@ -1,11 +1,9 @@
 # Notes
 
 ## Open questions about the spec
-- What should "Share of new supply" show for a treatment plant that sends slips? The ticket for
-  `--suppliers` makes it a supplier, and takes each share from all of a row's liters. That would
-  count recycled water as new supply, against rule 2, and could put a share above 100%. So for now
-  the plant's share is 0.0%, and the total's share leaves its liters out. Its loads, liters and
-  rupees count as any supplier's do.
+- Should the liters on a `failed` row count toward a standstill? They've always been ignored, so for
+  now that row isn't a reading. An operator who marks a stuck dial's last reading as `failed`, and
+  doesn't add a row for that, shortens its standstill by one step, and a leak could lose its caution.
 
 ## Rules that must always hold
 1. Every liter is accounted for: inflow equals outflow plus storage change plus unexplained water,
@@ -122,6 +120,8 @@ With `--by-day`:
   failed on any day isn't also said to be estimated or not to have moved.
 
 With `--suppliers`:
+- A treatment plant's loads, liters and rupees count as any supplier's do, though its share is 0.0%
+  and the total's share leaves it out.
 - A price for a kiloliter and a share are rounded to the nearest, and a half to the even digit. Each
   share is rounded by itself, so the rows' shares may not add up to the total's.
 - A failed meter from any well hides every share, wherever its pipe goes. No other meter does. With

@@ -48,8 +48,9 @@ a misspelling of it, whatever its case. Other unknown columns are ignored.
   row ends that. But false readings that vary, or a replacement that's recorded at the wrong time,
   can still count as use.
 - **A failed meter** is distrusted from the last reading that's earlier than its `failed` row, until
-  a `replaced` row. So give that row the time of the first reading that you doubt. A meter also
-  fails if it runs backward or rises faster than its limit, or its readings don't cover the period.
+  a `replaced` row. So give that row the time of the first reading that you doubt. Its liters are
+  ignored, so keep that reading on a row of its own. A meter also fails if it runs backward or rises
+  faster than its limit, or its readings don't cover the period.
 - **Give a round of readings and levels one time** if you can. Anything that wasn't read at the
   period's ends is estimated, even if it was only a minute out. That can add all the water between
   two readings, or a whole tank, to the tolerance, so with few rounds it hides even a large leak.
@@ -222,10 +223,11 @@ the reports put the proved steps together and print each figure in its place, an
 overflows.
 
 Tests run water through random campuses with fresh and recycled zones, faulty meters, jumping dials,
-idle pipes and known leaks, for random periods. With perfect instruments, they compare the cautions
-and every figure in the report's tables with the truth. With imperfect ones, they check that losses
-and baselines are within their tolerances. They compare the report by day with a slow model that
-balances every run from scratch.
+dropouts, idle pipes and known leaks, for random periods. With perfect instruments, they compare the
+cautions, the warnings about idle meters and every figure in the report's tables with the truth. With
+imperfect ones, they check that losses and baselines are within their tolerances. With slips that
+have only dates, they check that no sound zone is ranked without a caution. They compare the report
+by day with a slow model that balances every run from scratch.
 
 A year of hourly readings from 200 meters takes about a second and 150 MB. With `--by-day` it takes
 up to about two seconds.

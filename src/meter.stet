@@ -118,6 +118,8 @@ fn spans_of(rows: [Row], limit: Limit?) -> List<Span> {
   for at in 1..rows.size {
     invariant spans.size == at - 1
     invariant (failed_at is not none) == is_out_of_service(rows, at - 2)
+
+    // A jump is remembered for exactly as long as the dial repeats the reading that it jumped to.
     invariant (jump is not none) == shows_jump(rows, limit, at - 1)
 
     (before, after) = (rows[at - 1], rows[at])

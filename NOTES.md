@@ -3,7 +3,8 @@
 ## Open questions about the spec
 - Should the liters on a `failed` row count toward a standstill? They've always been ignored, so for
   now that row isn't a reading. An operator who marks a stuck dial's last reading as `failed`, and
-  doesn't add a row for that, shortens its standstill by one step, and a leak could lose its caution.
+  doesn't add a row for that, shortens its standstill by one step, and a leak could lose its
+  caution.
 
 ## Rules that must always hold
 1. Every liter is accounted for: inflow equals outflow plus storage change plus unexplained water,

@@ -26,8 +26,8 @@ Copy [example/](example) and fill in your own. All six files are needed, even if
 rows, and so is every column but `max_liters_per_hour`. Times are local, as in `2026-12-01 06:30`,
 and a date alone is the midnight at which it starts. Amounts are whole liters. An accuracy in
 percent is a share of what the meter or slip shows, so if a data sheet means 5% of the true flow,
-write 5.27. If meters.csv has no `max_liters_per_hour`, a heading that begins with `max` is refused as
-a misspelling of it, whatever its case. Other unknown columns are ignored.
+write 5.27. If meters.csv has no `max_liters_per_hour`, a heading that begins with `max` is refused
+as a misspelling of it, whatever its case. Other unknown columns are ignored.
 
 | File | Columns | |
 |-|-|-|
@@ -67,10 +67,10 @@ a misspelling of it, whatever its case. Other unknown columns are ignored.
   of a flagged zone, and its dial didn't move between two readings in the period that are 24 hours
   or more apart, whether or not they're trusted. Readings can't tell stuck from idle, so the flag
   stays. If it's stuck, record that it failed.
-- **Check the times of its slips** is said of a flagged zone, or one with leaks, if a slip into it in
-  the period is timed at midnight. That slip may have a date alone, and its load may have come after
-  the period or the day ended. The flag stays. A period that both starts and ends at midnight needs
-  no such caution.
+- **Check the times of its slips** is said of a flagged zone, or one with leaks, if a slip into it
+  in the period is timed at midnight. That slip may have a date alone, and its load may have come
+  after the period or the day ended. The flag stays. A period that both starts and ends at midnight
+  needs no such caution.
 - **A well's or plant's meter that stood still** for 24 hours or more gets a warning, in either
   report. It may be idle, so the figures stay. If it's stuck, its water is missing from the average
   price, and the buildings may be charged too much.
@@ -142,9 +142,9 @@ The proofs start from the campus as it was loaded, and stop at the figures that 
 to print. They cover every campus and period for which the calculation finishes.
 
 "Failed" below means a failure that shows in the meter's log. A stuck meter, a logger whose false
-readings vary or begin within the limit, and a replacement that's unrecorded or recorded at the wrong
-time may pass for working meters. Until they're recorded, they can get a sound zone flagged, and make
-prices, charges and shares wrong.
+readings vary or are too high without breaking a limit, and a replacement that's unrecorded or
+recorded at the wrong time may pass for working meters. Until they're recorded, they can get a sound
+zone flagged, and make prices, charges and shares wrong.
 
 **Nobody digs up a sound pipe.** A checked zone's real loss is within its tolerance of the loss
 that's found, however unevenly water ran between readings. So a flagged zone has really lost at least
@@ -175,10 +175,11 @@ These are proved too, with no such assumptions:
 - **Ranking.** Every zone is listed once. It's flagged exactly when it's checked and its loss
   exceeds its tolerance. Flagged zones come first, in the order of their loss beyond the tolerance.
 - **Cautions.** An area's cautions name exactly its outgoing meters whose dials didn't move between
-  two readings in the period, a day or more apart, whatever their limits and `failed` rows. They're in the order of meters.csv, and each has
-  its meter's longest such stretch, the earliest on a tie. For a leak, only the stretches that
-  overlap its run count. A well's or plant's meter's longest standstill is found in the same way.
-  Printing them, for each flagged area or leak and in the warnings, is only tested.
+  two readings in the period, a day or more apart, whatever their limits and `failed` rows. They're
+  in the order of meters.csv, and each has its meter's longest such stretch, the earliest on a tie.
+  For a leak, only the stretches that overlap its run count. A well's or plant's meter's longest
+  standstill is found in the same way. Printing them, for each flagged area or leak and in the
+  warnings, is only tested.
 - **Recycled water.** New supply, and the bill for it, is the water from wells and tankers, and none
   from a treatment plant. A top-up is fresh wherever it comes from. A building's recycled water is
   at least what came straight from a plant, and at most that and what came from recycled zones. When
@@ -224,10 +225,10 @@ overflows.
 
 Tests run water through random campuses with fresh and recycled zones, faulty meters, jumping dials,
 dropouts, idle pipes and known leaks, for random periods. With perfect instruments, they compare the
-cautions, the warnings about idle meters and every figure in the report's tables with the truth. With
-imperfect ones, they check that losses and baselines are within their tolerances. With slips that
-have only dates, they check that no sound zone is ranked without a caution. They compare the report
-by day with a slow model that balances every run from scratch.
+cautions, the warnings about idle meters and every figure in the report's tables with the truth.
+With imperfect ones, they check that losses and baselines are within their tolerances. With slips
+that have only dates, they check that no sound zone is ranked without a caution. They compare the
+report by day with a slow model that balances every run from scratch.
 
 A year of hourly readings from 200 meters takes about a second and 150 MB. With `--by-day` it takes
 up to about two seconds.

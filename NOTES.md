@@ -1,10 +1,7 @@
 # Notes
 
 ## Open questions about the spec
-- Should the liters on a `failed` row count toward a standstill? They've always been ignored, so for
-  now that row isn't a reading. An operator who marks a stuck dial's last reading as `failed`, and
-  doesn't add a row for that, shortens its standstill by one step, and a leak could lose its
-  caution.
+None.
 
 ## Rules that must always hold
 1. Every liter is accounted for: inflow equals outflow plus storage change plus unexplained water,
@@ -76,7 +73,8 @@
 - A caution gives a meter's longest standstill, and the earliest on a tie. A standstill runs on
   through a replacement if neither dial rose. A meter inside a joined area gets no caution.
 - A standstill goes by what the dial showed. Two successive readings that are the same count toward
-  it, trusted or not, even with a `failed` row between them. That row never begins or ends one.
+  it, trusted or not, even with a `failed` row between them. That row is no reading, so its liters
+  never count, and it never begins or ends a standstill.
 - Readings outside the period never count toward a standstill, in either report.
 - Cautions come straight after the table of losses, by rank and then in the order of meters.csv.
   Those about slips follow them by rank, before any count of unchecked zones.

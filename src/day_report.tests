@@ -1,12 +1,7 @@
 import ./campus { Tank }
-import ./helpers { daily, december, first_round, load_rows, log, section }
+import ./helpers { daily, december, day_report_on, first_round, load_rows, log, section }
 import ./local_time { LocalTime }
-import ./rounds
 import ./tank { Gauge, Level }
-
-fn report_on(site: Campus, from: LocalTime? = none, until: LocalTime? = none) -> Text {
-  write(site, rounds.choose_period(site, from, until) else panic("there are two rounds"))
-}
 
 // The sump loses water before and after a day on which it's unchecked, and its meters are read at
 // midnight as well as at 08:00.
@@ -26,7 +21,7 @@ fn cautions_with_slip(
     ],
     ["1,{time},Varthur,{to},6000,900.00"],
   )
-  lines = section(report_on(site, from, until), "LEAKS")
+  lines = section(day_report_on(site, from, until), "LEAKS")
   expect lines[1].starts_with("1 Sump") and lines[2].starts_with("2 Sump")
   lines[3..]
 }
@@ -62,7 +57,7 @@ test "a burst that the whole period's tolerance would hide is found and dated" {
       steady("c", 50_000, 8),
     ],
   )
-  expect report_on(site) == """
+  expect day_report_on(site) == """
     Water balance by day from 2026-12-01 08:00 to 2026-12-09 08:00
 
     LEAKS (liters)
@@ -98,7 +93,7 @@ test "a building's failed meter costs only its own days" {
       steady("flush", 4000, 8),
     ],
   )
-  expect report_on(site) == """
+  expect day_report_on(site) == """
     Water balance by day from 2026-12-01 08:00 to 2026-12-09 08:00
 
     LEAKS (liters)
@@ -139,7 +134,7 @@ test "a run ends when zones are joined or parted" {
       steady("b", 10_000, 8),
     ],
   )
-  expect report_on(site) == """
+  expect day_report_on(site) == """
     Water balance by day from 2026-12-01 08:00 to 2026-12-09 08:00
 
     LEAKS (liters)
@@ -186,7 +181,7 @@ test "a well's failed meter leaves only its own part of the period unpriced" {
       "{day},2026-12-0{day} 12:00,Varthur,Sump,12000,{if day <= 3 { 1500 } else { 1800 }}.00"
     }),
   )
-  expect report_on(site) == """
+  expect day_report_on(site) == """
     Water balance by day from 2026-12-01 08:00 to 2026-12-07 08:00
 
     LEAKS (liters)
@@ -223,7 +218,7 @@ test "a slow leak is found though no day is flagged, as gauges count only at a r
   })
 
   site.tanks.push(Tank { name: "UG", zone: 1, gauge: Gauge.new(50_000, 500, levels) })
-  expect report_on(site) == """
+  expect day_report_on(site) == """
     Water balance by day from 2026-12-01 08:00 to 2026-12-05 20:00
 
     LEAKS (liters)
@@ -248,7 +243,7 @@ test "leaks that tie are ranked by their starts, and then in the order of the pl
       daily("b", [0, 1000, 1000, 1000, 2000, 4000, 4000, 4000, 4000]),
     ].map(rows => rows.replace("08:00", "00:00")),
   )
-  expect report_on(site) == """
+  expect day_report_on(site) == """
     Water balance by day from 2026-12-01 00:00 to 2026-12-09 00:00
 
     LEAKS (liters)
@@ -300,7 +295,7 @@ test "a slip with only a date shows as a leak, and a hidden blend leaves water u
     ],
     ["1,2026-12-02,Varthur,Sump,12000,1500.00"],
   )
-  expect report_on(site) == """
+  expect day_report_on(site) == """
     Water balance by day from 2026-12-01 08:00 to 2026-12-05 08:00
 
     LEAKS (liters)

@@ -1,10 +1,6 @@
 // Checks both reports on campuses whose loggers show one false number for a while.
 import ./campus { Campus }
-import ./day_report
-import ./helpers { december, load_rows, log }
-import ./local_time { Period }
-import ./night
-import ./report
+import ./helpers { day_report_on, december, load_rows, log, report_on }
 
 // The hall's dial shows 0 from 22:00 to 02:00, and has no limit.
 fn dropout_over_midnight() -> Campus {
@@ -21,8 +17,7 @@ fn dropout_over_midnight() -> Campus {
 }
 
 test "a dropout over midnight doesn't bill a building for its whole dial" {
-  period = Period { start: december(1), end: december(6) }
-  expect day_report.write(dropout_over_midnight(), period) == """
+  expect day_report_on(dropout_over_midnight()) == """
     Water balance by day from 2026-12-01 00:00 to 2026-12-06 00:00
 
     LEAKS (liters)
@@ -44,8 +39,7 @@ test "a dropout over midnight doesn't bill a building for its whole dial" {
 }
 
 test "nor does a period that starts during the dropout" {
-  period = Period { start: december(4), end: december(6) }
-  expect report.write(dropout_over_midnight(), period, night.usual_hours) == """
+  expect report_on(dropout_over_midnight(), from: december(4)) == """
     Water balance from 2026-12-04 00:00 to 2026-12-06 00:00
 
     LOSSES BEYOND METER ERROR (liters)
@@ -108,7 +102,7 @@ test "a long dropout, low or high, doesn't get a sound zone flagged" {
     ],
     has_limits: true,
   )
-  expect day_report.write(site, Period { start: december(1), end: december(10) }) == """
+  expect day_report_on(site) == """
     Water balance by day from 2026-12-01 00:00 to 2026-12-10 00:00
 
     LEAKS (liters)

@@ -1,28 +1,11 @@
 // Checks what the report says about small campuses with faulty meters, from their files onward.
-import ./helpers { daily, first_round, load_rows, log, section }
-import ./local_time { LocalTime }
-import ./night
-import ./report
-import ./rounds
-
-fn report_on(
-  places: [Text],
-  meters: [Text],
-  readings: [Text],
-  slips: [Text] = [],
-  has_limits: Bool = false,
-  from: LocalTime? = none,
-  to: LocalTime? = none,
-) -> Text {
-  site = load_rows(places, meters, readings, slips, has_limits)
-  period = rounds.choose_period(site, from, to) else panic("there are two rounds")
-  report.write(site, period, night.usual_hours)
-}
+import ./campus { Campus }
+import ./helpers { daily, first_round, load_rows, log, report_on, section }
 
 const unpriced = "That last figure includes the water of each building that shows no cost."
 
 test "fresh water has no price when a well's meter failed and a tanker came" {
-  text = report_on(
+  site = load_rows(
     [
       "Borewell,well,14.00,",
       "Varthur,tanker,,3",
@@ -38,6 +21,7 @@ test "fresh water has no price when a well's meter failed and a tanker came" {
     ],
     ["1,2026-12-01 12:00,Varthur,Sump,12000,1500.00"],
   )
+  text = report_on(site)
   expect section(text, "LOSSES")[1..]
     == ["1 North 10,000 1,800 8,200 -", "1 zone couldn't be checked. See the warnings."]
   expect section(text, "BUILDINGS")[1..]
@@ -53,8 +37,8 @@ test "fresh water has no price when a well's meter failed and a tanker came" {
 }
 
 // Two wells and a plant. The open well's meter has the given log, and one of the plant's fails.
-fn two_wells(open_price: Str, open_dials: [Int?], slips: [Text]) -> Text {
-  report_on(
+fn two_wells(open_price: Str, open_dials: [Int?], slips: [Text]) -> Campus {
+  load_rows(
     [
       "Borewell,well,14.00,",
       "Open well,well,{open_price},",
@@ -80,7 +64,7 @@ fn two_wells(open_price: Str, open_dials: [Int?], slips: [Text]) -> Text {
 }
 
 test "wells of one price keep it when a meter fails, but a plant that sent a slip doesn't" {
-  text = two_wells("14.00", [0, none], ["1,2026-12-01 12:00,STP,Garden,6000,600.00"])
+  text = report_on(two_wells("14.00", [0, none], ["1,2026-12-01 12:00,STP,Garden,6000,600.00"]))
   expect section(text, "BUILDINGS")[1..] == [
     "Tower 40,000 40,000 0 0.0% 560.00",
     "Garden 11,000 0 11,000 100.0% -",
@@ -97,7 +81,7 @@ test "wells of one price keep it when a meter fails, but a plant that sent a sli
 }
 
 test "a well of another price hides the average, even if its meter was never read" {
-  text = two_wells("9.00", [], [])
+  text = report_on(two_wells("9.00", [], []))
   expect section(text, "BUILDINGS")[1..] == [
     "Tower 40,000 40,000 0 0.0% -",
     "Garden 5,000 0 5,000 100.0% 110.00",
@@ -114,7 +98,7 @@ test "a well of another price hides the average, even if its meter was never rea
 }
 
 test "a dial may rise by exactly its limit, and not by a liter more" {
-  text = report_on(
+  site = load_rows(
     ["Borewell,well,14.00,", "North,zone,,", "A,building,,", "B,building,,"],
     ["well,Borewell,North,2,1000", "a,North,A,2,1000", "b,North,B,2,"],
     [
@@ -124,6 +108,7 @@ test "a dial may rise by exactly its limit, and not by a liter more" {
     ],
     has_limits: true,
   )
+  text = report_on(site)
   expect section(text, "ZONES")[1..] == ["North 48,000 24,000 0 24,000 1,440 unchecked"]
   expect section(text, "BUILDINGS")[1..]
     == ["A (incomplete) 0 0 0 - 0.00", "B 24,000 24,000 0 0.0% 336.00"]
@@ -133,7 +118,7 @@ test "a dial may rise by exactly its limit, and not by a liter more" {
 
 test "a logger's jump back from zero isn't water, and nor is the step before a jump" {
   steady: List<Int?> = [0, 1000, 2000, 3000, 4000, 5000]
-  text = report_on(
+  site = load_rows(
     ["Borewell,well,14.00,", "Sump,zone,,\nNorth,zone,,\nSouth,zone,,\nA,building,,\nB,building,,"],
     [
       "well,Borewell,Sump,2,5000",
@@ -150,9 +135,8 @@ test "a logger's jump back from zero isn't water, and nor is the step before a j
       log("b", 1h, steady),
     ],
     has_limits: true,
-    from: first_round.plus(2h),
-    to: first_round.plus(4h),
   )
+  text = report_on(site, from: first_round.plus(2h), to: first_round.plus(4h))
   expect section(text, "LOSSES") == ["None found."]
   expect section(text, "ZONES")[1..]
     == ["Sump + North + South 4,000 4,000 0 0 160 within tolerance"]
@@ -163,7 +147,7 @@ test "a logger's jump back from zero isn't water, and nor is the step before a j
 }
 
 test "a flagged zone gets a caution for each outgoing meter's longest standstill, or its first" {
-  text = report_on(
+  site = load_rows(
     ["Borewell,well,14.00,", "Sump,zone,,\nSouth,zone,,\nA,building,,\nB,building,,\nC,building,,"],
     ["well,Borewell,Sump,2", "south,Sump,South,2", "a,Sump,A,2", "b,South,B,2", "c,South,C,2"],
     [
@@ -174,6 +158,7 @@ test "a flagged zone gets a caution for each outgoing meter's longest standstill
       daily("c", [0, 0, 10_000, 20_000, 20_000, 20_000]),
     ],
   )
+  text = report_on(site)
   expect section(text, "LOSSES")[1..] == [
     "1 South 50,000 3,000 47,000 700.00",
     "Before digging in South, check meter b."
@@ -185,7 +170,7 @@ test "a flagged zone gets a caution for each outgoing meter's longest standstill
 }
 
 test "a joined area gets its cautions too, but only for a whole day inside the period" {
-  text = report_on(
+  site = load_rows(
     [
       "Borewell,well,14.00,",
       "Sump,zone,,\nSouth,zone,,\nA,building,,\nB,building,,\nDrain,drain,,",
@@ -201,8 +186,8 @@ test "a joined area gets its cautions too, but only for a whole day inside the p
       daily("b", [0, 9000, 18_000, 27_000]),
       daily("overflow", [70, 70, 70, 70]),
     ],
-    from: first_round.plus(24h),
   )
+  text = report_on(site, from: first_round.plus(24h))
   expect section(text, "LOSSES")[1..] == [
     "1 Sump + South 14,000 1,320 12,680 196.00",
     "Before digging in Sump + South, check meter overflow."
@@ -215,7 +200,7 @@ test "a joined area gets its cautions too, but only for a whole day inside the p
 }
 
 test "a meter that sticks on day 20 of 30 doesn't get its zone flagged without a word" {
-  text = report_on(
+  site = load_rows(
     ["Borewell,well,14.00,", "South,zone,,", "C,building,,"],
     ["well,Borewell,South,2", "c,South,C,2"],
     [
@@ -223,6 +208,7 @@ test "a meter that sticks on day 20 of 30 doesn't get its zone flagged without a
       daily("c", List.filled_by(31, day => some(40_000 * min(day, 20)))),
     ],
   )
+  text = report_on(site)
   expect section(text, "LOSSES")[1..] == [
     "1 South 400,000 40,000 360,000 5,600.00",
     "Before digging in South, check meter c."
@@ -231,10 +217,11 @@ test "a meter that sticks on day 20 of 30 doesn't get its zone flagged without a
 }
 
 test "a name in a caution can't send control codes to the terminal" {
-  text = report_on(
+  site = load_rows(
     ["Borewell,well,14.00,", "South\u{1b},zone,,", "C,building,,"],
     ["well,Borewell,South\u{1b},2", "c\u{1b},South\u{1b},C,2"],
     [daily("well", [0, 1000]), daily("c\u{1b}", [0, 0])],
   )
+  text = report_on(site)
   expect text.contains("in South\u{fffd}, check meter c\u{fffd}.") and not text.contains("\u{1b}")
 }

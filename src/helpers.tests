@@ -1,7 +1,11 @@
 import ./campus { Campus, Delivery, Kind, Meter, Place, PlaceId, Tank }
+import ./day_report
 import ./input { Files }
 import ./local_time { LocalTime, Period }
 import ./meter
+import ./night
+import ./report
+import ./rounds
 import ./tank
 import ./units { Accuracy, Liters, Price }
 
@@ -85,6 +89,32 @@ pub fn log(name: Str, interval: Duration, dials: [Int?], start: LocalTime = firs
   })
 
   rows.join("\n")
+}
+
+// The failure for a campus that has no period to report on.
+pub data NoPeriod {}
+
+// Writes the ordinary report, as the command would with these options.
+pub fn report_on(
+  site: Campus,
+  from: LocalTime? = none,
+  to: LocalTime? = none,
+  quiet: night.Hours = night.usual_hours,
+  with_suppliers: Bool = false,
+) -> Text {
+  period = rounds.choose_period(site, from, to) else fail NoPeriod {}
+  report.write(site, period, quiet, with_suppliers)
+}
+
+// Writes the report by day, in the same way.
+pub fn day_report_on(
+  site: Campus,
+  from: LocalTime? = none,
+  to: LocalTime? = none,
+  with_suppliers: Bool = false,
+) -> Text {
+  period = rounds.choose_period(site, from, to) else fail NoPeriod {}
+  day_report.write(site, period, with_suppliers)
 }
 
 // Returns the lines under one of a report's headings, with single spaces between their words.

@@ -1,4 +1,4 @@
-import ./helpers { add_meter, campus_of, hour, hours, section }
+import ./helpers { add_meter, campus_of, hour, report_on, section }
 import ./units { Liters }
 
 const well = 0
@@ -28,24 +28,24 @@ fn empty_campus() -> Campus {
 }
 
 // Each pipe is its two ends and its liters, which are none if its meter failed.
-fn report_on(pipes: [(Size, Size, Liters?)]) -> Text {
+fn campus_with(pipes: [(Size, Size, Liters?)]) -> Campus {
   var site = empty_campus()
   for (from, to, liters) in pipes { add_meter(edit site, from, to, liters, accuracy: 0) }
-  write(site, hours(0, 24), night.usual_hours)
+  site
 }
 
 test "a loss is priced as fresh water if any of its zones is fresh" {
-  text = report_on([(well, mains, 1000), (plant, flush, 3000), (mains, flush, none)])
+  text = report_on(campus_with([(well, mains, 1000), (plant, flush, 3000), (mains, flush, none)]))
   expect section(text, "LOSSES")[1..] == ["1 place 2 + place 4 4,000 0 4,000 400.00"]
 }
 
 test "a loss in recycled zones is priced as their blend" {
-  text = report_on([(well, flush, 1000), (plant, flush, 3000), (flush, garden, none)])
+  text = report_on(campus_with([(well, flush, 1000), (plant, flush, 3000), (flush, garden, none)]))
   expect section(text, "LOSSES")[1..] == ["1 place 4 + place 5 4,000 0 4,000 160.00"]
 }
 
 test "the water of a building that shows no cost isn't passed off as lost" {
-  text = report_on([(well, mains, 9000), (mains, office, 9000), (flush, office, 1)])
+  text = report_on(campus_with([(well, mains, 9000), (mains, office, 9000), (flush, office, 1)]))
   expect section(text, "COST")[3..] == [
     "charged to buildings 0.00",
     "lost, drained, stored or unmetered 900.00",
@@ -55,13 +55,13 @@ test "the water of a building that shows no cost isn't passed off as lost" {
 
 test "the recycled zones' blend isn't guessed when a meter into them failed" {
   (treated, top_up): (Liters?, Liters?) = each((none, some(1)), (some(1), none))
-  text = report_on([
+  text = report_on(campus_with([
     (well, mains, 5000),
     (plant, flush, treated),
     (mains, flush, top_up),
     (flush, office, 3000),
     (flush, garden, 500),
-  ])
+  ]))
   expect section(text, "BUILDINGS")[1..] == ["place 6 3,000 - - - -"]
   expect section(text, "CAMPUS").has("Reuse share -")
   expect section(text, "LOSSES").any(line => line.ends_with("place 5 500 0 500 -"))
@@ -88,8 +88,8 @@ test "the campus's figures say so when a failed meter could have changed them" {
     (flush, office),
     (flush, drain),
   )
-  expect section(report_on([(from, to, none)]), "CAMPUS").has(caution)
-  expect not section(report_on([(from, to, 1000)]), "CAMPUS").has(caution)
+  expect section(report_on(campus_with([(from, to, none)])), "CAMPUS").has(caution)
+  expect not section(report_on(campus_with([(from, to, 1000)])), "CAMPUS").has(caution)
 }
 
 test "a meter between zones of one kind doesn't change the campus's figures by failing" {
@@ -101,8 +101,8 @@ test "a meter between zones of one kind doesn't change the campus's figures by f
     (to, office, 700),
   ]
   heading = each("CAMPUS", "BUILDINGS", "COST")
-  expect section(report_on(others + [(from, to, none)]), heading)
-    == section(report_on(others + [(from, to, 900)]), heading)
+  expect section(report_on(campus_with(others + [(from, to, none)])), heading)
+    == section(report_on(campus_with(others + [(from, to, 900)])), heading)
 }
 
 test "only a loss beyond the tolerance is ranked or called flagged" {
@@ -114,7 +114,7 @@ test "only a loss beyond the tolerance is ranked or called flagged" {
 
   add_meter(edit site, well, flush, 5000)
   add_meter(edit site, flush, office, none)
-  text = write(site, hours(0, 24), night.usual_hours)
+  text = report_on(site)
   expect section(text, "LOSSES")[1..]
     == ["1 place 5 202 201 1 20.20", "1 zone couldn't be checked. See the warnings."]
   expect section(text, "ZONES")[1..] == [
@@ -126,13 +126,13 @@ test "only a loss beyond the tolerance is ranked or called flagged" {
 }
 
 test "each failed or idle meter has a warning, which says what became of its water" {
-  text = report_on([
+  text = report_on(campus_with([
     (well, mains, none),
     (mains, branch, none),
     (branch, office, none),
     (plant, flush, 0),
     (flush, office, 1),
-  ])
+  ]))
   failed = "was reported failed at 1970-01-02 00:00"
   expect section(text, "WARNINGS") == [
     "Meter meter 0 {failed}. The water from place 0 to place 2 isn't counted.",

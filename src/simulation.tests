@@ -2,11 +2,10 @@
 import random { Rng }
 import ./balance
 import ./day_report
-import ./helpers { hours, section }
+import ./helpers { NoPeriod, hours, report_on, section }
 import ./input { Files }
 import ./night
 import ./report
-import ./rounds
 import ./survey { Survey }
 import ./usage { Totals }
 import ./world { World }
@@ -71,11 +70,6 @@ fn shuffled(edit rng: Rng, text: Str) -> Text {
   lines.join("\n")
 }
 
-fn report_of(files: Files) -> Text? {
-  site = input.load(files)
-  report.write(site, try rounds.choose_period(site, none, none), night.usual_hours)
-}
-
 test "the order of readings, levels and slips doesn't matter" (seed: u64) {
   var rng = random.new(seed)
   files = World.new(edit rng, false).files
@@ -86,7 +80,11 @@ test "the order of readings, levels and slips doesn't matter" (seed: u64) {
     deliveries: shuffled(edit rng, files.deliveries),
   }
 
-  expect report_of(mixed) == report_of(files)
+  reports = [mixed, files].map(each => {
+    report_on(input.load(each)) catch NoPeriod(_) { "no period" }
+  })
+
+  expect reports[0] == reports[1]
 }
 
 test "a damaged file gives a report or a refusal, and never a panic" (seed: u64) {
@@ -104,5 +102,5 @@ test "a damaged file gives a report or a refusal, and never a panic" (seed: u64)
   at = rng.below(text.size)
   damage = ["", "0", "9", "-", ",", "\"", "\n", "99999999", "99999999999999"][rng.below(9)]
   text = "{text[..at]}{damage}{text[at + 1..]}"
-  _ = report_of(files) catch _ { none }
+  _ = report_on(input.load(files)) catch _ { "refused" }
 }

@@ -1,9 +1,5 @@
 // Checks that both reports name the meters that may be stuck.
-import ./day_report
-import ./helpers { december, load_rows, log, section }
-import ./local_time { Period }
-import ./night
-import ./report
+import ./helpers { day_report_on, december, load_rows, log, report_on, section }
 
 test "a well's meter that sticks is named, and the figures stay" {
   site = load_rows(
@@ -21,8 +17,7 @@ test "a well's meter that sticks is named, and the figures stay" {
     ],
     [1, 2, 3].map(day => "{day},2026-12-0{day} 09:00,Tankers,North,12000,1500.00"),
   )
-  period = Period { start: december(1), end: december(4) }
-  expect report.write(site, period, night.usual_hours) == """
+  expect report_on(site) == """
     Water balance from 2026-12-01 00:00 to 2026-12-04 00:00
 
     LOSSES BEYOND METER ERROR (liters)
@@ -76,13 +71,8 @@ fn plant_warnings(dials: [Int?], from: Str = "00:00") -> List<Text> {
     ["stp,STP,Ring,2"],
     [log("stp", 24h, dials, december(1))],
   )
-  period = Period { start: december(1, from), end: december(6) }
-  text = if each(false, true) {
-    day_report.write(site, period)
-  } else {
-    report.write(site, period, night.usual_hours)
-  }
-
+  (start, end) = (december(1, from), december(6))
+  text = each(report_on(site, start, end), day_report_on(site, start, end))
   section(text, "WARNINGS")
 }
 
@@ -128,7 +118,7 @@ test "a leak keeps its caution when the meter then catches up too fast, or is re
     ],
     has_limits: true,
   )
-  expect day_report.write(site, Period { start: december(1), end: december(6) }) == """
+  expect day_report_on(site) == """
     Water balance by day from 2026-12-01 00:00 to 2026-12-06 00:00
 
     LEAKS (liters)

@@ -1,16 +1,6 @@
 // Whole reports with the table of suppliers.
 import ./campus { Campus }
-import ./day_report
-import ./helpers { daily, first_round, load_rows, section }
-import ./local_time { Period }
-import ./night
-import ./report
-
-const two_days = Period { start: first_round, end: first_round.plus(48h) }
-
-fn report_on(site: Campus, period: Period = two_days) -> Text {
-  report.write(site, period, night.usual_hours, with_suppliers: true)
-}
+import ./helpers { daily, day_report_on, first_round, load_rows, report_on, section }
 
 // A well and three tankers may fill a sump, which feeds a tower.
 fn sump_campus(well: [Int?], tower: [Int?], slips: [Text]) -> Campus {
@@ -34,7 +24,7 @@ const four_slips: List<Text> = [
 
 test "each supplier has its loads, liters, cost, price and share" {
   site = sump_campus([0, 9000, 18_000], [0, 27_000, 60_000], four_slips)
-  expect report_on(site) == """
+  expect report_on(site, with_suppliers: true) == """
     Water balance from 2026-12-01 08:00 to 2026-12-03 08:00
 
     LOSSES BEYOND METER ERROR (liters)
@@ -93,7 +83,7 @@ test "only the period's slips count, and a tie is in the order of places.csv" {
       "102,2026-12-03 08:00,Varthur Tankers,Sump,12000,1500.00",
     ],
   )
-  expect report_on(site, Period { ..two_days, start: first_round.plus(24h) }) == """
+  expect report_on(site, from: first_round.plus(24h), with_suppliers: true) == """
     Water balance from 2026-12-02 08:00 to 2026-12-03 08:00
 
     LOSSES BEYOND METER ERROR (liters)
@@ -159,7 +149,7 @@ test "a well's slips count wherever they went, and its metered water doesn't" {
       "B1,2026-12-02 12:00,Borewell,Annex,4000,250.00",
     ],
   )
-  expect report_on(site) == """
+  expect report_on(site, with_suppliers: true) == """
     Water balance from 2026-12-01 08:00 to 2026-12-03 08:00
 
     LOSSES BEYOND METER ERROR (liters)
@@ -212,9 +202,9 @@ test "a well's slips count wherever they went, and its metered water doesn't" {
 
 test "a well's failed meter hides the shares, even in the report by day" {
   site = sump_campus([0, 9000, none], [0, 27_000, 60_000], four_slips)
-  expect section(day_report.write(site, two_days, with_suppliers: true), "SUPPLIERS")
-    == section(report_on(site), "SUPPLIERS")
-  expect report_on(site) == """
+  expect section(day_report_on(site, with_suppliers: true), "SUPPLIERS")
+    == section(report_on(site, with_suppliers: true), "SUPPLIERS")
+  expect report_on(site, with_suppliers: true) == """
     Water balance from 2026-12-01 08:00 to 2026-12-03 08:00
 
     LOSSES BEYOND METER ERROR (liters)
@@ -277,7 +267,7 @@ test "the report by day has the whole period's table, and a slip of no liters is
       "102,2026-12-02 10:00,Varthur Tankers,Sump,12000,1600.00",
     ],
   )
-  expect day_report.write(site, two_days, with_suppliers: true) == """
+  expect day_report_on(site, with_suppliers: true) == """
     Water balance by day from 2026-12-01 08:00 to 2026-12-03 08:00
 
     LEAKS (liters)
@@ -305,7 +295,7 @@ test "the report by day has the whole period's table, and a slip of no liters is
 
 test "with no slips, the table says so" {
   site = sump_campus([0, 9000, 18_000], [0, 9000, 18_000], [])
-  expect report_on(site) == """
+  expect report_on(site, with_suppliers: true) == """
     Water balance from 2026-12-01 08:00 to 2026-12-03 08:00
 
     LOSSES BEYOND METER ERROR (liters)
@@ -351,6 +341,6 @@ test "with no slips, the table says so" {
 
 test "a supplier's name can't send control codes to the terminal" {
   site = load_rows(["V\u{1b},tanker,,3", "Sump,zone,,"], [], [], ["1,2026-12-02,V\u{1b},Sump,0,0"])
-  expect section(report_on(site), "SUPPLIERS")[1..]
-    == ["V\u{fffd} 1 0 0.00 - -", "Total 1 0 0.00 - -"]
+  text = report_on(site, first_round, first_round.plus(48h), with_suppliers: true)
+  expect section(text, "SUPPLIERS")[1..] == ["V\u{fffd} 1 0 0.00 - -", "Total 1 0 0.00 - -"]
 }

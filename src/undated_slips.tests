@@ -1,13 +1,9 @@
 // Checks both reports on campuses whose slips have a date alone, and so are timed at midnight.
 import ./campus { Campus, Tank }
-import ./day_report
-import ./helpers { daily, december, load_rows, log, section }
-import ./local_time { Period }
+import ./helpers { daily, day_report_on, december, load_rows, log, report_on, section }
 import ./night { Hours }
-import ./report
 import ./tank { Gauge, Level }
 
-const until_four = Period { start: december(1), end: december(2, "04:00") }
 const small_hours = Hours.read("00:00-04:00") else panic("those are hours")
 
 // The sump is sound, and each date's load comes after 04:00.
@@ -27,7 +23,7 @@ fn sump_filled_by_day() -> Campus {
 }
 
 test "a load that came after the period's end gets a caution, and isn't taken for night flow" {
-  expect report.write(sump_filled_by_day(), until_four, small_hours) == """
+  expect report_on(sump_filled_by_day(), quiet: small_hours) == """
     Water balance from 2026-12-01 00:00 to 2026-12-02 04:00
 
     LOSSES BEYOND METER ERROR (liters)
@@ -71,7 +67,7 @@ test "a load that came after the period's end gets a caution, and isn't taken fo
 }
 
 test "it gets that caution by day too, though the days start at midnight" {
-  expect day_report.write(sump_filled_by_day(), until_four) == """
+  expect day_report_on(sump_filled_by_day()) == """
     Water balance by day from 2026-12-01 00:00 to 2026-12-02 04:00
 
     LEAKS (liters)
@@ -99,8 +95,7 @@ test "slips' cautions come by rank, after the meters' and before the count of un
       "{zone},2026-12-02,Tankers,{zone},{liters},0"
     }),
   )
-  period = Period { start: december(1, "08:00"), end: december(2, "08:00") }
-  expect section(report.write(site, period, night.usual_hours), "LOSSES")[3..] == [
+  expect section(report_on(site), "LOSSES")[3..] == [
     "Before digging in East, check meter east."
       + " It didn't move from 2026-12-01 08:00 to 2026-12-02 08:00.",
     "Before digging in West, check the times of its slips.",
@@ -118,8 +113,8 @@ fn nights_with_slip(time: Str, to: Str, quiet: Str) -> List<Text> {
     ["well", "hall"].map(name => log(name, 1h, dials, december(1))),
     ["1,{time},Tankers,{to},6000,900.00"],
   )
-  period = Period { start: december(1, "12:00"), end: december(3, "12:00") }
-  text = report.write(site, period, Hours.read(quiet) else panic("those are hours"))
+  hours = Hours.read(quiet) else panic("those are hours")
+  text = report_on(site, december(1, "12:00"), december(3, "12:00"), hours)
   section(text, "OVERNIGHT")[1..].map(row => "{row.cut_last(' ').1 else ""}")
 }
 

@@ -1,7 +1,5 @@
-import ./campus { Tank }
-import ./helpers { daily, december, day_report_on, first_round, load_rows, log, section }
+import ./helpers { daily, day_report_on, december, first_round, load_rows, log, section }
 import ./local_time { LocalTime }
-import ./tank { Gauge, Level }
 
 // The sump loses water before and after a day on which it's unchecked, and its meters are read at
 // midnight as well as at 08:00.
@@ -203,7 +201,7 @@ test "a well's failed meter leaves only its own part of the period unpriced" {
 }
 
 test "a slow leak is found though no day is flagged, as gauges count only at a run's ends" {
-  var site = load_rows(
+  site = load_rows(
     ["Borewell,well,14.00,", "Sump,zone,,", "A,building,,"],
     ["well,Borewell,Sump,1", "a,Sump,A,1"],
     [
@@ -212,12 +210,11 @@ test "a slow leak is found though no day is flagged, as gauges count only at a r
       daily("a", [0, 10_000, 19_000, 30_000, 40_000]),
       "a,2026-12-05 20:00,45000,",
     ],
+    tanks: ["UG,Sump,50000,500"],
+    levels: [0h, 24h, 48h, 72h, 96h, 108h].map(after => {
+      "UG,{first_round.plus(after)},{if after == 48h { 21_000 } else { 20_000 }}"
+    }),
   )
-  levels = [0h, 24h, 48h, 72h, 96h, 108h].map(after => {
-    Level { time: first_round.plus(after), liters: if after == 48h { 21_000 } else { 20_000 } }
-  })
-
-  site.tanks.push(Tank { name: "UG", zone: 1, gauge: Gauge.new(50_000, 500, levels) })
   expect day_report_on(site) == """
     Water balance by day from 2026-12-01 08:00 to 2026-12-05 20:00
 

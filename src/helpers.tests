@@ -54,22 +54,39 @@ pub fn add_delivery(
   site.deliveries.push(Delivery { time: hour(at), from, to, liters, accuracy: 5, cost })
 }
 
+// The six files, with no rows.
+pub const headings = Files {
+  places: "place,kind,rupees_per_kl,slip_accuracy_percent\n",
+  meters: "meter,from,to,accuracy_percent\n",
+  readings: "meter,time,liters,event\n",
+  tanks: "tank,zone,capacity_liters,accuracy_liters\n",
+  levels: "tank,time,liters\n",
+  deliveries: "slip,time,from,to,liters,rupees\n",
+}
+
+pub const headings_with_limits = Files {
+  ..headings,
+  meters: "meter,from,to,accuracy_percent,max_liters_per_hour\n",
+}
+
 // Each list has one file's rows.
 pub fn load_rows(
   places: [Text],
   meters: [Text],
   readings: [Text],
   slips: [Text] = [],
+  tanks: [Text] = [],
+  levels: [Text] = [],
   has_limits: Bool = false,
 ) -> Campus {
-  limit_column = if has_limits { ",max_liters_per_hour" } else { "" }
+  empty = if has_limits { headings_with_limits } else { headings }
   input.load(Files {
-    places: "place,kind,rupees_per_kl,slip_accuracy_percent\n" + places.join("\n"),
-    meters: "meter,from,to,accuracy_percent{limit_column}\n" + meters.join("\n"),
-    readings: "meter,time,liters,event\n" + readings.join("\n"),
-    tanks: "tank,zone,capacity_liters,accuracy_liters\n",
-    levels: "tank,time,liters\n",
-    deliveries: "slip,time,from,to,liters,rupees\n" + slips.join("\n"),
+    places: empty.places + places.join("\n"),
+    meters: empty.meters + meters.join("\n"),
+    readings: empty.readings + readings.join("\n"),
+    tanks: empty.tanks + tanks.join("\n"),
+    levels: empty.levels + levels.join("\n"),
+    deliveries: empty.deliveries + slips.join("\n"),
   })
 }
 

@@ -1,6 +1,7 @@
 // These tests run the real main on a simulated machine.
 import server/scenarios { CommandResult, read_file, run_command, write_file }
-import ./helpers { december, log, section }
+import ./helpers { december, headings, log, section }
+import ./input { Files }
 
 const example = embed "../example/"
 const example_report: Str = embed "../test/example.out"
@@ -10,6 +11,29 @@ fn with_example(scene: fn()) {
     for (name, contents) in example { write_file("campus/{name}", contents) }
     scene()
   })
+}
+
+fn with_files(files: Files, scene: fn()) {
+  scenarios.run(main, autostart: false, () => {
+    write_file("campus/places.csv", files.places)
+    write_file("campus/meters.csv", files.meters)
+    write_file("campus/readings.csv", files.readings)
+    write_file("campus/tanks.csv", files.tanks)
+    write_file("campus/levels.csv", files.levels)
+    write_file("campus/deliveries.csv", files.deliveries)
+    scene()
+  })
+}
+
+// A well feeds a zone, which feeds a hall. Both meters are read daily, from December 1 on.
+fn one_zone(well: [Int?], hall: [Int?]) -> Files {
+  logs = [log("well", 24h, well, december(1)), log("hall", 24h, hall, december(1))]
+  Files {
+    ..headings,
+    places: headings.places + "Borewell,well,14.00,\nNorth,zone,,\nHall,building,,\n",
+    meters: headings.meters + "well,Borewell,North,2\nhall,North,Hall,2\n",
+    readings: headings.readings + logs.join("\n") + "\n",
+  }
 }
 
 fn change_file(name: Str, from: Str, to: Str) {
@@ -163,23 +187,10 @@ test "a limit of 0 is a mistake in the data" with scenarios {
 }
 
 test "a misspelled heading for the limits is refused, so a jump isn't charged for" with scenarios {
-  with_example(() => {
-    write_file(
-      "campus/places.csv",
-      "place,kind,rupees_per_kl,slip_accuracy_percent\n"
-        + "Borewell,well,14.00,\nNorth,zone,,\nHall,building,,\n",
-    )
-    write_file(
-      "campus/meters.csv",
-      "meter,from,to,accuracy_percent,max_litres_per_hour\n"
-        + "well,Borewell,North,2,\nhall,North,Hall,2,2000\n",
-    )
-    well = log("well", 24h, [0, 24_000, 48_000, 72_000], december(1))
-    hall = log("hall", 24h, [0, 24_000, 5_048_000, 5_072_000], december(1))
-    write_file("campus/readings.csv", "meter,time,liters,event\n{well}\n{hall}\n")
-    write_file("campus/tanks.csv", "tank,zone,capacity_liters,accuracy_liters\n")
-    write_file("campus/levels.csv", "tank,time,liters\n")
-    write_file("campus/deliveries.csv", "slip,time,from,to,liters,rupees\n")
+  var files = one_zone([0, 24_000, 48_000, 72_000], [0, 24_000, 5_048_000, 5_072_000])
+  files.meters = "meter,from,to,accuracy_percent,max_litres_per_hour\n"
+    + "well,Borewell,North,2,\nhall,North,Hall,2,2000\n"
+  with_files(files, () => {
     expect run_command("campus") == failure(
       1,
       `meters.csv: the heading "max_litres_per_hour" may be a misspelling of max_liters_per_hour`,

@@ -1,25 +1,20 @@
 // Checks both reports on campuses whose slips have a date alone, and so are timed at midnight.
-import ./campus { Campus, Tank }
+import ./campus { Campus }
 import ./helpers { daily, day_report_on, december, load_rows, log, report_on, section }
 import ./night { Hours }
-import ./tank { Gauge, Level }
 
 const small_hours = Hours.read("00:00-04:00") else panic("those are hours")
 
 // The sump is sound, and each date's load comes after 04:00.
 fn sump_filled_by_day() -> Campus {
-  var site = load_rows(
+  load_rows(
     ["Tankers,tanker,,1", "Sump,zone,,", "Hall,building,,"],
     ["hall,Sump,Hall,2"],
     [log("hall", 4h, [0, 400], december(1)), log("hall", 4h, [12_000, 12_400], december(2))],
     [1, 2].map(day => "{day},2026-12-0{day},Tankers,Sump,12000,1500.00"),
+    tanks: ["UG,Sump,50000,100"],
+    levels: [1, 2].map(day => "UG,2026-12-0{day} 00:00,20000\nUG,2026-12-0{day} 04:00,19600"),
   )
-  levels = [1, 2].flat_map(day => [
-    Level { time: december(day), liters: 20_000 },
-    Level { time: december(day, "04:00"), liters: 19_600 },
-  ])
-  site.tanks.push(Tank { name: "tank", zone: 1, gauge: Gauge.new(50_000, 100, levels) })
-  site
 }
 
 test "a load that came after the period's end gets a caution, and isn't taken for night flow" {

@@ -2,7 +2,7 @@
 // would. It keeps the truth too, and works that out without the program's help.
 import random { Rng }
 import ./campus { Kind }
-import ./helpers { hour }
+import ./helpers { headings_with_limits, hour }
 import ./input { Files }
 import ./local_time { LocalTime }
 
@@ -43,19 +43,7 @@ pub data World {
 pub fn World.new(edit rng: Rng, is_exact: Bool, step: Int = 1) -> World {
   start = if rng.chance(0.5) { rng.below(4) } else { rng.below(hour_count) }
   end = if rng.chance(0.5) { hour_count } else { rng.between(start + 1, hour_count) }
-  var world = World {
-    files: Files {
-      places: "place,kind,rupees_per_kl,slip_accuracy_percent\n",
-      meters: "meter,from,to,accuracy_percent,max_liters_per_hour\n",
-      readings: "meter,time,liters,event\n",
-      tanks: "tank,zone,capacity_liters,accuracy_liters\n",
-      levels: "tank,time,liters\n",
-      deliveries: "slip,time,from,to,liters,rupees\n",
-    },
-    period: Stretch { start, end },
-    is_exact,
-    step,
-  }
+  var world = World { files: headings_with_limits, period: Stretch { start, end }, is_exact, step }
 
   zone_count = rng.between(1, 6)
   for _ in 0..zone_count {

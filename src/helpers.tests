@@ -108,6 +108,11 @@ pub fn log(name: Str, interval: Duration, dials: [Int?], start: LocalTime = firs
   rows.join("\n")
 }
 
+// A meter that's read daily from zero, and rises by the same amount each day.
+pub fn steady(name: Str, liters: Int, day_count: Int) -> Text {
+  daily(name, List.filled_by(day_count + 1, day => some(liters * day)))
+}
+
 // The failure for a campus that has no period to report on.
 pub data NoPeriod {}
 

@@ -1,5 +1,5 @@
 // Checks that both reports name the meters that may be stuck.
-import ./helpers { day_report_on, december, load_rows, log, report_on, section }
+import ./helpers { daily, day_report_on, december, first_round, load_rows, log, report_on, section }
 
 test "a well's meter that sticks is named, and the figures stay" {
   site = load_rows(
@@ -98,6 +98,76 @@ test "a supply meter that failed, or never moved, gets no second warning" {
     == ["Meter stp didn't move. If it's stuck, record that it failed."]
   expect plant_warnings([0, 5, 5, 5, 9, none]).map(line => line.contains("reported failed"))
     == [true]
+}
+
+test "a flagged zone gets a caution for each outgoing meter's longest standstill, or its first" {
+  site = load_rows(
+    ["Borewell,well,14.00,", "Sump,zone,,\nSouth,zone,,\nA,building,,\nB,building,,\nC,building,,"],
+    ["well,Borewell,Sump,2", "south,Sump,South,2", "a,Sump,A,2", "b,South,B,2", "c,South,C,2"],
+    [
+      daily("well", [0, 21_000, 41_000, 61_000, 82_000, 103_000]),
+      daily("south", [0, 20_000, 40_000, 60_000, 80_000, 100_000]),
+      daily("a", [0, 1000, 1000, 1000, 2000, 3000]),
+      daily("b", [0, 10_000, 10_000, 20_000, 20_000, 30_000]),
+      daily("c", [0, 0, 10_000, 20_000, 20_000, 20_000]),
+    ],
+  )
+  text = report_on(site)
+  expect section(text, "LOSSES")[1..] == [
+    "1 South 50,000 3,000 47,000 700.00",
+    "Before digging in South, check meter b."
+      + " It didn't move from 2026-12-02 08:00 to 2026-12-03 08:00.",
+    "Before digging in South, check meter c."
+      + " It didn't move from 2026-12-04 08:00 to 2026-12-06 08:00.",
+  ]
+  expect section(text, "WARNINGS") == []
+}
+
+test "a joined area gets its cautions too, but only for a whole day inside the period" {
+  site = load_rows(
+    [
+      "Borewell,well,14.00,",
+      "Sump,zone,,\nSouth,zone,,\nA,building,,\nB,building,,\nDrain,drain,,",
+    ],
+    [
+      "well,Borewell,Sump,2", "south,Sump,South,2", "a,Sump,A,2", "b,South,B,2",
+      "overflow,South,Drain,5",
+    ],
+    [
+      daily("well", [0, 20_000, 40_000, 60_000]),
+      daily("a", [500, 500]),
+      "a,2026-12-03 07:59,500,\na,2026-12-04 08:00,8500,",
+      daily("b", [0, 9000, 18_000, 27_000]),
+      daily("overflow", [70, 70, 70, 70]),
+    ],
+  )
+  text = report_on(site, from: first_round.plus(24h))
+  expect section(text, "LOSSES")[1..] == [
+    "1 Sump + South 14,000 1,320 12,680 196.00",
+    "Before digging in Sump + South, check meter overflow."
+      + " It didn't move from 2026-12-02 08:00 to 2026-12-04 08:00.",
+  ]
+  expect section(text, "WARNINGS") == [
+    "Meter south has no readings. Sump and South are balanced as one.",
+    "Meter overflow didn't move. If it's stuck, record that it failed.",
+  ]
+}
+
+test "a meter that sticks on day 20 of 30 doesn't get its zone flagged without a word" {
+  site = load_rows(
+    ["Borewell,well,14.00,", "South,zone,,", "C,building,,"],
+    ["well,Borewell,South,2", "c,South,C,2"],
+    [
+      daily("well", List.filled_by(31, day => some(40_000 * day))),
+      daily("c", List.filled_by(31, day => some(40_000 * min(day, 20)))),
+    ],
+  )
+  text = report_on(site)
+  expect section(text, "LOSSES")[1..] == [
+    "1 South 400,000 40,000 360,000 5,600.00",
+    "Before digging in South, check meter c."
+      + " It didn't move from 2026-12-21 08:00 to 2026-12-31 08:00.",
+  ]
 }
 
 test "a leak keeps its caution when the meter then catches up too fast, or is recorded failed" {

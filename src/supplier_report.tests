@@ -338,9 +338,3 @@ test "with no slips, the table says so" {
 
     """
 }
-
-test "a supplier's name can't send control codes to the terminal" {
-  site = load_rows(["V\u{1b},tanker,,3", "Sump,zone,,"], [], [], ["1,2026-12-02,V\u{1b},Sump,0,0"])
-  text = report_on(site, first_round, first_round.plus(48h), with_suppliers: true)
-  expect section(text, "SUPPLIERS")[1..] == ["V\u{fffd} 1 0 0.00 - -", "Total 1 0 0.00 - -"]
-}

@@ -1,6 +1,56 @@
-// Checks both reports on campuses whose loggers show one false number for a while.
+// Checks both reports on campuses whose dials jump, or whose loggers drop out and show one false
+// number for a while.
 import ./campus { Campus }
-import ./helpers { day_report_on, december, load_rows, log, report_on }
+import ./helpers { daily, day_report_on, december, first_round, load_rows, log, report_on, section }
+
+test "a dial may rise by exactly its limit, and not by a liter more" {
+  site = load_rows(
+    ["Borewell,well,14.00,", "North,zone,,", "A,building,,", "B,building,,"],
+    ["well,Borewell,North,2,1000", "a,North,A,2,1000", "b,North,B,2,"],
+    [
+      daily("well", [0, 24_000, 48_000]),
+      daily("a", [10_000, 22_000, 46_001]),
+      daily("b", [0, 12_000, 24_000]),
+    ],
+    has_limits: true,
+  )
+  text = report_on(site)
+  expect section(text, "ZONES")[1..] == ["North 48,000 24,000 0 24,000 1,440 unchecked"]
+  expect section(text, "BUILDINGS")[1..]
+    == ["A (incomplete) 0 0 0 - 0.00", "B 24,000 24,000 0 0.0% 336.00"]
+  expect section(text, "WARNINGS")
+    == ["Meter a rose too fast at 2026-12-03 08:00. The water from North to A isn't counted."]
+}
+
+test "a logger's jump back from zero isn't water, and nor is the step before a jump" {
+  steady: List<Int?> = [0, 1000, 2000, 3000, 4000, 5000]
+  site = load_rows(
+    ["Borewell,well,14.00,", "Sump,zone,,\nNorth,zone,,\nSouth,zone,,\nA,building,,\nB,building,,"],
+    [
+      "well,Borewell,Sump,2,5000",
+      "north,Sump,North,2,5000",
+      "south,Sump,South,2,5000",
+      "a,North,A,2,5000",
+      "b,South,B,2,5000",
+    ],
+    [
+      log("well", 1h, [0, 2000, 4000, 6000, 8000, 10_000]),
+      log("north", 1h, [5_000_000, 0, 0, 5_003_000, 5_004_000, 5_005_000]),
+      log("south", 1h, [0, 1000, 2000, 3000, 4000, 50_000]),
+      log("a", 1h, steady),
+      log("b", 1h, steady),
+    ],
+    has_limits: true,
+  )
+  text = report_on(site, from: first_round.plus(2h), to: first_round.plus(4h))
+  expect section(text, "LOSSES") == ["None found."]
+  expect section(text, "ZONES")[1..]
+    == ["Sump + North + South 4,000 4,000 0 0 160 within tolerance"]
+  expect section(text, "WARNINGS") == [
+    "Meter north rose too fast at 2026-12-01 11:00. Sump and North are balanced as one.",
+    "Meter south rose too fast at 2026-12-01 13:00. Sump and South are balanced as one.",
+  ]
+}
 
 // The hall's dial shows 0 from 22:00 to 02:00, and has no limit.
 fn dropout_over_midnight() -> Campus {

@@ -198,13 +198,54 @@ test "a misspelled heading for the limits is refused, so a jump isn't charged fo
   })
 }
 
+test "the limits' heading may have capitals and spaces, beside another max" with scenarios {
+  var files = one_zone([0, 24_000, 48_000, 72_000, 96_000], [0, 24_000, 48_000, 72_000, 5_096_000])
+  files.meters = "meter,from,to,accuracy_percent,max_pressure_bar, Max_Liters_Per_Hour \n"
+    + "well,Borewell,North,2,6,\nhall,North,Hall,2,6,2000\n"
+  stdout = """
+    Water balance by day from 2026-12-01 00:00 to 2026-12-05 00:00
+
+    LEAKS (liters)
+    None found.
+
+    DAYS TO LOOK AT (liters)
+    Day from          Zone   Unexplained  Tolerance  Result
+    2026-12-03 00:00  North       24,000        480  unchecked
+    2026-12-04 00:00  North       24,000        480  unchecked
+
+    BUILDINGS (liters)
+    Building    Used  Days missing  Unpriced  Cost (Rs)
+    Hall      48,000             2         0     672.00
+
+    WARNINGS
+    From 2026-12-03 00:00 to 2026-12-05 00:00: Meter hall rose too fast at 2026-12-05 00:00. The water from North to Hall isn't counted.
+
+    """
+  with_files(files, () => {
+    expect run_command("campus --by-day") == CommandResult { stdout }
+  })
+}
+
+test "two different readings at one time are a mistake in the data" with scenarios {
+  var files = one_zone([0, 24_000], [0, 24_000])
+  files.readings.add("hall,2026-12-02 00:00,24001,\n")
+  with_files(files, () => {
+    expect run_command("campus")
+      == failure(1, `readings.csv: "hall" has two different readings at 2026-12-02 00:00`)
+  })
+}
+
+const no_period =
+  "there's no period to balance: it takes two rounds of readings, or --from before --to"
+
+test "one round of readings is no period" with scenarios {
+  with_files(one_zone([0], [0]), () => { expect run_command("campus") == failure(2, no_period) })
+}
+
 test "each way to fail has its message and exit code" with scenarios {
   with_example(() => {
     expect run_command("nowhere") == failure(2, `"nowhere/places.csv": no such file or folder`)
-    expect run_command("campus --from 2026-12-03 --to 2026-12-02") == failure(
-      2,
-      "there's no period to balance: it takes two rounds of readings, or --from before --to",
-    )
+    expect run_command("campus --from 2026-12-03 --to 2026-12-02") == failure(2, no_period)
     expect run_command("campus --from yesterday").exit_code == 2
     change_file("deliveries.csv", "1500.00", "90000000000000000")
     expect run_command("campus") == failure(1, "the costs are too large to add up")

@@ -217,3 +217,44 @@ test "a leak keeps its caution when the meter then catches up too fast, or is re
 
     """
 }
+
+test "the liters on a failed row don't count toward a standstill, unless they have their own row" {
+  site = load_rows(
+    ["Borewell,well,14.00,", "North,zone,,\nHall,building,,\nSouth,zone,,\nLab,building,,"],
+    ["north,Borewell,North,2", "hall,North,Hall,2", "south,Borewell,South,2", "lab,South,Lab,2"],
+    [
+      log("north", 12h, [0, 12_000, 24_000, 36_000, 48_000], december(1)),
+      log("south", 12h, [0, 6000, 12_000, 18_000, 24_000], december(1)),
+      log("hall", 12h, [0, 12_000, 12_000], december(1)),
+      "hall,2026-12-02 12:00,12000,failed",
+      log("lab", 12h, [0, 6000, 6000, 6000], december(1)),
+      "lab,2026-12-02 12:00,,failed",
+    ],
+  )
+  expect day_report_on(site) == """
+    Water balance by day from 2026-12-01 00:00 to 2026-12-03 00:00
+
+    LEAKS (liters)
+    Rank  Zone   From              To                  Loss  Tolerance  Lost at least  Cost of loss (Rs)
+       1  North  2026-12-01 00:00  2026-12-02 00:00  12,000        720         11,280             168.00
+       2  South  2026-12-01 00:00  2026-12-02 00:00   6,000        360          5,640              84.00
+    Before digging in South, check meter lab. It didn't move from 2026-12-01 12:00 to 2026-12-02 12:00.
+
+    DAYS TO LOOK AT (liters)
+    Day from          Zone   Unexplained  Tolerance  Result
+    2026-12-01 00:00  North       12,000        720  FLAGGED
+    2026-12-01 00:00  South        6,000        360  FLAGGED
+    2026-12-02 00:00  North       24,000        480  unchecked
+    2026-12-02 00:00  South       12,000        240  unchecked
+
+    BUILDINGS (liters)
+    Building    Used  Days missing  Unpriced  Cost (Rs)
+    Hall      12,000             1         0     168.00
+    Lab        6,000             1         0      84.00
+
+    WARNINGS
+    From 2026-12-02 00:00 to 2026-12-03 00:00: Meter hall was reported failed at 2026-12-02 12:00. The water from North to Hall isn't counted.
+    From 2026-12-02 00:00 to 2026-12-03 00:00: Meter lab was reported failed at 2026-12-02 12:00. The water from South to Lab isn't counted.
+
+    """
+}

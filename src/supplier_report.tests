@@ -200,6 +200,67 @@ test "a well's slips count wherever they went, and its metered water doesn't" {
     """
 }
 
+test "a treatment plant's loads count in everything but the share of new supply" {
+  site = load_rows(
+    [
+      "Varthur Tankers,tanker,,3\nSTP,treatment_plant,22.00,3",
+      "Flush ring,recycled_zone,,\nTower,building,,",
+    ],
+    ["flush,Flush ring,Tower,2"],
+    [daily("flush", [0, 24_000])],
+    [
+      "1,2026-12-01 10:00,STP,Flush ring,9000,200.00",
+      "2,2026-12-01 14:00,STP,Flush ring,9000,200.00",
+      "1,2026-12-01 16:00,Varthur Tankers,Flush ring,6000,900.00",
+    ],
+  )
+  expect report_on(site, with_suppliers: true) == """
+    Water balance from 2026-12-01 08:00 to 2026-12-02 08:00
+
+    LOSSES BEYOND METER ERROR (liters)
+    None found.
+
+    ZONES (liters)
+    Zone        Inflow  Outflow  Storage change  Unexplained  Tolerance  Result
+    Flush ring  24,000   24,000               0            0      1,200  within tolerance
+
+    OVERNIGHT BASELINE, 02:00-04:00 (liters an hour)
+    Zone or building  Flow  Tolerance  Nights
+    Flush ring           0          0       1
+    Tower                -          -       0
+
+    CAMPUS (liters)
+    New supply            6,000
+      from wells              0
+      from tankers        6,000
+    Recycled             18,000
+    Inflow               24,000
+      used by buildings  24,000
+      drained                 0
+      storage change          0
+      unexplained             0
+    Reuse share           75.0%
+
+    BUILDINGS (liters)
+    Building    Used  Fresh  Recycled  Reuse share  Cost (Rs)
+    Tower     24,000  6,000    18,000        75.0%   1,300.00
+
+    COST (Rs)
+    Fresh water                             900.00  150.00 per kL
+    Recycled water                          400.00   22.22 per kL
+    Total                                 1,300.00
+      charged to buildings                1,300.00
+      lost, drained, stored or unmetered      0.00
+
+    SUPPLIERS
+    Supplier         Loads  Liters  Cost (Rs)  Rs per kL  Share of new supply
+    STP                  2  18,000     400.00      22.22                 0.0%
+    Varthur Tankers      1   6,000     900.00     150.00               100.0%
+    Total                3  24,000   1,300.00      54.17               100.0%
+
+    """
+}
+
 test "a well's failed meter hides the shares, even in the report by day" {
   site = sump_campus([0, 9000, none], [0, 27_000, 60_000], four_slips)
   expect section(day_report_on(site, with_suppliers: true), "SUPPLIERS")

@@ -4,8 +4,9 @@ import ./campus { Campus }
 import ./charges
 import ./days
 import ./leaks { Leak }
+import ./layout { grid, name_of, rupees_text, sentences, verdict_text }
 import ./local_time { Period }
-import ./report { grid, name_of, rupees_text }
+import ./report
 import ./stuck
 import ./survey { Gap, Survey }
 import ./usage
@@ -13,7 +14,7 @@ import ./usage
 pub fn write(site: Campus, period: Period, with_suppliers: Bool = false) -> Text {
   audits = days.audit_each(site, period)
   readings = Survey.new(site, period)
-  report.join_sections([
+  layout.join_sections([
     "Water balance by day from {period.start} to {period.end}\n",
     leaks_section(site, period, leaks.find(site, audits)),
     days_section(site, audits),
@@ -38,7 +39,7 @@ fn leaks_section(site: Campus, period: Period, ranked: [Leak]) -> Text {
   text.add(if ranked.is_empty() { "None found.\n" } else { grid(rows, words: [1, 2, 3]) })
   cautions = meter_cautions(site, period, ranked)
     + report.slip_cautions(site, period, ranked.map(leak => leak.area))
-  if not cautions.is_empty() { text.add(grid(cautions.map(line => [line]), words: [0])) }
+  text.add(sentences(cautions))
   text
 }
 
@@ -60,7 +61,7 @@ fn days_section(site: Campus, audits: [Audit]) -> Text {
         name_of(site, area),
         sums.unexplained().with_commas(),
         sums.tolerance.with_commas(),
-        report.verdict_text(sums.verdict()),
+        verdict_text(sums.verdict()),
       ])
     }
   }

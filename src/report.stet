@@ -1,17 +1,16 @@
 // Writes the report for people to read.
-import unicode
 import ./audit { Audit }
-import ./balance { Area, Verdict }
+import ./balance { Area }
 import ./campus { Campus, PlaceId }
 import ./cost { Bills }
+import ./layout { grid, name_of, percent_text, rupees_text, sentences, verdict_text }
 import ./local_time { Period }
 import ./meter { Fault }
 import ./night { Baseline }
 import ./stuck { Caution }
 import ./suppliers { Statement, Tally }
 import ./survey { Gap, Survey }
-import ./units { Rupees }
-import ./usage { Blend, Building, Intake, Percent, Totals }
+import ./usage { Blend, Building, Intake, Totals }
 
 pub fn write(
   site: Campus,
@@ -24,7 +23,7 @@ pub fn write(
   bills = Bills.new(site, readings)
   intake = usage.recycled_network_intake(site, readings)
   baselines = night.baselines(site, period, hours, area_of)
-  join_sections([
+  layout.join_sections([
     "Water balance from {period.start} to {period.end}\n",
     losses_section(site, period, area_of, areas, bills, intake),
     zones_section(site, areas),
@@ -35,10 +34,6 @@ pub fn write(
     if with_suppliers { suppliers_section(site, period, readings) } else { "" },
     warnings_section(site, period, readings.gaps.map(gap => failure_text(site, gap)), intake),
   ])
-}
-
-pub fn join_sections(sections: [Text]) -> Text {
-  sections.filter(section => not section.is_empty()).join("\n")
 }
 
 fn losses_section(
@@ -64,7 +59,7 @@ fn losses_section(
   cautions.append(slip_cautions(site, period, flagged))
   var text = "LOSSES BEYOND METER ERROR (liters)\n"
   text.add(if rows.size == 1 { "None found.\n" } else { grid(rows, words: [1]) })
-  if not cautions.is_empty() { text.add(grid(cautions.map(line => [line]), words: [0])) }
+  text.add(sentences(cautions))
   unchecked =
     areas.filter(area => area.balance.verdict() == :unchecked).sum(area => area.zones.size)
   if unchecked > 0 {
@@ -136,13 +131,6 @@ fn zones_section(site: Campus, areas: [Area]) -> Text {
   }
 
   "ZONES (liters)\n" + grid(rows, words: [0, 6])
-}
-
-pub table verdict_text(verdict: Verdict) -> Str {
-  :flagged          => "FLAGGED"
-  :surplus          => "surplus: check meters and slips"
-  :unchecked        => "unchecked"
-  :within_tolerance => "within tolerance"
 }
 
 fn night_section(
@@ -262,13 +250,7 @@ fn supplier_row(name: Str, sent: Tally, new_supply: Int?) -> List<Text> {
   ]
 }
 
-pub fn rupees_text(amount: Rupees?) -> Text {
-  amount.map(rupees => rupees.text().with_commas()) else "-"
-}
-
 fn share_text(water: Blend) -> Text { percent_text(water.reuse_share()) }
-
-fn percent_text(share: Percent?) -> Text { share.map(known => "{known}%") else "-" }
 
 pub fn failure_text(site: Campus, gap: Gap) -> Text {
   (from, to) = (site.places[gap.from].name, site.places[gap.to].name)
@@ -309,7 +291,7 @@ pub fn warnings_section(site: Campus, period: Period, failures: [Text], intake: 
     }
   }
 
-  if lines.is_empty() { "" } else { "WARNINGS\n" + grid(lines.map(line => [line]), words: [0]) }
+  if lines.is_empty() { "" } else { "WARNINGS\n" + sentences(lines) }
 }
 
 const if_stuck = "If it's stuck, record that it failed."
@@ -327,18 +309,4 @@ fn fault_text(fault: Fault) -> Text {
     :rose_too_fast(time) => "rose too fast at {time}"
     :no_final_reading(time) => "was replaced at {time} without a final reading"
   }
-}
-
-pub fn name_of(site: Campus, area: Area) -> Text {
-  area.zones.map(zone => site.places[zone].name).join(" + ")
-}
-
-// Lines up the columns: those listed in `words` on the left, and the numbers on the right. All
-// names are printed through this, since it also replaces their control characters.
-pub fn grid(rows: [List<Text>], words: [Int]) -> Text {
-  alignments = List.filled_by(rows[0].size, column => {
-    if words.has(column) { unicode.Align.left } else { unicode.Align.right }
-  })
-
-  unicode.format_table(rows, alignments)
 }

@@ -3,9 +3,10 @@ import ./audit { Audit }
 import ./campus { Campus }
 import ./charges
 import ./days
-import ./leaks { Leak }
+import ./leaks
 import ./layout { grid, name_of, rupees_text, sentences, verdict_text }
 import ./local_time { Period }
+import ./losses { Loss }
 import ./report
 import ./stuck
 import ./survey { Gap, Survey }
@@ -24,14 +25,14 @@ pub fn write(site: Campus, period: Period, with_suppliers: Bool = false) -> Text
   ])
 }
 
-fn leaks_section(site: Campus, period: Period, ranked: [Leak]) -> Text {
+fn leaks_section(site: Campus, period: Period, ranked: [Loss]) -> Text {
   var rows: List<List<Text>> = [
     ["Rank", "Zone", "From", "To", "Loss", "Tolerance", "Lost at least", "Cost of loss (Rs)"],
   ]
   for leak in ranked {
     rows.push(
       ["{rows.size}", name_of(site, leak.area), "{leak.period.start}", "{leak.period.end}"]
-        + report.loss_figures(site, leak.area, leak.bills, leak.intake)
+        + report.loss_figures(leak)
     )
   }
 
@@ -43,9 +44,9 @@ fn leaks_section(site: Campus, period: Period, ranked: [Leak]) -> Text {
   text
 }
 
-fn meter_cautions(site: Campus, period: Period, ranked: [Leak]) -> List<Text> {
+fn meter_cautions(site: Campus, period: Period, ranked: [Loss]) -> List<Text> {
   ranked.flat_map(leak => {
-    stuck.cautions(site, period, leak.period, leak.area_of, leak.area.number)
+    stuck.cautions(site, period, leak.period, leak.area.zones)
       .map(each => report.caution_text(site, leak.area, each))
   })
 }

@@ -1,42 +1,39 @@
 // Dates the leaks, by choosing the runs of days in which each area's loss is surest.
 import ./audit { Audit }
-import ./balance { Area }
+import ./balance
 import ./campus { Campus, PlaceId }
 import ./cost { Bills }
 import ./local_time { Period }
+import ./losses { Loss, Pricing }
 import ./runs { Marks, Run }
-import ./usage { Intake }
+import ./usage
 
-// All of these are for the leak's own period. `area_of` has each place's area.
-pub data Leak { period: Period, area: Area, area_of: List<PlaceId>, bills: Bills, intake: Intake? }
-
-// Returns the leaks by rank.
-pub fn find(site: Campus, days: [Audit]) -> List<Leak> {
+// Returns the leaks by rank. Each is a loss whose period is its own run of days.
+pub fn find(site: Campus, days: [Audit]) -> List<Loss> {
   // The ordinary report for a leak's period flags it, with the same balance, prices and blend.
   claim if succeeds {
     every leak in result {
       whole = Audit.new(site, leak.period)
+      intake = usage.recycled_network_intake(site, whole.readings)
       whole.areas.has(leak.area)
         and balance.is_flagged(leak.area.balance)
-        and leak.area_of == whole.area_of
-        and leak.intake == usage.recycled_network_intake(site, whole.readings)
         and Bills.new(site, whole.readings) returns bills
-        and leak.bills == bills
+        and Loss.new(site, leak.period, leak.area, Pricing { bills, intake }) returns priced
+        and leak.rupees == priced.rupees
     }
   }
 
-  var leaks = List<Leak>()
+  var leaks = List<Loss>()
   for period, areas in areas_by_run(site, days) {
     // The search only chooses the dates. The figures come from the ordinary report's calculations.
     whole = Audit.new(site, period)
-    bills = Bills.new(site, whole.readings)
-    intake = usage.recycled_network_intake(site, whole.readings)
+    pricing = Pricing.new(site, whole)
     for zones in areas {
       area = whole.areas.first_where(each => {
         each.zones == zones and each.balance.verdict() == :flagged
       }) else panic("a flagged run is flagged as one period")
 
-      leaks.push(Leak { period, area, area_of: whole.area_of, bills, intake })
+      leaks.push(Loss.new(site, period, area, pricing))
     }
   }
 

@@ -5,6 +5,7 @@ import ./campus { Campus, PlaceId }
 import ./cost { Bills }
 import ./layout { grid, name_of, percent_text, rupees_text, sentences, verdict_text }
 import ./local_time { Period }
+import ./losses { Loss, Pricing }
 import ./meter { Fault }
 import ./night { Baseline }
 import ./stuck { Caution }
@@ -18,50 +19,41 @@ pub fn write(
   hours: night.Hours,
   with_suppliers: Bool = false,
 ) -> Text {
-  Audit { readings, area_of, areas, .. } = Audit.new(site, period)
-  buildings = usage.buildings(site, readings)
-  bills = Bills.new(site, readings)
-  intake = usage.recycled_network_intake(site, readings)
-  baselines = night.baselines(site, period, hours, area_of)
+  whole = Audit.new(site, period)
+  pricing = Pricing.new(site, whole)
+  buildings = usage.buildings(site, whole.readings)
+  failures = whole.readings.gaps.map(gap => failure_text(site, gap))
   layout.join_sections([
     "Water balance from {period.start} to {period.end}\n",
-    losses_section(site, period, area_of, areas, bills, intake),
-    zones_section(site, areas),
-    night_section(site, hours, areas, buildings, baselines),
-    campus_section(site, readings, buildings),
-    buildings_section(site, buildings, bills),
-    cost_section(buildings, bills),
-    if with_suppliers { suppliers_section(site, period, readings) } else { "" },
-    warnings_section(site, period, readings.gaps.map(gap => failure_text(site, gap)), intake),
+    losses_section(site, whole, losses.find(site, whole, pricing)),
+    zones_section(site, whole.areas),
+    night_section(site, whole, hours, buildings),
+    campus_section(site, whole.readings, buildings),
+    buildings_section(site, buildings, pricing.bills),
+    cost_section(buildings, pricing.bills),
+    if with_suppliers { suppliers_section(site, period, whole.readings) } else { "" },
+    warnings_section(site, period, failures, pricing.intake),
   ])
 }
 
-fn losses_section(
-  site: Campus,
-  period: Period,
-  area_of: [PlaceId],
-  areas: [Area],
-  bills: Bills,
-  intake: Intake?,
-) -> Text {
+fn losses_section(site: Campus, whole: Audit, ranked: [Loss]) -> Text {
   var rows: List<List<Text>> = [
     ["Rank", "Zone", "Loss", "Tolerance", "Lost at least", "Cost of loss (Rs)"],
   ]
   var cautions = List<Text>()
-  flagged = areas.filter(area => area.balance.verdict() == :flagged)
-  for area in flagged {
-    rows.push(["{rows.size}", name_of(site, area)] + loss_figures(site, area, bills, intake))
-    for each in stuck.cautions(site, period, period, area_of, area.number) {
-      cautions.push(caution_text(site, area, each))
+  for loss in ranked {
+    rows.push(["{rows.size}", name_of(site, loss.area)] + loss_figures(loss))
+    for each in stuck.cautions(site, whole.period, loss.period, loss.area.zones) {
+      cautions.push(caution_text(site, loss.area, each))
     }
   }
 
-  cautions.append(slip_cautions(site, period, flagged))
+  cautions.append(slip_cautions(site, whole.period, ranked.map(loss => loss.area)))
   var text = "LOSSES BEYOND METER ERROR (liters)\n"
   text.add(if rows.size == 1 { "None found.\n" } else { grid(rows, words: [1]) })
   text.add(sentences(cautions))
   unchecked =
-    areas.filter(area => area.balance.verdict() == :unchecked).sum(area => area.zones.size)
+    whole.areas.filter(area => area.balance.verdict() == :unchecked).sum(area => area.zones.size)
   if unchecked > 0 {
     text.add("{unchecked.with_noun("zone", "zones")} couldn't be checked. See the warnings.\n")
   }
@@ -89,28 +81,14 @@ pub fn slip_cautions(site: Campus, period: Period, ranked: [Area]) -> List<Text>
   lines
 }
 
-pub fn loss_figures(site: Campus, area: Area, bills: Bills, intake: Intake?) -> List<Text> {
+pub fn loss_figures(loss: Loss) -> List<Text> {
+  sums = loss.area.balance
   [
-    area.balance.unexplained().with_commas(),
-    area.balance.tolerance.with_commas(),
-    area.balance.excess().with_commas(),
-    rupees_text(bills.cost_of(lost_water(site, area, intake))),
+    sums.unexplained().with_commas(),
+    sums.tolerance.with_commas(),
+    sums.excess().with_commas(),
+    rupees_text(loss.rupees),
   ]
-}
-
-// A loss is priced as fresh water unless all of its zones are recycled ones.
-fn lost_water(site: Campus, area: Area, intake: Intake?) -> Blend {
-  claim result.fresh + result.recycled + result.unknown == area.balance.unexplained()
-  claim if area.zones.any(zone => usage.is_kind(site, zone, :zone)) {
-    result.recycled == 0 and result.unknown == 0
-  }
-
-  is_recycled = area.zones.all(zone => site.kind(zone).is_recycled)
-  usage.blend_from(
-    if is_recycled { :recycled_zone } else { :zone },
-    area.balance.unexplained(),
-    intake,
-  )
 }
 
 fn zones_section(site: Campus, areas: [Area]) -> Text {
@@ -133,15 +111,10 @@ fn zones_section(site: Campus, areas: [Area]) -> Text {
   "ZONES (liters)\n" + grid(rows, words: [0, 6])
 }
 
-fn night_section(
-  site: Campus,
-  hours: night.Hours,
-  areas: [Area],
-  buildings: [Building],
-  baselines: [Baseline?],
-) -> Text {
+fn night_section(site: Campus, whole: Audit, hours: night.Hours, buildings: [Building]) -> Text {
+  baselines = night.baselines(site, whole.period, hours, whole.area_of)
   var rows: List<List<Text>> = [["Zone or building", "Flow", "Tolerance", "Nights"]]
-  for area in areas {
+  for area in whole.areas {
     rows.push(night_row(name_of(site, area), baselines[area.number]))
   }
 

@@ -8,24 +8,18 @@ pub data Caution { meter: Size, still: Period }
 
 // Lists the area's outgoing meters that stood still for a day or more, in the order of the meters.
 // Only the standstills that overlap `run`, the time of the loss, count.
-pub fn cautions(
-  site: Campus,
-  period: Period,
-  run: Period,
-  area_of: [PlaceId],
-  area: PlaceId,
-) -> List<Caution> {
-  claim every each in result { is_due(each, site, period, run, area_of, area) }
+pub fn cautions(site: Campus, period: Period, run: Period, zones: [PlaceId]) -> List<Caution> {
+  claim every each in result { is_due(each, site, period, run, zones) }
   claim every at in 1..result.size { result[at - 1].meter < result[at].meter }
   claim every at, pipe in site.meters {
-    if leaves(pipe, area_of, area) and stood_still_for_a_day(pipe, period, run) {
+    if leaves(pipe, zones) and stood_still_for_a_day(pipe, period, run) {
       result.any(each => each.meter == at)
     }
   }
 
   var found = List<Caution>()
   for meter, pipe in site.meters {
-    if area_of[pipe.from] != area or area_of[pipe.to] == area { continue }
+    if not zones.has(pipe.from) or zones.has(pipe.to) { continue }
     if long_standstill(pipe, period, run) is some(still) { found.push(Caution { meter, still }) }
   }
 
@@ -48,22 +42,15 @@ fn long_standstill(pipe: Meter, period: Period, run: Period) -> Period? {
   if still.seconds() >= day_in_seconds { still } else { none }
 }
 
-spec fn is_due(
-  each: Caution,
-  site: Campus,
-  period: Period,
-  run: Period,
-  area_of: [PlaceId],
-  area: Int,
-) -> Bool {
+spec fn is_due(each: Caution, site: Campus, period: Period, run: Period, zones: [PlaceId]) -> Bool {
   each.meter < site.meters.size
-    and leaves(site.meters[each.meter], area_of, area)
+    and leaves(site.meters[each.meter], zones)
     and site.meters[each.meter].history.is_longest_standstill(each.still, period, run)
     and lasts_a_day(each.still)
 }
 
-spec fn leaves(pipe: Meter, area_of: [PlaceId], area: Int) -> Bool {
-  area_of.get(pipe.from) == area and area_of.get(pipe.to) != area
+spec fn leaves(pipe: Meter, zones: [PlaceId]) -> Bool {
+  zones.has(pipe.from) and not zones.has(pipe.to)
 }
 
 spec fn stood_still_for_a_day(pipe: Meter, period: Period, run: Period) -> Bool {

@@ -8,47 +8,22 @@ import ./layout { grid, name_of, rupees_text, sentences, verdict_text }
 import ./local_time { Period }
 import ./losses { Loss }
 import ./report
-import ./stuck
+import ./sections
 import ./survey { Gap, Survey }
 import ./usage
 
 pub fn write(site: Campus, period: Period, with_suppliers: Bool = false) -> Text {
   audits = days.audit_each(site, period)
   readings = Survey.new(site, period)
+  ranked = leaks.find(site, audits)
   layout.join_sections([
     "Water balance by day from {period.start} to {period.end}\n",
-    leaks_section(site, period, leaks.find(site, audits)),
+    "LEAKS (liters)\n" + sections.ranking(site, period, ranked, with_dates: true),
     days_section(site, audits),
     buildings_section(site, audits),
-    if with_suppliers { report.suppliers_section(site, period, readings) } else { "" },
+    if with_suppliers { sections.supplier_table(site, period, readings) } else { "" },
     warnings_section(site, period, readings, audits),
   ])
-}
-
-fn leaks_section(site: Campus, period: Period, ranked: [Loss]) -> Text {
-  var rows: List<List<Text>> = [
-    ["Rank", "Zone", "From", "To", "Loss", "Tolerance", "Lost at least", "Cost of loss (Rs)"],
-  ]
-  for leak in ranked {
-    rows.push(
-      ["{rows.size}", name_of(site, leak.area), "{leak.period.start}", "{leak.period.end}"]
-        + report.loss_figures(leak)
-    )
-  }
-
-  var text = "LEAKS (liters)\n"
-  text.add(if ranked.is_empty() { "None found.\n" } else { grid(rows, words: [1, 2, 3]) })
-  cautions = meter_cautions(site, period, ranked)
-    + report.slip_cautions(site, period, ranked.map(leak => leak.area))
-  text.add(sentences(cautions))
-  text
-}
-
-fn meter_cautions(site: Campus, period: Period, ranked: [Loss]) -> List<Text> {
-  ranked.flat_map(leak => {
-    stuck.cautions(site, period, leak.period, leak.area.zones)
-      .map(each => report.caution_text(site, leak.area, each))
-  })
 }
 
 fn days_section(site: Campus, audits: [Audit]) -> Text {
@@ -59,7 +34,7 @@ fn days_section(site: Campus, audits: [Audit]) -> Text {
       if sums.verdict() == :within_tolerance { continue }
       rows.push([
         "{day.period.start}",
-        name_of(site, area),
+        name_of(site, area.zones),
         sums.unexplained().with_commas(),
         sums.tolerance.with_commas(),
         verdict_text(sums.verdict()),

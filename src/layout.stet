@@ -1,8 +1,8 @@
 // Lays out tables, sentences and figures in the same way for both reports. A name from the files
 // may hold control characters, so it has to be printed through `grid` or `sentences`.
 import unicode
-import ./balance { Area, Verdict }
-import ./campus { Campus }
+import ./balance { Verdict }
+import ./campus { Campus, PlaceId }
 import ./units { Rupees }
 import ./usage { Percent }
 
@@ -23,8 +23,8 @@ pub fn grid(rows: [List<Text>], words: [Int]) -> Text {
 // `printf.replace_control_chars` would show the invisible direction marks that this leaves out.
 pub fn sentences(lines: [Text]) -> Text { unicode.format_table(lines.map(line => [line]), []) }
 
-pub fn name_of(site: Campus, area: Area) -> Text {
-  area.zones.map(zone => site.places[zone].name).join(" + ")
+pub fn name_of(site: Campus, zones: [PlaceId]) -> Text {
+  zones.map(zone => site.places[zone].name).join(" + ")
 }
 
 pub table verdict_text(verdict: Verdict) -> Str {

@@ -8,8 +8,8 @@ import ./local_time { Period }
 import ./losses { Loss, Pricing }
 import ./meter { Fault }
 import ./night { Baseline }
-import ./stuck { Caution }
-import ./suppliers { Statement, Tally }
+import ./sections
+import ./stuck
 import ./survey { Gap, Survey }
 import ./usage { Blend, Building, Intake, Totals }
 
@@ -31,27 +31,14 @@ pub fn write(
     campus_section(site, whole.readings, buildings),
     buildings_section(site, buildings, pricing.bills),
     cost_section(buildings, pricing.bills),
-    if with_suppliers { suppliers_section(site, period, whole.readings) } else { "" },
+    if with_suppliers { sections.supplier_table(site, period, whole.readings) } else { "" },
     warnings_section(site, period, failures, pricing.intake),
   ])
 }
 
 fn losses_section(site: Campus, whole: Audit, ranked: [Loss]) -> Text {
-  var rows: List<List<Text>> = [
-    ["Rank", "Zone", "Loss", "Tolerance", "Lost at least", "Cost of loss (Rs)"],
-  ]
-  var cautions = List<Text>()
-  for loss in ranked {
-    rows.push(["{rows.size}", name_of(site, loss.area)] + loss_figures(loss))
-    for each in stuck.cautions(site, whole.period, loss.period, loss.area.zones) {
-      cautions.push(caution_text(site, loss.area, each))
-    }
-  }
-
-  cautions.append(slip_cautions(site, whole.period, ranked.map(loss => loss.area)))
   var text = "LOSSES BEYOND METER ERROR (liters)\n"
-  text.add(if rows.size == 1 { "None found.\n" } else { grid(rows, words: [1]) })
-  text.add(sentences(cautions))
+  text.add(sections.ranking(site, whole.period, ranked, with_dates: false))
   unchecked =
     whole.areas.filter(area => area.balance.verdict() == :unchecked).sum(area => area.zones.size)
   if unchecked > 0 {
@@ -61,36 +48,6 @@ fn losses_section(site: Campus, whole: Audit, ranked: [Loss]) -> Text {
   text
 }
 
-pub fn caution_text(site: Campus, area: Area, caution: Caution) -> Text {
-  "Before digging in {name_of(site, area)}, check meter {site.meters[caution.meter].name}."
-    + " It didn't move from {caution.still.start} to {caution.still.end}."
-}
-
-// A slip with a date alone may be counted in the wrong period or day, unless those are whole dates.
-// An area that's ranked twice gets one caution.
-pub fn slip_cautions(site: Campus, period: Period, ranked: [Area]) -> List<Text> {
-  if period.start.is_midnight() and period.end.is_midnight() { return [] }
-  doubtful = survey.places_with_midnight_slips(site, period)
-  var seen = Set<List<PlaceId>>(), lines = List<Text>()
-  for area in ranked {
-    if seen.add(area.zones) and area.zones.any(zone => doubtful.has(zone)) {
-      lines.push("Before digging in {name_of(site, area)}, check the times of its slips.")
-    }
-  }
-
-  lines
-}
-
-pub fn loss_figures(loss: Loss) -> List<Text> {
-  sums = loss.area.balance
-  [
-    sums.unexplained().with_commas(),
-    sums.tolerance.with_commas(),
-    sums.excess().with_commas(),
-    rupees_text(loss.rupees),
-  ]
-}
-
 fn zones_section(site: Campus, areas: [Area]) -> Text {
   var rows: List<List<Text>> = [
     ["Zone", "Inflow", "Outflow", "Storage change", "Unexplained", "Tolerance", "Result"],
@@ -98,7 +55,7 @@ fn zones_section(site: Campus, areas: [Area]) -> Text {
   for area in areas {
     sums = area.balance
     rows.push([
-      name_of(site, area),
+      name_of(site, area.zones),
       sums.inflow.with_commas(),
       sums.outflow.with_commas(),
       sums.storage_change.with_commas(),
@@ -115,7 +72,7 @@ fn night_section(site: Campus, whole: Audit, hours: night.Hours, buildings: [Bui
   baselines = night.baselines(site, whole.period, hours, whole.area_of)
   var rows: List<List<Text>> = [["Zone or building", "Flow", "Tolerance", "Nights"]]
   for area in whole.areas {
-    rows.push(night_row(name_of(site, area), baselines[area.number]))
+    rows.push(night_row(name_of(site, area.zones), baselines[area.number]))
   }
 
   for building in buildings {
@@ -193,34 +150,6 @@ fn cost_section(buildings: [Building], bills: Bills) -> Text {
 fn price_text(bill: cost.Bill) -> Text {
   if bill.liters == 0 { return "none measured" }
   bill.cost_of(1000).map(price => "{rupees_text(price)} per kL") else "price unknown"
-}
-
-// `readings` is the survey of the whole period, in either report.
-pub fn suppliers_section(site: Campus, period: Period, readings: Survey) -> Text {
-  statement = Statement.new(site, period)
-  if statement.rows.is_empty() { return "SUPPLIERS\nNo slips in this period.\n" }
-
-  new_supply = suppliers.known_new_supply(site, readings)
-  var rows: List<List<Text>> = [
-    ["Supplier", "Loads", "Liters", "Cost (Rs)", "Rs per kL", "Share of new supply"],
-  ]
-  for supplier in statement.rows {
-    rows.push(supplier_row(site.places[supplier.place].name, supplier.sent, new_supply))
-  }
-
-  rows.push(supplier_row("Total", statement.total, new_supply))
-  "SUPPLIERS\n" + grid(rows, words: [0])
-}
-
-fn supplier_row(name: Str, sent: Tally, new_supply: Int?) -> List<Text> {
-  [
-    name,
-    sent.loads.with_commas(),
-    sent.liters.with_commas(),
-    rupees_text(sent.rupees),
-    rupees_text(sent.price_per_kl()),
-    percent_text(sent.share_of(new_supply)),
-  ]
 }
 
 fn share_text(water: Blend) -> Text { percent_text(water.reuse_share()) }

@@ -4,11 +4,11 @@ import ./campus { Campus, Meter, PlaceId }
 import ./local_time { Period, day_in_seconds }
 
 // `meter` is a position in `Campus.meters`.
-pub data Caution { meter: Size, still: Period }
+pub data Standstill { meter: Size, still: Period }
 
 // Lists the area's outgoing meters that stood still for a day or more, in the order of the meters.
 // Only the standstills that overlap `run`, the time of the loss, count.
-pub fn cautions(site: Campus, period: Period, run: Period, zones: [PlaceId]) -> List<Caution> {
+pub fn outgoing(site: Campus, period: Period, run: Period, zones: [PlaceId]) -> List<Standstill> {
   claim every each in result { is_due(each, site, period, run, zones) }
   claim every at in 1..result.size { result[at - 1].meter < result[at].meter }
   claim every at, pipe in site.meters {
@@ -17,10 +17,10 @@ pub fn cautions(site: Campus, period: Period, run: Period, zones: [PlaceId]) -> 
     }
   }
 
-  var found = List<Caution>()
+  var found = List<Standstill>()
   for meter, pipe in site.meters {
     if not zones.has(pipe.from) or zones.has(pipe.to) { continue }
-    if long_standstill(pipe, period, run) is some(still) { found.push(Caution { meter, still }) }
+    if long_standstill(pipe, period, run) is some(still) { found.push(Standstill { meter, still }) }
   }
 
   found
@@ -42,7 +42,13 @@ fn long_standstill(pipe: Meter, period: Period, run: Period) -> Period? {
   if still.seconds() >= day_in_seconds { still } else { none }
 }
 
-spec fn is_due(each: Caution, site: Campus, period: Period, run: Period, zones: [PlaceId]) -> Bool {
+spec fn is_due(
+  each: Standstill,
+  site: Campus,
+  period: Period,
+  run: Period,
+  zones: [PlaceId],
+) -> Bool {
   each.meter < site.meters.size
     and leaves(site.meters[each.meter], zones)
     and site.meters[each.meter].history.is_longest_standstill(each.still, period, run)

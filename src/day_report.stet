@@ -3,14 +3,12 @@ import ./audit { Audit }
 import ./campus { Campus }
 import ./charges
 import ./days
+import ./layout { grid, name_of, rupees_text, verdict_text }
 import ./leaks
-import ./layout { grid, name_of, rupees_text, sentences, verdict_text }
 import ./local_time { Period }
-import ./losses { Loss }
-import ./report
 import ./sections
-import ./survey { Gap, Survey }
-import ./usage
+import ./survey { Survey }
+import ./warnings
 
 pub fn write(site: Campus, period: Period, with_suppliers: Bool = false) -> Text {
   audits = days.audit_each(site, period)
@@ -22,7 +20,7 @@ pub fn write(site: Campus, period: Period, with_suppliers: Bool = false) -> Text
     days_section(site, audits),
     buildings_section(site, audits),
     if with_suppliers { sections.supplier_table(site, period, readings) } else { "" },
-    warnings_section(site, period, readings, audits),
+    sections.warning_list(site, warnings.find_by_day(site, period, readings, audits)),
   ])
 }
 
@@ -61,15 +59,4 @@ fn buildings_section(site: Campus, audits: [Audit]) -> Text {
   }
 
   "BUILDINGS (liters)\n" + grid(rows, words: [0])
-}
-
-fn warnings_section(site: Campus, period: Period, readings: Survey, audits: [Audit]) -> Text {
-  failures = readings.gaps.flat_map(gap => {
-    days.outages(site.meters[gap.meter], audits).map(outage => {
-      "From {outage.period.start} to {outage.period.end}: "
-        + report.failure_text(site, Gap { ..gap, fault: outage.fault })
-    })
-  })
-
-  report.warnings_section(site, period, failures, usage.recycled_network_intake(site, readings))
 }

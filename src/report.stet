@@ -1,17 +1,16 @@
-// Writes the report for people to read.
+// Writes the ordinary report, which balances the period as a whole.
 import ./audit { Audit }
 import ./balance { Area }
-import ./campus { Campus, PlaceId }
+import ./campus { Campus }
 import ./cost { Bills }
-import ./layout { grid, name_of, percent_text, rupees_text, sentences, verdict_text }
+import ./layout { grid, name_of, percent_text, rupees_text, verdict_text }
 import ./local_time { Period }
 import ./losses { Loss, Pricing }
-import ./meter { Fault }
 import ./night { Baseline }
 import ./sections
-import ./stuck
-import ./survey { Gap, Survey }
-import ./usage { Blend, Building, Intake, Totals }
+import ./survey { Survey }
+import ./usage { Blend, Building, Totals }
+import ./warnings
 
 pub fn write(
   site: Campus,
@@ -22,7 +21,6 @@ pub fn write(
   whole = Audit.new(site, period)
   pricing = Pricing.new(site, whole)
   buildings = usage.buildings(site, whole.readings)
-  failures = whole.readings.gaps.map(gap => failure_text(site, gap))
   layout.join_sections([
     "Water balance from {period.start} to {period.end}\n",
     losses_section(site, whole, losses.find(site, whole, pricing)),
@@ -32,7 +30,7 @@ pub fn write(
     buildings_section(site, buildings, pricing.bills),
     cost_section(buildings, pricing.bills),
     if with_suppliers { sections.supplier_table(site, period, whole.readings) } else { "" },
-    warnings_section(site, period, failures, pricing.intake),
+    sections.warning_list(site, warnings.find(site, whole, pricing.intake)),
   ])
 }
 
@@ -102,7 +100,7 @@ fn campus_section(site: Campus, readings: Survey, buildings: [Building]) -> Text
     ["Reuse share", share_text(usage.total_use(buildings))],
   ]
   var text = "CAMPUS (liters)\n" + grid(rows, words: [0])
-  if readings.gaps.any(gap => site.kind(gap.from) != site.kind(gap.to)) {
+  if usage.are_totals_incomplete(site, readings) {
     text.add(
       "These figures and those below leave out the water of a failed meter. See the warnings.\n"
     )
@@ -153,62 +151,3 @@ fn price_text(bill: cost.Bill) -> Text {
 }
 
 fn share_text(water: Blend) -> Text { percent_text(water.reuse_share()) }
-
-pub fn failure_text(site: Campus, gap: Gap) -> Text {
-  (from, to) = (site.places[gap.from].name, site.places[gap.to].name)
-  effect = if site.is_zone(gap.from) and site.is_zone(gap.to) {
-    "{from} and {to} are balanced as one"
-  } else {
-    "The water from {from} to {to} isn't counted"
-  }
-
-  "Meter {site.meters[gap.meter].name} {fault_text(gap.fault)}. {effect}."
-}
-
-// `failures` has the warnings about failed meters, which come first.
-pub fn warnings_section(site: Campus, period: Period, failures: [Text], intake: Intake?) -> Text {
-  var lines = copy failures
-  if intake is none {
-    lines.push(
-      "A meter into the recycled zones failed, so it's unknown how much of their water is fresh."
-    )
-  }
-
-  for pipe in site.meters {
-    water = pipe.history.measure(period, pipe.accuracy) catch _ { continue }  // It's listed above.
-    if water.liters == 0 {
-      lines.push("Meter {pipe.name} didn't move. {if_stuck}")
-    } else if stuck.supply_standstill(site, pipe, period) is some(still) {
-      lines.push("Meter {pipe.name} didn't move from {still.start} to {still.end}. {if_stuck}")
-    }
-
-    if not (pipe.history.was_read_at(period.start) and pipe.history.was_read_at(period.end)) {
-      lines.push("Meter {pipe.name} {estimated}")
-    }
-  }
-
-  for tank in site.tanks {
-    if not (tank.gauge.was_read_at(period.start) and tank.gauge.was_read_at(period.end)) {
-      lines.push("Tank {tank.name} {estimated}")
-    }
-  }
-
-  if lines.is_empty() { "" } else { "WARNINGS\n" + sentences(lines) }
-}
-
-const if_stuck = "If it's stuck, record that it failed."
-
-const estimated =
-  "wasn't read at both ends of the period, so it's estimated, with a wider tolerance."
-
-fn fault_text(fault: Fault) -> Text {
-  match fault {
-    :never_read => "has no readings"
-    :first_read_late(time) => "wasn't read until {time}"
-    :last_read_early(time) => "wasn't read after {time}"
-    :reported_failed(time) => "was reported failed at {time}"
-    :ran_backward(time) => "ran backward at {time}"
-    :rose_too_fast(time) => "rose too fast at {time}"
-    :no_final_reading(time) => "was replaced at {time} without a final reading"
-  }
-}

@@ -4,9 +4,11 @@ import ./cautions { Caution }
 import ./layout { grid, name_of, percent_text, rupees_text, sentences }
 import ./local_time { Period }
 import ./losses { Loss }
+import ./meter { Fault }
 import ./stuck { Standstill }
 import ./suppliers { Statement, Tally }
-import ./survey { Survey }
+import ./survey { Gap, Survey }
+import ./warnings { Warning }
 
 // Writes the table of ranked losses, and their cautions under it. `period` is the whole report's.
 pub fn ranking(site: Campus, period: Period, ranked: [Loss], with_dates: Bool) -> Text {
@@ -72,4 +74,51 @@ fn supplier_row(name: Str, sent: Tally, new_supply: Int?) -> List<Text> {
     rupees_text(sent.price_per_kl()),
     percent_text(sent.share_of(new_supply)),
   ]
+}
+
+pub fn warning_list(site: Campus, found: [Warning]) -> Text {
+  if found.is_empty() { return "" }
+  "WARNINGS\n" + sentences(found.map(warning => warning_text(site, warning)))
+}
+
+const if_stuck = "If it's stuck, record that it failed."
+
+const estimated =
+  "wasn't read at both ends of the period, so it's estimated, with a wider tolerance."
+
+fn warning_text(site: Campus, warning: Warning) -> Text {
+  match warning {
+    :failed(gap) => failure_text(site, gap)
+    :failed_during(days, gap) => "From {days.start} to {days.end}: {failure_text(site, gap)}"
+    :blend_unknown =>
+      "A meter into the recycled zones failed, so it's unknown how much of their water is fresh."
+    :never_moved(meter) => "Meter {site.meters[meter].name} didn't move. {if_stuck}"
+    :stood_still(Standstill { meter, still }) =>
+      "Meter {site.meters[meter].name} didn't move from {still.start} to {still.end}. {if_stuck}"
+    :meter_estimated(meter) => "Meter {site.meters[meter].name} {estimated}"
+    :tank_estimated(tank) => "Tank {site.tanks[tank].name} {estimated}"
+  }
+}
+
+fn failure_text(site: Campus, gap: Gap) -> Text {
+  (from, to) = (site.places[gap.from].name, site.places[gap.to].name)
+  effect = if site.is_zone(gap.from) and site.is_zone(gap.to) {
+    "{from} and {to} are balanced as one"
+  } else {
+    "The water from {from} to {to} isn't counted"
+  }
+
+  "Meter {site.meters[gap.meter].name} {fault_text(gap.fault)}. {effect}."
+}
+
+fn fault_text(fault: Fault) -> Text {
+  match fault {
+    :never_read => "has no readings"
+    :first_read_late(time) => "wasn't read until {time}"
+    :last_read_early(time) => "wasn't read after {time}"
+    :reported_failed(time) => "was reported failed at {time}"
+    :ran_backward(time) => "ran backward at {time}"
+    :rose_too_fast(time) => "rose too fast at {time}"
+    :no_final_reading(time) => "was replaced at {time} without a final reading"
+  }
 }

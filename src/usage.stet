@@ -56,6 +56,12 @@ pub fn Totals.unexplained(self) -> Int {
   @inflow() - @used - @drained - @storage_change
 }
 
+// A failed meter leaves its water out of the campus's figures, unless it's between two zones of one
+// kind.
+pub fn are_totals_incomplete(site: Campus, readings: Survey) -> Bool {
+  readings.gaps.any(gap => site.kind(gap.from) != site.kind(gap.to))
+}
+
 fn liters_from(site: Campus, flows: [Flow], kind: Kind) -> Int {
   flows.sum(flow => if site.kind(flow.from) == kind { flow.water.liters } else { 0 })
 }

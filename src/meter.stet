@@ -64,15 +64,11 @@ pub fn History.new(take rows: List<Row>, limit: Limit? = none) -> History {
 
   spec all_rows = rows
   (spans, first, last) = (spans_of(rows, limit), rows.first(), rows.last())
-  rows.retain(row => row.entry != :failed)
-  History {
-    spans,
-    readings: rows,
-    first,
-    last,
-    rows: proof_only(all_rows),
-    limit: proof_only(limit),
-  }
+
+  // The readings take over the rows' memory, since `filter` would copy the whole log.
+  var readings = take rows
+  readings.retain(row => row.entry != :failed)
+  History { spans, readings, first, last, rows: proof_only(all_rows), limit: proof_only(limit) }
 }
 
 spec fn contradicts(a: Row, b: Row) -> Bool {

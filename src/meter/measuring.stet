@@ -128,13 +128,6 @@ spec fn Span.known_by(self, time: LocalTime) -> Int {
 }
 
 fn add_up(spans: [Span], period: Period, accuracy: Accuracy) -> Measured {
-  // If the period begins and ends at readings, the answer is exactly the sum of the dials' rises.
-  claim if succeeds and spans.all(span => period.start <= span.start and span.end <= period.end) {
-    result.liters == spans.sum(span => {
-      if span.start < span.end and span.passed is :liters(used) { used } else { 0 }
-    })
-  }
-
   claim fails == spans.any(span => span.start < span.end and span.passed is :unknown(_))
   claim if succeeds {
     is_estimate(result, known_inside(spans, period), known_in_all(spans), accuracy)

@@ -8,7 +8,7 @@ import ./survey
 // What could have made a sound area look as if it lost water.
 pub type Doubt = stuck_meter(Standstill) | slip_times
 
-pub data Caution { zones: List<PlaceId>, doubt: Doubt }
+pub data Caution { zones: [PlaceId], doubt: Doubt }
 
 // `period` is the whole report's. The meters' cautions come first, and each kind is by rank.
 pub fn find(site: Campus, period: Period, ranked: [Loss]) -> List<Caution> {

@@ -5,10 +5,10 @@ import ./local_time { Period }
 import ./survey { Survey }
 
 // `area_of` has each place's area, and `areas` is ranked.
-pub data Audit { period: Period, readings: Survey, area_of: List<PlaceId>, areas: List<Area> }
+pub data Audit { period: Period, surveyed: Survey, area_of: List<PlaceId>, areas: List<Area> }
 
 pub fn Audit.new(site: Campus, period: Period) -> Audit {
-  readings = Survey.new(site, period)
-  area_of = balance.join_zones(site, readings.gaps)
-  Audit { period, readings, area_of, areas: balance.ranked_areas(site, readings, area_of) }
+  surveyed = Survey.new(site, period)
+  area_of = balance.join_zones(site, surveyed.gaps)
+  Audit { period, surveyed, area_of, areas: balance.ranked_areas(site, surveyed, area_of) }
 }

@@ -117,12 +117,12 @@ spec fn no_gap_crosses(side: [Bool], site: Campus, gaps: [Gap]) -> Bool {
 }
 
 // Returns the balances by area number. A meter inside an area adds neither water nor tolerance.
-pub fn balances(readings: Survey, area_of: [PlaceId]) -> List<Balance> {
+pub fn balances(surveyed: Survey, area_of: [PlaceId]) -> List<Balance> {
   claim result.size == area_of.size
-  claim every area, sums in result { is_balance_of(sums, readings, area_of, area) }
+  claim every area, sums in result { is_balance_of(sums, surveyed, area_of, area) }
 
   var ledger = List.filled(area_of.size, Balance {})
-  for flow in readings.flows {
+  for flow in surveyed.flows {
     (from, to) = (area_of[flow.from], area_of[flow.to])
     if from == to { continue }
     ledger[from].outflow += flow.water.liters
@@ -131,12 +131,12 @@ pub fn balances(readings: Survey, area_of: [PlaceId]) -> List<Balance> {
     ledger[to].tolerance += flow.water.tolerance
   }
 
-  for tank in readings.stored {
+  for tank in surveyed.stored {
     ledger[area_of[tank.zone]].storage_change += tank.water.liters
     ledger[area_of[tank.zone]].tolerance += tank.water.tolerance
   }
 
-  for gap in readings.gaps {
+  for gap in surveyed.gaps {
     (from, to) = (area_of[gap.from], area_of[gap.to])
     if from == to { continue }
     ledger[from].has_gap = true
@@ -146,14 +146,14 @@ pub fn balances(readings: Survey, area_of: [PlaceId]) -> List<Balance> {
   ledger
 }
 
-spec fn is_balance_of(sums: Balance, readings: Survey, area_of: [PlaceId], area: Int) -> Bool {
-  sums.inflow == inflow_of(readings.flows, area_of, area)
-    and sums.outflow == outflow_of(readings.flows, area_of, area)
-    and sums.storage_change == stored_in(readings.stored, area_of, area)
+spec fn is_balance_of(sums: Balance, surveyed: Survey, area_of: [PlaceId], area: Int) -> Bool {
+  sums.inflow == inflow_of(surveyed.flows, area_of, area)
+    and sums.outflow == outflow_of(surveyed.flows, area_of, area)
+    and sums.storage_change == stored_in(surveyed.stored, area_of, area)
     and sums.tolerance
-      == flow_tolerance(readings.flows, area_of, area)
-        + tank_tolerance(readings.stored, area_of, area)
-    and sums.has_gap == any gap in readings.gaps { crosses(gap.from, gap.to, area_of, area) }
+      == flow_tolerance(surveyed.flows, area_of, area)
+        + tank_tolerance(surveyed.stored, area_of, area)
+    and sums.has_gap == any gap in surveyed.gaps { crosses(gap.from, gap.to, area_of, area) }
 }
 
 spec fn is_in(place: Int, area_of: [PlaceId], area: Int) -> Bool {
@@ -195,15 +195,15 @@ spec fn tank_tolerance(tanks: [Stored], area_of: [PlaceId], area: Int) -> Int {
 pub data Area { number: PlaceId, zones: List<PlaceId>, balance: Balance }
 
 // Lists the flagged areas first, starting with the one whose loss is furthest beyond its tolerance.
-pub fn ranked_areas(site: Campus, readings: Survey, area_of: [PlaceId]) -> List<Area> {
-  claim are_areas_of(result, site, readings, area_of)
+pub fn ranked_areas(site: Campus, surveyed: Survey, area_of: [PlaceId]) -> List<Area> {
+  claim are_areas_of(result, site, surveyed, area_of)
 
   // An area that's listed before a flagged one is flagged too, and has lost at least as much.
   claim every j in 0..result.size {
     every i in 0..j { may_precede(result[i].balance, result[j].balance) }
   }
 
-  ledger = balances(readings, area_of)
+  ledger = balances(surveyed, area_of)
   var members = Map<PlaceId, List<PlaceId>>()
   for place, number in area_of {
     invariant every area, zones in members {
@@ -235,18 +235,18 @@ pub fn ranked_areas(site: Campus, readings: Survey, area_of: [PlaceId]) -> List<
 pub spec fn are_areas_of(
   areas: [Area],
   site: Campus,
-  readings: Survey,
+  surveyed: Survey,
   area_of: [PlaceId],
 ) -> Bool {
-  areas.all(area => is_area_of(area, site, readings, area_of)) and every place, number in area_of {
+  areas.all(area => is_area_of(area, site, surveyed, area_of)) and every place, number in area_of {
     if is_zone_at(site, place) { areas.count(area => area.number == number) == 1 }
   }
 }
 
-spec fn is_area_of(area: Area, site: Campus, readings: Survey, area_of: [PlaceId]) -> Bool {
+spec fn is_area_of(area: Area, site: Campus, surveyed: Survey, area_of: [PlaceId]) -> Bool {
   area.zones.size > 0
     and area.zones == zones_of(site, area_of, area.number, area_of.size)
-    and is_balance_of(area.balance, readings, area_of, area.number)
+    and is_balance_of(area.balance, surveyed, area_of, area.number)
 }
 
 // Lists an area's zones among the first `count` places.

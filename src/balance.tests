@@ -2,8 +2,8 @@ import ./helpers { add_delivery, add_meter, add_tank, campus_of, hours }
 import ./units { Liters }
 
 fn areas_of(site: Campus) -> List<Area> {
-  readings = Survey.new(site, hours(0, 24))
-  ranked_areas(site, readings, join_zones(site, readings.gaps))
+  surveyed = Survey.new(site, hours(0, 24))
+  ranked_areas(site, surveyed, join_zones(site, surveyed.gaps))
 }
 
 fn verdicts(site: Campus) -> List<(List<PlaceId>, Verdict)> {

@@ -17,7 +17,7 @@ pub fn find(site: Campus, period: Period, ranked: [Loss]) -> List<Caution> {
 
 fn about_meters(site: Campus, period: Period, ranked: [Loss]) -> List<Caution> {
   ranked.flat_map(loss => {
-    stuck.outgoing(site, period, loss.period, loss.area.zones)
+    stuck.outgoing_standstills(site, period, loss.period, loss.area.zones)
       .map(standstill => Caution { zones: loss.area.zones, doubt: :stuck_meter(standstill) })
   })
 }

@@ -67,11 +67,11 @@ pub fn accounts(site: Campus, audits: [Audit]) -> List<Account> {
       }
     }
 
-    count_day(edit ledger, site, day.readings)
+    count_day(edit ledger, site, day.surveyed)
   }
 
   spec counted = ledger
-  parts = audits.chunks_by(day => failed_supply_meters(site, day))
+  parts = audits.chunks_by(day => failed_pricing_meters(site, day))
   proof parts_are_surveyed(parts, audits, site)
   for at, part in parts {
     invariant every place, account in ledger {
@@ -87,11 +87,11 @@ pub fn accounts(site: Campus, audits: [Audit]) -> List<Account> {
 }
 
 spec fn measured_on(audits: [Audit], place: Int) -> Int {
-  audits.sum(day => measured_into(place, day.readings.flows))
+  audits.sum(day => measured_into(place, day.surveyed.flows))
 }
 
 spec fn missing_on(audits: [Audit], place: Int) -> Int {
-  audits.count(day => day.readings.gaps.any(gap => gap.to == place))
+  audits.count(day => day.surveyed.gaps.any(gap => gap.to == place))
 }
 
 // That many more liters have been either charged or left unpriced.
@@ -101,31 +101,31 @@ spec fn has_settled(after: Account, before: Account, liters: Int) -> Bool {
     and after.days_missing == before.days_missing
 }
 
-fn count_day(edit ledger: [Account], site: Campus, readings: Survey) {
+fn count_day(edit ledger: [Account], site: Campus, surveyed: Survey) {
   claim every place, account in ledger {
     if usage.is_kind(site, place, :building) {
       before = (old ledger)[place]
-      account.used == before.used + measured_into(place, readings.flows)
+      account.used == before.used + measured_into(place, surveyed.flows)
         and account.days_missing
-          == before.days_missing + Int(readings.gaps.any(gap => gap.to == place))
+          == before.days_missing + Int(surveyed.gaps.any(gap => gap.to == place))
         and account.charged == before.charged
         and account.unpriced == before.unpriced
     }
   }
 
-  for place, water in usage.received(site, readings) {
+  for place, water in usage.received(site, surveyed) {
     if site.kind(place) != :building { continue }
     ledger[place].used += water.total()
-    if readings.gaps.any(gap => gap.to == place) { ledger[place].days_missing += 1 }
+    if surveyed.gaps.any(gap => gap.to == place) { ledger[place].days_missing += 1 }
   }
 }
 
-// Prices and the recycled zones' blend depend on these meters, and on no others.
-fn failed_supply_meters(site: Campus, day: Audit) -> List<Size> {
-  day.readings.gaps.filter(gap => is_supply(site, gap)).map(gap => gap.meter)
+fn failed_pricing_meters(site: Campus, day: Audit) -> List<Size> {
+  day.surveyed.gaps.filter(gap => affects_pricing(site, gap)).map(gap => gap.meter)
 }
 
-fn is_supply(site: Campus, gap: Gap) -> Bool {
+// Prices and the recycled zones' blend depend on these meters, and on no others.
+fn affects_pricing(site: Campus, gap: Gap) -> Bool {
   (from, to) = (site.kind(gap.from), site.kind(gap.to))
   from.role == :source or (from == :zone and to == :recycled_zone)
 }
@@ -141,32 +141,32 @@ fn charge_part(edit ledger: [Account], site: Campus, part: [Audit]) {
   }
 
   period = days.span_of(part)
-  readings = Survey.new(site, period)
+  surveyed = Survey.new(site, period)
   prove every place in 0..site.places.size {
     measured_on(part, place)
-      == measured_into(place, readings.flows) + behind_gaps(place, readings.gaps, site, part)
+      == measured_into(place, surveyed.flows) + behind_gaps(place, surveyed.gaps, site, part)
   } by {
-    days_add_up_to_part(part, period, readings, site, place)
+    days_add_up_to_part(part, period, surveyed, site, place)
   }
 
-  bills = Bills.new(site, readings)
-  for place, water in usage.received(site, with_working_days(site, readings, part)) {
+  bills = Bills.new(site, surveyed)
+  for place, water in usage.received(site, with_working_days(site, surveyed, part)) {
     if site.kind(place) == :building { ledger[place].charge(water, bills) }
   }
 }
 
 // Adds what each building's failed meters measured on their other days. A meter's water is one flow
 // for the whole part, so that its blend is rounded once, as in the ordinary report.
-fn with_working_days(site: Campus, readings: Survey, part: [Audit]) -> Survey {
+fn with_working_days(site: Campus, surveyed: Survey, part: [Audit]) -> Survey {
   claim every place in 0..site.places.size {
     if usage.is_kind(site, place, :building) {
       measured_into(place, result.flows)
-        == measured_into(place, readings.flows) + behind_gaps(place, readings.gaps, site, part)
+        == measured_into(place, surveyed.flows) + behind_gaps(place, surveyed.gaps, site, part)
     }
   }
 
-  var patched = readings
-  for gap in readings.gaps {
+  var patched = surveyed
+  for gap in surveyed.gaps {
     if site.kind(gap.to) != :building { continue }
     water = on_working_days(site.meters[gap.meter], part)
     patched.flows.push(Flow { from: gap.from, to: gap.to, water })

@@ -17,14 +17,14 @@ pub data Bill {
 
 pub data Bills { fresh: Bill = Bill {}, recycled: Bill = Bill {} }
 
-pub fn Bills.new(site: Campus, readings: Survey) -> Bills {
-  claim if succeeds { are_bills_for(result, site, readings.flows) }
+pub fn Bills.new(site: Campus, surveyed: Survey) -> Bills {
+  claim if succeeds { are_bills_for(result, site, surveyed.flows) }
   claim if succeeds {
-    result.fresh.is_price_hidden != is_price_known(site, readings, [:well, :tanker])
-      and result.recycled.is_price_hidden != is_price_known(site, readings, [:treatment_plant])
+    result.fresh.is_price_hidden != is_price_known(site, surveyed, [:well, :tanker])
+      and result.recycled.is_price_hidden != is_price_known(site, surveyed, [:treatment_plant])
   }
 
-  flows = readings.flows
+  flows = surveyed.flows
   var bills = Bills {}
   for at, flow in flows {
     invariant are_bills_for(bills, site, flows[..at])
@@ -37,19 +37,19 @@ pub fn Bills.new(site: Campus, readings: Survey) -> Bills {
     bill.rupees = add(bill.rupees, rupees)
   }
 
-  bills.fresh.is_price_hidden = is_price_hidden(site, readings, is_recycled: false)
-  bills.recycled.is_price_hidden = is_price_hidden(site, readings, is_recycled: true)
+  bills.fresh.is_price_hidden = is_price_hidden(site, surveyed, is_recycled: false)
+  bills.recycled.is_price_hidden = is_price_hidden(site, surveyed, is_recycled: true)
   bills
 }
 
 // A failed meter leaves the average alone only if all of its sort of water has that meter's price.
-fn is_price_hidden(site: Campus, readings: Survey, is_recycled: Bool) -> Bool {
-  failed = readings.gaps.first_where(gap => supplies(site, gap.from, is_recycled)) else return false
+fn is_price_hidden(site: Campus, surveyed: Survey, is_recycled: Bool) -> Bool {
+  failed = surveyed.gaps.first_where(gap => supplies(site, gap.from, is_recycled)) else return false
   price = site.places[failed.from].price
-  readings.gaps.any(gap => {
+  surveyed.gaps.any(gap => {
     supplies(site, gap.from, is_recycled) and site.places[gap.from].price != price
   })
-    or readings.flows.any(flow => {
+    or surveyed.flows.any(flow => {
       supplies(site, flow.from, is_recycled)
         and (flow.slip_cost is not none or site.places[flow.from].price != price)
     })
@@ -61,13 +61,13 @@ fn supplies(site: Campus, place: PlaceId, is_recycled: Bool) -> Bool {
 
 // No meter from these kinds of source failed. Or else they sent no slip, and all of their meters,
 // working or failed, come from sources of one price.
-spec fn is_price_known(site: Campus, readings: Survey, kinds: [Kind]) -> Bool {
-  every gap in readings.gaps {
+spec fn is_price_known(site: Campus, surveyed: Survey, kinds: [Kind]) -> Bool {
+  every gap in surveyed.gaps {
     if is_from(kinds, site, gap.from) {
       price = site.places[gap.from].price
-      (every other in readings.gaps {
+      (every other in surveyed.gaps {
         if is_from(kinds, site, other.from) { site.places[other.from].price == price }
-      }) and is_all_metered_at(price, site, readings.flows, kinds)
+      }) and is_all_metered_at(price, site, surveyed.flows, kinds)
     }
   }
 }
@@ -163,27 +163,27 @@ spec fn Bills.is_price_of(self, water: Blend, charge: Rupees) -> Bool {
 // meter's price on average. So the average is the same however much water the meter missed.
 pub proof fn missing_water_never_changes_a_price(
   site: Campus,
-  readings: Survey,
+  surveyed: Survey,
   bills: Bills,
   gap: Gap,
   water: Blend,
 ) {
-  require Bills.new(site, readings) returns found and found == bills
-  require readings.gaps.has(gap), bills.cost_of(water) returns some(_)
+  require Bills.new(site, surveyed) returns found and found == bills
+  require surveyed.gaps.has(gap), bills.cost_of(water) returns some(_)
   claim if water.fresh != 0 and usage.is_kind(site, gap.from, :well) {
-    exact_total(site, readings.flows, [:well, :tanker])
+    exact_total(site, surveyed.flows, [:well, :tanker])
       == site.places[gap.from].price.units * bills.fresh.liters
   }
 
   claim if water.recycled != 0 and usage.is_kind(site, gap.from, :treatment_plant) {
-    exact_total(site, readings.flows, [:treatment_plant])
+    exact_total(site, surveyed.flows, [:treatment_plant])
       == site.places[gap.from].price.units * bills.recycled.liters
   }
 
   if gap.from < site.places.size {
     price = site.places[gap.from].price
-    one_price_adds_up(price, site, readings.flows, [:well, :tanker])
-    one_price_adds_up(price, site, readings.flows, [:treatment_plant])
+    one_price_adds_up(price, site, surveyed.flows, [:well, :tanker])
+    one_price_adds_up(price, site, surveyed.flows, [:treatment_plant])
   }
 }
 
@@ -203,17 +203,17 @@ proof fn one_price_adds_up(price: Rupees, site: Campus, flows: [Flow], kinds: [K
 pub proof fn building_pays_only_for_its_water(
   site: Campus,
   period: Period,
-  readings: Survey,
+  surveyed: Survey,
   building: Building,
   bills: Bills,
   charge: Rupees,
   limit: Size,
 ) {
-  require readings == Survey.new(site, period), usage.buildings(site, readings).has(building)
+  require surveyed == Survey.new(site, period), usage.buildings(site, surveyed).has(building)
   require bills.cost_of(building.water) returns some(found) and found == charge
   require bills.fresh.is_at_most(limit), bills.recycled.is_at_most(limit)
 
-  spec liters = usage.measured_into(building.place, readings.flows)
+  spec liters = usage.measured_into(building.place, surveyed.flows)
   claim if liters == 0 { charge == 0 }
   claim 1000 * (charge.units - 1) <= limit * liters
 

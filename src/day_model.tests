@@ -91,7 +91,7 @@ test "a failed meter has a warning for each stretch of its failed days" (seed: u
   expect section(case.text, "WARNINGS") == lines
 }
 
-fn Case.failed_supply(self, day: Period) -> List<Size> {
+fn Case.failed_pricing_meters(self, day: Period) -> List<Size> {
   @failed_meters(day).filter(at => {
     route = (@site.kind(@site.meters[at].from), @site.kind(@site.meters[at].to))
     route is (:well | :treatment_plant, _) | (:zone, :recycled_zone)
@@ -126,7 +126,7 @@ fn Case.water_into(self, place: Int, part: Period) -> Blend {
 
 fn Case.building_row(self, place: Int) -> Text {
   var used = 0, unpriced = 0, rupees: Rupees = 0
-  for part in @stretches(day => @failed_supply(day)) {
+  for part in @stretches(day => @failed_pricing_meters(day)) {
     water = @water_into(place, part)
     used += water.total()
     match Bills.new(@site, Survey.new(@site, part)).cost_of(water) {

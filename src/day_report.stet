@@ -12,15 +12,15 @@ import ./warnings
 
 pub fn write(site: Campus, period: Period, with_suppliers: Bool = false) -> Text {
   audits = days.audit_each(site, period)
-  readings = Survey.new(site, period)
+  surveyed = Survey.new(site, period)
   ranked = leaks.find(site, audits)
   layout.join_sections([
     "Water balance by day from {period.start} to {period.end}\n",
     "LEAKS (liters)\n" + sections.ranking(site, period, ranked, with_dates: true),
     days_section(site, audits),
     buildings_section(site, audits),
-    if with_suppliers { sections.supplier_table(site, period, readings) } else { "" },
-    sections.warning_list(site, warnings.find_by_day(site, period, readings, audits)),
+    if with_suppliers { sections.supplier_table(site, period, surveyed) } else { "" },
+    sections.warning_list(site, warnings.find_by_day(site, period, surveyed, audits)),
   ])
 }
 

@@ -39,9 +39,9 @@ pub fn audit_each(site: Campus, period: Period) -> List<Audit> {
   cut(period).map(day => Audit.new(site, day))
 }
 
-// Each day starts as the one before it ends, and has its own readings.
+// Each day starts as the one before it ends, and has its own survey.
 pub spec fn are_surveyed(days: [Audit], site: Campus) -> Bool {
-  days.all(day => day.readings.is_of(site, day.period))
+  days.all(day => day.surveyed.is_of(site, day.period))
     and every at in 1..days.size { days[at - 1].period.end == days[at].period.start }
 }
 

@@ -14,10 +14,10 @@ pub fn find(site: Campus, days: [Audit]) -> List<Loss> {
   claim if succeeds {
     every leak in result {
       whole = Audit.new(site, leak.period)
-      intake = usage.recycled_network_intake(site, whole.readings)
+      intake = usage.recycled_network_intake(site, whole.surveyed)
       whole.areas.has(leak.area)
         and balance.is_flagged(leak.area.balance)
-        and Bills.new(site, whole.readings) returns bills
+        and Bills.new(site, whole.surveyed) returns bills
         and Loss.new(site, leak.period, leak.area, Pricing { bills, intake }) returns priced
         and leak.rupees == priced.rupees
     }

@@ -13,8 +13,8 @@ pub data Pricing { bills: Bills, intake: Intake? }
 // This isn't a part of the Audit, since the report by day audits each day without pricing it.
 pub fn Pricing.new(site: Campus, whole: Audit) -> Pricing {
   Pricing {
-    bills: Bills.new(site, whole.readings),
-    intake: usage.recycled_network_intake(site, whole.readings),
+    bills: Bills.new(site, whole.surveyed),
+    intake: usage.recycled_network_intake(site, whole.surveyed),
   }
 }
 

@@ -99,19 +99,19 @@ fn per_hour(water: Measured, minutes: Int) -> Measured {
   Measured { liters, tolerance: (water.tolerance * 60 + rounding).ceil_div(minutes) }
 }
 
-// Returns what each area took, or none for one that wasn't measured closely enough that night. A
-// zone's share includes its buildings', so that it doesn't depend on their meters being logged.
+// Returns what each area took, or none for one that wasn't measured reliably that night. A zone's
+// share includes its buildings', so that it doesn't depend on their meters being logged.
 fn taken_during(site: Campus, night: Period, area_of: [PlaceId]) -> List<Measured?> {
-  var readings = Survey.new(site, night)
-  with_buildings = balance.balances(readings, area_of)
-  readings.flows.retain(flow => site.kind(flow.to) != :building)
-  readings.gaps.retain(gap => site.kind(gap.to) != :building)
-  without_buildings = balance.balances(readings, area_of)
+  var surveyed = Survey.new(site, night)
+  with_buildings = balance.balances(surveyed, area_of)
+  surveyed.flows.retain(flow => site.kind(flow.to) != :building)
+  surveyed.gaps.retain(gap => site.kind(gap.to) != :building)
+  without_buildings = balance.balances(surveyed, area_of)
 
-  is_coarse = coarse_areas(site, night, area_of)
+  is_unreliable = unreliable_areas(site, night, area_of)
   List.filled_by(area_of.size, area => {
     sums = if site.kind(area) == :building { with_buildings[area] } else { without_buildings[area] }
-    if sums.has_gap or is_coarse[area] { return none }
+    if sums.has_gap or is_unreliable[area] { return none }
     Measured { liters: sums.unexplained(), tolerance: sums.tolerance }
   })
 }
@@ -121,22 +121,25 @@ const max_interval = 1h
 
 // Says which areas depend on a meter or a tank that wasn't read often enough that night, or on a
 // slip that may have only a date.
-fn coarse_areas(site: Campus, night: Period, area_of: [PlaceId]) -> List<Bool> {
+fn unreliable_areas(site: Campus, night: Period, area_of: [PlaceId]) -> List<Bool> {
   ends = [night.start, night.end]
-  var is_coarse = List.filled(area_of.size, false)
+  var is_unreliable = List.filled(area_of.size, false)
   for pipe in site.meters {
     (from, to) = (area_of[pipe.from], area_of[pipe.to])
     if from == to or ends.all(end => pipe.history.was_read_around(end, max_interval)) { continue }
-    is_coarse[to] = true
-    if site.kind(pipe.to) != :building { is_coarse[from] = true }
+    is_unreliable[to] = true
+    if site.kind(pipe.to) != :building { is_unreliable[from] = true }
   }
 
   for tank in site.tanks {
     if not ends.all(end => tank.gauge.was_read_around(end, max_interval)) {
-      is_coarse[area_of[tank.zone]] = true
+      is_unreliable[area_of[tank.zone]] = true
     }
   }
 
-  for place in survey.places_with_midnight_slips(site, night) { is_coarse[area_of[place]] = true }
-  is_coarse
+  for place in survey.places_with_midnight_slips(site, night) {
+    is_unreliable[area_of[place]] = true
+  }
+
+  is_unreliable
 }

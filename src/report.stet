@@ -20,16 +20,16 @@ pub fn write(
 ) -> Text {
   whole = Audit.new(site, period)
   pricing = Pricing.new(site, whole)
-  buildings = usage.buildings(site, whole.readings)
+  buildings = usage.buildings(site, whole.surveyed)
   layout.join_sections([
     "Water balance from {period.start} to {period.end}\n",
     losses_section(site, whole, losses.find(site, whole, pricing)),
     zones_section(site, whole.areas),
     night_section(site, whole, hours, buildings),
-    campus_section(site, whole.readings, buildings),
+    campus_section(site, whole.surveyed, buildings),
     buildings_section(site, buildings, pricing.bills),
     cost_section(buildings, pricing.bills),
-    if with_suppliers { sections.supplier_table(site, period, whole.readings) } else { "" },
+    if with_suppliers { sections.supplier_table(site, period, whole.surveyed) } else { "" },
     sections.warning_list(site, warnings.find(site, whole, pricing.intake)),
   ])
 }
@@ -85,8 +85,8 @@ fn night_row(name: Str, baseline: Baseline?) -> List<Text> {
   [name, found.hourly.liters.with_commas(), found.hourly.tolerance.with_commas(), "{found.nights}"]
 }
 
-fn campus_section(site: Campus, readings: Survey, buildings: [Building]) -> Text {
-  totals = Totals.new(site, readings)
+fn campus_section(site: Campus, surveyed: Survey, buildings: [Building]) -> Text {
+  totals = Totals.new(site, surveyed)
   rows: List<List<Text>> = [
     ["New supply", totals.new_supply().with_commas()],
     ["  from wells", totals.wells.with_commas()],
@@ -100,7 +100,7 @@ fn campus_section(site: Campus, readings: Survey, buildings: [Building]) -> Text
     ["Reuse share", share_text(usage.total_use(buildings))],
   ]
   var text = "CAMPUS (liters)\n" + grid(rows, words: [0])
-  if usage.are_totals_incomplete(site, readings) {
+  if usage.are_totals_incomplete(site, surveyed) {
     text.add(
       "These figures and those below leave out the water of a failed meter. See the warnings.\n"
     )

@@ -48,12 +48,12 @@ fn caution_text(site: Campus, caution: Caution) -> Text {
   }
 }
 
-// `readings` is the survey of the whole period, in either report.
-pub fn supplier_table(site: Campus, period: Period, readings: Survey) -> Text {
+// `surveyed` is for the whole period, in either report.
+pub fn supplier_table(site: Campus, period: Period, surveyed: Survey) -> Text {
   statement = Statement.new(site, period)
   if statement.rows.is_empty() { return "SUPPLIERS\nNo slips in this period.\n" }
 
-  new_supply = suppliers.known_new_supply(site, readings)
+  new_supply = suppliers.known_new_supply(site, surveyed)
   var rows: List<List<Text>> = [
     ["Supplier", "Loads", "Liters", "Cost (Rs)", "Rs per kL", "Share of new supply"],
   ]

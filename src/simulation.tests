@@ -17,8 +17,8 @@ test "a sound zone is never flagged, and a real loss is within the tolerance of 
   var rng = random.new(seed)
   truth = World.new(edit rng, is_exact)
   site = input.load(truth.files)
-  readings = Survey.new(site, hours(truth.period.start, truth.period.end))
-  areas = balance.ranked_areas(site, readings, balance.join_zones(site, readings.gaps))
+  surveyed = Survey.new(site, hours(truth.period.start, truth.period.end))
+  areas = balance.ranked_areas(site, surveyed, balance.join_zones(site, surveyed.gaps))
   expect areas.map(area => area.zones.map(zone => Int(zone))).sorted() == truth.areas()
 
   for area in areas {
@@ -34,9 +34,9 @@ test "a sound zone is never flagged, and a real loss is within the tolerance of 
     }
   }
 
-  totals = Totals.new(site, readings)
+  totals = Totals.new(site, surveyed)
   expect areas.sum(area => area.balance.unexplained()) == totals.unexplained()
-  expect usage.total_use(usage.buildings(site, readings)).total() == totals.used
+  expect usage.total_use(usage.buildings(site, surveyed)).total() == totals.used
 }
 
 // Lists the ranked areas that lost nothing, and have no caution about their slips.

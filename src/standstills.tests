@@ -93,7 +93,7 @@ test "only the part of a standstill that was read in the period counts" {
   ]
 }
 
-test "a supply meter that failed, or never moved, gets no second warning" {
+test "a plant's meter that failed, or never moved, gets no second warning" {
   expect plant_warnings([5, 5, 5, 5, 5, 5])
     == ["Meter stp didn't move. If it's stuck, record that it failed."]
   expect plant_warnings([0, 5, 5, 5, 9, none]).map(line => line.contains("reported failed"))

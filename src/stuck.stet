@@ -1,5 +1,5 @@
 // Finds the meters to check before anyone digs or pays. A stuck meter's water shows as a loss in
-// the area that it leaves, or is missing from the supply, and readings can't tell stuck from idle.
+// the area that it leaves, or is missing from the bills, and readings can't tell stuck from idle.
 import ./campus { Campus, Meter, PlaceId }
 import ./local_time { Period, day_in_seconds }
 
@@ -8,7 +8,12 @@ pub data Standstill { meter: Size, still: Period }
 
 // Lists the area's outgoing meters that stood still for a day or more, in the order of the meters.
 // Only the standstills that overlap `run`, the time of the loss, count.
-pub fn outgoing(site: Campus, period: Period, run: Period, zones: [PlaceId]) -> List<Standstill> {
+pub fn outgoing_standstills(
+  site: Campus,
+  period: Period,
+  run: Period,
+  zones: [PlaceId],
+) -> List<Standstill> {
   claim every each in result { is_due(each, site, period, run, zones) }
   claim every at in 1..result.size { result[at - 1].meter < result[at].meter }
   claim every at, pipe in site.meters {
@@ -27,7 +32,7 @@ pub fn outgoing(site: Campus, period: Period, run: Period, zones: [PlaceId]) -> 
 }
 
 // Returns the longest standstill of a well's or a plant's meter, if it lasts a day or more.
-pub fn supply_standstill(site: Campus, pipe: Meter, period: Period) -> Period? {
+pub fn well_or_plant_standstill(site: Campus, pipe: Meter, period: Period) -> Period? {
   claim (result is not none)
     == (site.kind(pipe.from) is :well | :treatment_plant
       and stood_still_for_a_day(pipe, period, period))

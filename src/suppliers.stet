@@ -126,26 +126,26 @@ pub fn Tally.share_of(self, new_supply: Int?) -> Percent? {
 }
 
 // Returns none if a well's meter failed.
-pub fn known_new_supply(site: Campus, readings: Survey) -> Int? {
-  claim (result is none) == readings.gaps.any(gap => usage.is_kind(site, gap.from, :well))
+pub fn known_new_supply(site: Campus, surveyed: Survey) -> Int? {
+  claim (result is none) == surveyed.gaps.any(gap => usage.is_kind(site, gap.from, :well))
   claim if result is some(liters) {
     liters
-      == usage.sent_by(site, readings.flows, :well) + usage.sent_by(site, readings.flows, :tanker)
+      == usage.sent_by(site, surveyed.flows, :well) + usage.sent_by(site, surveyed.flows, :tanker)
   }
 
-  if readings.gaps.any(gap => site.kind(gap.from) == :well) { return none }
-  Totals.new(site, readings).new_supply()
+  if surveyed.gaps.any(gap => site.kind(gap.from) == :well) { return none }
+  Totals.new(site, surveyed).new_supply()
 }
 
 // No row, and not the total, is ever given more than all of the new supply.
 pub proof fn no_share_is_above_the_whole(
   site: Campus,
   period: Period,
-  readings: Survey,
+  surveyed: Survey,
   sent: Tally,
   whole: Int,
 ) {
-  require readings == Survey.new(site, period), known_new_supply(site, readings) == whole
+  require surveyed == Survey.new(site, period), known_new_supply(site, surveyed) == whole
   require Statement.new(site, period) returns found
     and (sent == found.total or found.rows.any(row => row.sent == sent))
   claim 0 <= sent.new_liters <= whole
@@ -155,9 +155,9 @@ pub proof fn no_share_is_above_the_whole(
   spec metered = survey.working(site.meters, period).size
 
   // The survey lists the meters' flows and then the slips', and no meter takes any water away.
-  slips_are_new_supply(site, readings.flows[metered..], slips)
-  prove whole == readings.flows.sum(flow => new_liters_in(site, flow))
-  prove readings.flows[..metered].sum(flow => new_liters_in(site, flow)) >= 0
+  slips_are_new_supply(site, surveyed.flows[metered..], slips)
+  prove whole == surveyed.flows.sum(flow => new_liters_in(site, flow))
+  prove surveyed.flows[..metered].sum(flow => new_liters_in(site, flow)) >= 0
   prove sent.new_liters <= slips.sum(slip => if is_new(site, slip.from) { slip.liters } else { 0 })
 }
 

@@ -165,22 +165,22 @@ proof fn are_consecutive(slips: [Delivery], period: Period, from: Int, to: Int) 
   }
 }
 
-pub proof fn gaps_are_the_failed_meters(readings: Survey, site: Campus, period: Period) {
-  require readings.is_of(site, period)
+pub proof fn gaps_are_the_failed_meters(surveyed: Survey, site: Campus, period: Period) {
+  require surveyed.is_of(site, period)
   claim every pipe in site.meters {
-    works(pipe, period) or any gap in readings.gaps { gap.from == pipe.from and gap.to == pipe.to }
+    works(pipe, period) or any gap in surveyed.gaps { gap.from == pipe.from and gap.to == pipe.to }
   }
 
-  claim every gap in readings.gaps {
+  claim every gap in surveyed.gaps {
     any pipe in site.meters {
       not works(pipe, period) and gap.from == pipe.from and gap.to == pipe.to
     }
   }
 }
 
-pub proof fn gaps_add_up(readings: Survey, site: Campus, period: Period, liters: fn(Meter) -> Int) {
-  require readings.is_of(site, period)
-  claim readings.gaps.sum(gap => if gap.meter < site.meters.size {
+pub proof fn gaps_add_up(surveyed: Survey, site: Campus, period: Period, liters: fn(Meter) -> Int) {
+  require surveyed.is_of(site, period)
+  claim surveyed.gaps.sum(gap => if gap.meter < site.meters.size {
     liters(site.meters[gap.meter])
   } else {
     0

@@ -11,26 +11,26 @@ pub data Totals {
   storage_change: Int,
 }
 
-pub fn Totals.new(site: Campus, readings: Survey) -> Totals {
+pub fn Totals.new(site: Campus, surveyed: Survey) -> Totals {
   // New supply is all the water from wells and tankers, and none from a treatment plant.
-  claim result.new_supply() == readings.flows.sum(flow => {
+  claim result.new_supply() == surveyed.flows.sum(flow => {
     if site.places[flow.from].kind is :well | :tanker { flow.water.liters } else { 0 }
   })
 
-  claim result.wells == sent_by(site, readings.flows, :well)
-  claim result.tankers == sent_by(site, readings.flows, :tanker)
-  claim result.recycled == sent_by(site, readings.flows, :treatment_plant)
-  claim result.used == taken_by(site, readings.flows, :building)
-  claim result.drained == taken_by(site, readings.flows, :drain)
-  claim result.storage_change == readings.stored.sum(tank => tank.water.liters)
+  claim result.wells == sent_by(site, surveyed.flows, :well)
+  claim result.tankers == sent_by(site, surveyed.flows, :tanker)
+  claim result.recycled == sent_by(site, surveyed.flows, :treatment_plant)
+  claim result.used == taken_by(site, surveyed.flows, :building)
+  claim result.drained == taken_by(site, surveyed.flows, :drain)
+  claim result.storage_change == surveyed.stored.sum(tank => tank.water.liters)
 
   Totals {
-    wells: liters_from(site, readings.flows, :well),
-    tankers: liters_from(site, readings.flows, :tanker),
-    recycled: liters_from(site, readings.flows, :treatment_plant),
-    used: liters_to(site, readings.flows, :building),
-    drained: liters_to(site, readings.flows, :drain),
-    storage_change: readings.stored.sum(tank => tank.water.liters),
+    wells: liters_from(site, surveyed.flows, :well),
+    tankers: liters_from(site, surveyed.flows, :tanker),
+    recycled: liters_from(site, surveyed.flows, :treatment_plant),
+    used: liters_to(site, surveyed.flows, :building),
+    drained: liters_to(site, surveyed.flows, :drain),
+    storage_change: surveyed.stored.sum(tank => tank.water.liters),
   }
 }
 
@@ -58,8 +58,8 @@ pub fn Totals.unexplained(self) -> Int {
 
 // A failed meter leaves its water out of the campus's figures, unless it's between two zones of one
 // kind.
-pub fn are_totals_incomplete(site: Campus, readings: Survey) -> Bool {
-  readings.gaps.any(gap => site.kind(gap.from) != site.kind(gap.to))
+pub fn are_totals_incomplete(site: Campus, surveyed: Survey) -> Bool {
+  surveyed.gaps.any(gap => site.kind(gap.from) != site.kind(gap.to))
 }
 
 fn liters_from(site: Campus, flows: [Flow], kind: Kind) -> Int {
@@ -79,24 +79,24 @@ pub fn Blend.total(self) -> Int { @fresh + @recycled + @unknown }
 pub data Intake { fresh: Int = 0, recycled: Int = 0 }
 
 // Returns none if the blend depends on the water of a failed meter.
-pub fn recycled_network_intake(site: Campus, readings: Survey) -> Intake? {
+pub fn recycled_network_intake(site: Campus, surveyed: Survey) -> Intake? {
   // Only a treatment plant's water comes in recycled. A top-up is fresh wherever it comes from.
   claim if result is some(intake) {
-    intake.recycled == treated_in(site, readings.flows)
-      and intake.fresh == topped_up(site, readings.flows)
+    intake.recycled == treated_in(site, surveyed.flows)
+      and intake.fresh == topped_up(site, surveyed.flows)
   }
 
-  claim (result is none) == is_blend_hidden(site, readings)
+  claim (result is none) == is_blend_hidden(site, surveyed)
 
   var intake = Intake {}
-  for flow in readings.flows {
+  for flow in surveyed.flows {
     if site.kind(flow.to) != :recycled_zone { continue }
     from = site.kind(flow.from)
     if from == :treatment_plant { intake.recycled += flow.water.liters }
     if not from.is_recycled { intake.fresh += flow.water.liters }
   }
 
-  for gap in readings.gaps {
+  for gap in surveyed.gaps {
     if site.kind(gap.to) != :recycled_zone { continue }
     from = site.kind(gap.from)
     if not from.is_recycled { return none }
@@ -129,10 +129,10 @@ spec fn topped_up(site: Campus, flows: [Flow]) -> Int {
 }
 
 // A top-up's meter failed, or a plant's did and there was a top-up.
-spec fn is_blend_hidden(site: Campus, readings: Survey) -> Bool {
-  any gap in readings.gaps {
+spec fn is_blend_hidden(site: Campus, surveyed: Survey) -> Bool {
+  any gap in surveyed.gaps {
     feeds_network(site, gap)
-      and (not is_kind(site, gap.from, :treatment_plant) or topped_up(site, readings.flows) != 0)
+      and (not is_kind(site, gap.from, :treatment_plant) or topped_up(site, surveyed.flows) != 0)
   }
 }
 
@@ -168,24 +168,24 @@ pub fn blend_from(kind: Kind, liters: Int, intake: Intake?) -> Blend {
 }
 
 // Returns the water that was measured going into each place, in the order of `site.places`.
-pub fn received(site: Campus, readings: Survey) -> List<Blend> {
+pub fn received(site: Campus, surveyed: Survey) -> List<Blend> {
   claim result.size == site.places.size
   claim every place, water in result {
-    water.fresh + water.recycled + water.unknown == measured_into(place, readings.flows)
+    water.fresh + water.recycled + water.unknown == measured_into(place, surveyed.flows)
   }
 
-  claim if survey.are_routed(readings.flows, site) {
-    every place, water in result { is_blend_into(water, place, site, readings.flows) }
+  claim if survey.are_routed(surveyed.flows, site) {
+    every place, water in result { is_blend_into(water, place, site, surveyed.flows) }
   }
 
-  claim if readings.gaps.any(gap => feeds_network(site, gap)) {
-    every place, water in result { water.fresh == fresh_into(place, site, readings.flows) }
+  claim if surveyed.gaps.any(gap => feeds_network(site, gap)) {
+    every place, water in result { water.fresh == fresh_into(place, site, surveyed.flows) }
   }
 
-  claim is_blend_hidden(site, readings) or every water in result { water.unknown == 0 }
+  claim is_blend_hidden(site, surveyed) or every water in result { water.unknown == 0 }
 
-  flows = readings.flows
-  intake = recycled_network_intake(site, readings)
+  flows = surveyed.flows
+  intake = recycled_network_intake(site, surveyed)
   var blends = List.filled(site.places.size, Blend {})
   for at, flow in flows {
     invariant if survey.are_routed(flows, site) {
@@ -242,34 +242,34 @@ spec fn is_blend_into(water: Blend, place: Int, site: Campus, flows: [Flow]) -> 
 // `has_gap` means that a meter into the building failed, so it may have used more.
 pub data Building { place: PlaceId, water: Blend, has_gap: Bool }
 
-pub fn buildings(site: Campus, readings: Survey) -> List<Building> {
+pub fn buildings(site: Campus, surveyed: Survey) -> List<Building> {
   // Each building is listed once, with the water that was measured going into it.
   claim result.map(each => Int(each.place))
     == range_list(0, site.places.size).filter(place => is_kind(site, place, :building))
   claim every each in result {
     each.water.fresh + each.water.recycled + each.water.unknown
-        == measured_into(each.place, readings.flows)
-      and each.has_gap == readings.gaps.any(gap => gap.to == each.place)
+        == measured_into(each.place, surveyed.flows)
+      and each.has_gap == surveyed.gaps.any(gap => gap.to == each.place)
   }
 
-  claim if readings.fits(site) {
-    every each in result { is_blend_into(each.water, each.place, site, readings.flows) }
+  claim if surveyed.fits(site) {
+    every each in result { is_blend_into(each.water, each.place, site, surveyed.flows) }
   }
 
   // A failed meter never turns recycled water into fresh. With one on a pipe into the recycled
   // zones, only what came from wells, tankers and fresh zones is counted as fresh.
-  claim if readings.fits(site) and readings.gaps.any(gap => feeds_network(site, gap)) {
+  claim if surveyed.fits(site) and surveyed.gaps.any(gap => feeds_network(site, gap)) {
     every each in result {
-      each.water.fresh == fresh_into(each.place, site, readings.flows)
+      each.water.fresh == fresh_into(each.place, site, surveyed.flows)
     }
   }
 
   // Only such a meter leaves any water's sort unknown.
-  claim is_blend_hidden(site, readings) or every each in result { each.water.unknown == 0 }
+  claim is_blend_hidden(site, surveyed) or every each in result { each.water.unknown == 0 }
 
-  behind_gaps = Set.of(readings.gaps.map(gap => gap.to))
+  behind_gaps = Set.of(surveyed.gaps.map(gap => gap.to))
   var found = List<Building>()
-  for place, water in received(site, readings) {
+  for place, water in received(site, surveyed) {
     if site.kind(place) == :building {
       found.push(Building { place, water, has_gap: behind_gaps.has(place) })
     }

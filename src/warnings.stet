@@ -18,23 +18,23 @@ pub type Warning =
   | tank_estimated(tank: Size)
 
 pub fn find(site: Campus, whole: Audit, intake: Intake?) -> List<Warning> {
-  whole.readings.gaps.map(gap => Warning.failed(gap)) + besides_failures(site, whole.period, intake)
+  whole.surveyed.gaps.map(gap => Warning.failed(gap)) + besides_failures(site, whole.period, intake)
 }
 
-// Only the failures go by the days. The rest are about the whole period, as `readings` is.
+// Only the failures go by the days. The rest are about the whole period, as `surveyed` is.
 pub fn find_by_day(
   site: Campus,
   period: Period,
-  readings: Survey,
+  surveyed: Survey,
   audits: [Audit],
 ) -> List<Warning> {
-  failures = readings.gaps.flat_map(gap => {
+  failures = surveyed.gaps.flat_map(gap => {
     days.outages(site.meters[gap.meter], audits).map(outage => {
       Warning.failed_during(outage.period, Gap { ..gap, fault: outage.fault })
     })
   })
 
-  failures + besides_failures(site, period, usage.recycled_network_intake(site, readings))
+  failures + besides_failures(site, period, usage.recycled_network_intake(site, surveyed))
 }
 
 fn besides_failures(site: Campus, period: Period, intake: Intake?) -> List<Warning> {
@@ -46,7 +46,7 @@ fn besides_failures(site: Campus, period: Period, intake: Intake?) -> List<Warni
     water = pipe.history.measure(period, pipe.accuracy) catch _ { continue }
     if water.liters == 0 {
       found.push(:never_moved(meter))
-    } else if stuck.supply_standstill(site, pipe, period) is some(still) {
+    } else if stuck.well_or_plant_standstill(site, pipe, period) is some(still) {
       found.push(:stood_still(Standstill { meter, still }))
     }
 

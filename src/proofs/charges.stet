@@ -5,18 +5,18 @@ part of charges
 proof fn days_add_up_to_part(
   audits: [Audit],
   period: Period,
-  readings: Survey,
+  surveyed: Survey,
   site: Campus,
   place: Int,
 ) {
   require days.are_surveyed(audits, site), days.make_up(audits, period)
-  require readings.is_of(site, period)
+  require surveyed.is_of(site, period)
   claim measured_on(audits, place)
-    == measured_into(place, readings.flows) + behind_gaps(place, readings.gaps, site, audits)
+    == measured_into(place, surveyed.flows) + behind_gaps(place, surveyed.gaps, site, audits)
 
-  flows_are_meters_and_slips(readings, site, period, place)
+  flows_are_meters_and_slips(surveyed, site, period, place)
   days_are_meters_and_slips(audits, site, period, place)
-  survey.gaps_add_up(readings, site, period, pipe => if pipe.to == place {
+  survey.gaps_add_up(surveyed, site, period, pipe => if pipe.to == place {
     metered_on(audits, pipe)
   } else {
     0
@@ -58,16 +58,16 @@ spec fn carted_into(place: Int, slips: [Delivery], period: Period) -> Int {
   })
 }
 
-proof fn flows_are_meters_and_slips(readings: Survey, site: Campus, period: Period, place: Int) {
-  require readings.is_of(site, period)
-  claim measured_into(place, readings.flows)
+proof fn flows_are_meters_and_slips(surveyed: Survey, site: Campus, period: Period, place: Int) {
+  require surveyed.is_of(site, period)
+  claim measured_into(place, surveyed.flows)
     == piped_into(place, site.meters, period) + carted_into(place, site.deliveries, period)
 
   pipes = survey.working(site.meters, period)
   slips = survey.delivered(site.deliveries, period)
-  prove measured_into(place, readings.flows[..pipes.size])
+  prove measured_into(place, surveyed.flows[..pipes.size])
     == pipes.sum(pipe => if pipe.to == place { survey.passed(pipe, period) } else { 0 })
-  prove measured_into(place, readings.flows[pipes.size..])
+  prove measured_into(place, surveyed.flows[pipes.size..])
     == slips.sum(slip => if slip.to == place { slip.liters } else { 0 })
 }
 
@@ -78,7 +78,7 @@ proof fn days_are_meters_and_slips(audits: [Audit], site: Campus, period: Period
       + carted_into(place, site.deliveries, period)
 
   last = audits.size - 1
-  flows_are_meters_and_slips(audits[last].readings, site, audits[last].period, place)
+  flows_are_meters_and_slips(audits[last].surveyed, site, audits[last].period, place)
   if last > 0 {
     days_are_in_order(audits[..last], site)
     earlier = Period { start: period.start, end: audits[last].period.start }

@@ -5,23 +5,23 @@ part of balance
 pub proof fn areas_add_up_to_campus(
   site: Campus,
   period: Period,
-  readings: Survey,
+  surveyed: Survey,
   area_of: List<PlaceId>,
   areas: List<Area>,
   totals: Totals,
 ) {
-  require readings == Survey.new(site, period), area_of == join_zones(site, readings.gaps)
-  require areas == ranked_areas(site, readings, area_of), totals == Totals.new(site, readings)
+  require surveyed == Survey.new(site, period), area_of == join_zones(site, surveyed.gaps)
+  require areas == ranked_areas(site, surveyed, area_of), totals == Totals.new(site, surveyed)
   claim areas.sum(area => area.balance.storage_change) == totals.storage_change
   claim areas.sum(area => area.balance.inflow - area.balance.outflow)
     == totals.wells + totals.tankers + totals.recycled - totals.used - totals.drained
 
   prove is_partition(areas, site, area_of) by {
-    areas_are_a_partition(areas, site, readings, area_of)
+    areas_are_a_partition(areas, site, surveyed, area_of)
   }
 
-  flows_add_up(areas, site, area_of, readings.flows)
-  tanks_add_up(areas, site, area_of, readings.stored)
+  flows_add_up(areas, site, area_of, surveyed.flows)
+  tanks_add_up(areas, site, area_of, surveyed.stored)
 }
 
 // Each zone is in one of the areas, and no other place is in any.
@@ -31,8 +31,8 @@ spec fn is_partition(areas: [Area], site: Campus, area_of: [PlaceId]) -> Bool {
   }
 }
 
-proof fn areas_are_a_partition(areas: [Area], site: Campus, readings: Survey, area_of: [PlaceId]) {
-  require is_grouping(site, area_of), are_areas_of(areas, site, readings, area_of)
+proof fn areas_are_a_partition(areas: [Area], site: Campus, surveyed: Survey, area_of: [PlaceId]) {
+  require is_grouping(site, area_of), are_areas_of(areas, site, surveyed, area_of)
   claim is_partition(areas, site, area_of)
 
   prove every area in areas { is_zone_at(site, area.number) }

@@ -10,15 +10,15 @@ part of balance
 pub proof fn sound_area_is_never_flagged(
   site: Campus,
   period: Period,
-  readings: Survey,
+  surveyed: Survey,
   area_of: List<PlaceId>,
   area: Area,
   passed_by: fn(Meter, LocalTime) -> Int,
   unloaded: fn(Int) -> Int,
   held: fn(Tank, LocalTime) -> Int,
 ) {
-  require readings == Survey.new(site, period), area_of == join_zones(site, readings.gaps)
-  require ranked_areas(site, readings, area_of).has(area)
+  require surveyed == Survey.new(site, period), area_of == join_zones(site, surveyed.gaps)
+  require ranked_areas(site, surveyed, area_of).has(area)
   require are_accurate(site.meters, passed_by), are_honest(site.deliveries, unloaded)
   require are_gauged(site.tanks, period, held)
 
@@ -31,14 +31,14 @@ pub proof fn sound_area_is_never_flagged(
   claim if is_flagged(sums) { loss >= excess_of(sums) > 0 }
 
   spec count = survey.working(site.meters, period).size
-  spec metered = readings.flows[..count]
-  spec slips = readings.flows[count..]
-  zones_are_the_area(area, site, readings, area_of)
-  only_a_failed_meter_leaves_an_area_unchecked(site, period, readings, area_of, area)
+  spec metered = surveyed.flows[..count]
+  spec slips = surveyed.flows[count..]
+  zones_are_the_area(area, site, surveyed, area_of)
+  only_a_failed_meter_leaves_an_area_unchecked(site, period, surveyed, area_of, area)
   if not sums.has_gap {
     meter_errors_are_covered(metered, site.meters, period, area_of, area, passed_by)
     slip_errors_are_covered(slips, site.deliveries, period, area_of, area, unloaded)
-    tank_errors_are_covered(readings.stored, site.tanks, period, area_of, area, held)
+    tank_errors_are_covered(surveyed.stored, site.tanks, period, area_of, area, held)
   }
 }
 
@@ -47,12 +47,12 @@ pub proof fn sound_area_is_never_flagged(
 pub proof fn only_a_failed_meter_leaves_an_area_unchecked(
   site: Campus,
   period: Period,
-  readings: Survey,
+  surveyed: Survey,
   area_of: List<PlaceId>,
   area: Area,
 ) {
-  require readings == Survey.new(site, period), area_of == join_zones(site, readings.gaps)
-  require ranked_areas(site, readings, area_of).has(area)
+  require surveyed == Survey.new(site, period), area_of == join_zones(site, surveyed.gaps)
+  require ranked_areas(site, surveyed, area_of).has(area)
   claim area.balance.has_gap == any pipe in site.meters {
     not survey.works(pipe, period) and area.zones.has(pipe.from) != area.zones.has(pipe.to)
   }
@@ -65,8 +65,8 @@ pub proof fn only_a_failed_meter_leaves_an_area_unchecked(
     }
   }
 
-  zones_are_the_area(area, site, readings, area_of)
-  survey.gaps_are_the_failed_meters(readings, site, period)
+  zones_are_the_area(area, site, surveyed, area_of)
+  survey.gaps_are_the_failed_meters(surveyed, site, period)
 }
 
 spec fn is_near(found: Int, truth: Int, tolerance: Int) -> Bool {
@@ -142,8 +142,8 @@ spec fn lists_its_places(area: Area, area_of: [PlaceId]) -> Bool {
   every place: PlaceId { area.zones.has(place) == is_in(place, area_of, area.number) }
 }
 
-proof fn zones_are_the_area(area: Area, site: Campus, readings: Survey, area_of: [PlaceId]) {
-  require is_grouping(site, area_of), is_area_of(area, site, readings, area_of)
+proof fn zones_are_the_area(area: Area, site: Campus, surveyed: Survey, area_of: [PlaceId]) {
+  require is_grouping(site, area_of), is_area_of(area, site, surveyed, area_of)
   claim lists_its_places(area, area_of)
 }
 

@@ -269,7 +269,7 @@ test "the leaks are each area's best runs, with their figures and cautions" (see
 test "each meter's longest standstill goes by what its dial showed" (seed: u64) {
   case = new_case(seed)
   for number, pipe in case.truth.pipes {
-    found = case.site.meters[number].history.longest_standstill(case.period, case.period)
+    found = case.site.meters[number].history.longest_standstill(case.period)
     is_long = (found?.seconds() else 0) >= 24 * 3600
     expect case.standstill(pipe, case.period) == if is_long { found } else { none }
   }

@@ -205,8 +205,8 @@ test "a standstill runs on through a replacement, unless the old meter's last st
     (3, :reading(90)),
     (4, :reading(91)),
   ]
-  expect log(rows).longest_standstill(hours(0, 4), hours(0, 4)) == hours(0, 3)
-  expect log(rows[..1] + rows[2..]).longest_standstill(hours(0, 4), hours(0, 4)) == hours(2, 3)
+  expect log(rows).longest_standstill(hours(0, 4)) == hours(0, 3)
+  expect log(rows[..1] + rows[2..]).longest_standstill(hours(0, 4)) == hours(2, 3)
 }
 
 test "a standstill counts readings that aren't trusted, on either side of a jump" {
@@ -214,7 +214,7 @@ test "a standstill counts readings that aren't trusted, on either side of a jump
   dials: List<Liters> = [before, before, before, after, after, after, after]
   history = log(List.filled_by(7, at => (at, Entry.reading(dials[at]))), limit: 10)
   expect history.longest_standstill(hours(0, 6), hours(0, 1)) == hours(0, 2)
-  expect history.longest_standstill(hours(0, 6), hours(0, 6)) == hours(3, 6)
+  expect history.longest_standstill(hours(0, 6)) == hours(3, 6)
 }
 
 test "a failed row doesn't begin, end or break a standstill, wherever it is" {
@@ -227,15 +227,15 @@ test "a failed row doesn't begin, end or break a standstill, wherever it is" {
     (8, :reading(90)),
   ]
   history = log(rows + [(each(0..10), :failed)])
-  expect history.longest_standstill(hours(0, 9), hours(0, 9)) == hours(1, 5)
+  expect history.longest_standstill(hours(0, 9)) == hours(1, 5)
   expect history.longest_standstill(hours(0, 9), hours(5, 9)) == hours(7, 8)
 }
 
 test "a standstill begins and ends at readings in the period" {
   history = log([(0, :reading(7)), (2, :reading(7)), (4, :reading(7)), (6, :reading(7))])
   period = each(hours(1, 5), hours(2, 4))
-  expect history.longest_standstill(period, period) == hours(2, 4)
-  expect history.longest_standstill(hours(1, 3), hours(1, 3)) is none
+  expect history.longest_standstill(period) == hours(2, 4)
+  expect history.longest_standstill(hours(1, 3)) is none
 }
 
 test "a standstill counts whole if it overlaps the run, and not at all if it only touches it" {

@@ -2,6 +2,7 @@
 // the area that it leaves, or is missing from the bills, and readings can't tell stuck from idle.
 import ./campus { Campus, Meter, PlaceId }
 import ./local_time { Period, day_in_seconds }
+import ./meter { counts_for }
 
 // `meter` is a position in `Campus.meters`.
 pub data Standstill { meter: Size, still: Period }
@@ -35,14 +36,14 @@ pub fn outgoing_standstills(
 pub fn well_or_plant_standstill(site: Campus, pipe: Meter, period: Period) -> Period? {
   claim (result is not none)
     == (site.kind(pipe.from) is :well | :treatment_plant
-      and stood_still_for_a_day(pipe, period, period))
-  claim if result is some(still) { pipe.history.is_longest_standstill(still, period, period) }
+      and stood_still_for_a_day(pipe, period, run: none))
+  claim if result is some(still) { pipe.history.is_longest_standstill(still, period, run: none) }
 
   if site.kind(pipe.from) is not :well | :treatment_plant { return none }
-  long_standstill(pipe, period, period)
+  long_standstill(pipe, period, run: none)
 }
 
-fn long_standstill(pipe: Meter, period: Period, run: Period) -> Period? {
+fn long_standstill(pipe: Meter, period: Period, run: Period?) -> Period? {
   still = try pipe.history.longest_standstill(period, run)
   if still.seconds() >= day_in_seconds { still } else { none }
 }
@@ -64,10 +65,10 @@ spec fn leaves(pipe: Meter, zones: [PlaceId]) -> Bool {
   zones.has(pipe.from) and not zones.has(pipe.to)
 }
 
-spec fn stood_still_for_a_day(pipe: Meter, period: Period, run: Period) -> Bool {
+spec fn stood_still_for_a_day(pipe: Meter, period: Period, run: Period?) -> Bool {
   any still: Period {
     pipe.history.stood_still(still.start, still.end, period)
-      and still.overlaps(run)
+      and counts_for(still, run)
       and lasts_a_day(still)
   }
 }

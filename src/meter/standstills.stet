@@ -2,13 +2,14 @@
 part of meter
 
 // Returns the longest stretch between two readings in the period in which the dial didn't move, or
-// the earliest of the longest. It has to overlap `run`, and may go on through a replacement.
-pub fn History.longest_standstill(self, period: Period, run: Period) -> Period? {
+// the earliest of the longest. It may go on through a replacement. If there's a `run`, only the
+// stretches that overlap it count.
+pub fn History.longest_standstill(self, period: Period, run: Period? = none) -> Period? {
   claim if result is some(longest) {
     @is_longest_standstill(longest, period, run)
   } else {
     every other: Period {
-      not (@stood_still(other.start, other.end, period) and other.overlaps(run))
+      not (@stood_still(other.start, other.end, period) and counts_for(other, run))
     }
   }
 
@@ -18,12 +19,12 @@ pub fn History.longest_standstill(self, period: Period, run: Period) -> Period? 
 
     invariant has_row_at(@readings, since), since == now or @stood_still(since, now, period)
     invariant if longest is some(best) {
-      best.end <= now and @stood_still(best.start, best.end, period) and best.overlaps(run)
+      best.end <= now and @stood_still(best.start, best.end, period) and counts_for(best, run)
     }
 
     invariant every other: Period {
       if @stood_still(other.start, other.end, period)
-          and other.overlaps(run)
+          and counts_for(other, run)
           and other.start < now {
         if other.end <= now {
           longest is some(best) and outlasts(best, other)
@@ -42,7 +43,8 @@ pub fn History.longest_standstill(self, period: Period, run: Period) -> Period? 
     }
 
     still = Period { start: since, end: after.time }
-    if still.overlaps(run) and still.seconds() > (longest?.seconds() else 0) { longest = still }
+    if run is some(wanted) and not still.overlaps(wanted) { continue }
+    if still.seconds() > (longest?.seconds() else 0) { longest = still }
   }
 
   longest
@@ -66,13 +68,17 @@ pub spec fn History.is_longest_standstill(
   self,
   still: Period,
   period: Period,
-  run: Period,
+  run: Period?,
 ) -> Bool {
-  @stood_still(still.start, still.end, period) and still.overlaps(run) and every other: Period {
-    if @stood_still(other.start, other.end, period) and other.overlaps(run) {
+  @stood_still(still.start, still.end, period) and counts_for(still, run) and every other: Period {
+    if @stood_still(other.start, other.end, period) and counts_for(other, run) {
       outlasts(still, other)
     }
   }
+}
+
+pub spec fn counts_for(still: Period, run: Period?) -> Bool {
+  if run is some(wanted) { still.overlaps(wanted) } else { true }
 }
 
 // `first` is longer than `second`, or is as long and starts no later.

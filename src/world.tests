@@ -2,12 +2,12 @@
 // would. It keeps the truth too, and works that out without the program's help.
 import random { Rng }
 import ./campus { Kind }
+import ./fake_meter { FakeMeter, Reading, Schedule, Visit, greatest_flow }
 import ./helpers { headings_with_limits, hour }
 import ./input { Files }
 import ./local_time { LocalTime }
 
 const hour_count = 84
-const greatest_flow = 900  // No dial rises more in an hour, unless it jumps.
 
 // The hours from `start` up to `end`.
 pub data Stretch { start: Int, end: Int }
@@ -17,10 +17,10 @@ pub data Spot { kind: Kind, paise_per_kl: Int = 0 }
 pub data Pipe {
   from: Int,
   to: Int,
-  passed: List<Int> = [],       // What really passed in each hour.
-  is_trusted: List<Bool> = [],  // The hour lies between two good readings of one dial.
-  is_still: List<Bool> = [],    // It lies between two readings of one dial that are the same.
-  read_at: Set<Int> = Set(),
+  passed: List<Int>,       // What really passed in each hour.
+  is_trusted: List<Bool>,  // The hour lies between two good readings of one dial.
+  is_still: List<Bool>,    // It lies between two readings of one dial that are the same.
+  read_at: Set<Int>,
 }
 
 pub data Load { from: Int, to: Int, at: Int, liters: Int, paise: Int }
@@ -95,108 +95,115 @@ fn World.pick_outflow(self, edit rng: Rng, from: Int) -> Int {
   @pick(edit rng, to => to is :recycled_zone | :building | :drain or (to == :zone and is_fresh))
 }
 
-// A logger reads every hour, and a person now and then.
-fn World.is_read(self, edit rng: Rng, at: Int, is_logged: Bool) -> Bool {
-  is_logged or rng.chance(0.4) or (@is_exact and (at == @period.start or at == @period.end))
+fn World.schedule(self, is_logged: Bool) -> Schedule {
+  Schedule { is_logged, rounds: if @is_exact { [@period.start, @period.end] } else { [] } }
 }
 
-// The latest reading of a meter that hasn't broken. `previous` is the hour of that dial's reading
-// before it, or its own if there's none. It's doubtful if the dial jumped to that number.
-data Seen { at: Int, dial: Int, previous: Int, is_doubtful: Bool = false }
-
-// The most that a dial with a limit may show at a later hour.
-fn World.highest_after(self, last: Seen, at: Int) -> Int {
-  last.dial + greatest_flow * @step * (at - last.at)
-}
-
-// A meter that's wrong is as wrong as it's allowed to be. A faulty one may fail, miss its first or
-// last reading, or be replaced without a final reading that can be trusted. Once it breaks, it
-// misses some of the water, and it's recorded as failed by the next time that it's looked at.
-// Its dial may jump by more than its limit. Or its logger may drop out, and show 0 or a number
-// that's too high while the dial runs on. A jump, up or down, spoils the steps on each side too.
+// A meter that's wrong is as wrong as it's allowed to be.
 fn World.add_pipe(edit self, edit rng: Rng, from: Int, to: Int) {
-  name = "m{@pipes.size}"
   percent = if @is_exact { 0 } else { rng.below(6) }
   bias = percent * rng.between(-1, 1)
-  (is_logged, is_faulty, has_limit) = (rng.chance(0.7), rng.chance(0.25), rng.chance(0.5))
-  limit = if has_limit { "{greatest_flow}" } else { "" }
+  schedule = @schedule(is_logged: rng.chance(0.7))
+  var meter = FakeMeter.new(edit rng, schedule, hour_count, @step)
+  (flows, visits) = @run_water(edit rng, edit meter)
+
+  name = "m{@pipes.size}"
+  limit = if meter.max_rise is none { "" } else { "{greatest_flow}" }
   @files.meters.add("{name},p{from},p{to},{percent},{limit}\n")
+  for visit in visits { @write_rows(name, visit) }
 
-  no_hours = List.filled(hour_count, false)
-  var pipe = Pipe { from, to, is_trusted: no_hours, is_still: no_hours }
-  var last_shown: (Int, Int)? = none  // The hour and the number of the latest reading, good or not.
-  var dial = rng.below(100_000), last_good: Seen? = none, false_number: Int? = none
-  var is_dead = is_faulty and rng.chance(0.02)
-  var is_unreported = is_dead
+  dials = steps_by_dial(visits)
+  read = visits.filter(visit => visit.reading is not none or visit.new_dial is not none)
+  @pipes.push(Pipe {
+    from,
+    to,
+    passed: flows.map(flow => flow + flow * bias / 100),
+    is_trusted: hours_in(dials.flat_map(steps => trusted(steps, meter.max_rise))),
+    is_still: hours_in(dials.flat_map(steps => steps.filter(step => step.rise() == 0))),
+    read_at: Set.of(read.map(visit => visit.at)),
+  })
+}
 
+// Returns each hour's flow, as a meter that isn't broken would show it, and each hour's visit.
+fn World.run_water(self, edit rng: Rng, edit meter: FakeMeter) -> (List<Int>, List<Visit>) {
   // Some pipes run for one hour in many, which in the readings looks just like a meter that sticks.
   cycle = if rng.chance(0.3) { rng.between(22, 40) } else { 1 }
   busy_hour = rng.below(cycle)
+  var flows = List<Int>(), visits = List<Visit>()
   for at in 0..=hour_count {
-    is_replaced = rng.chance(0.05)
-    is_read = if is_replaced {
-      not (is_faulty and rng.chance(0.2))
-    } else {
-      @is_read(edit rng, at, is_logged) or (not is_faulty and (at == 0 or at == hour_count))
-    }
-
-    if rng.chance(0.1) { false_number = none }
-    if is_read and is_faulty and last_good is some(last) {
-      excess = if rng.chance(0.5) { 1 } else { rng.between(1, 5_000_000) }
-      too_high = @highest_after(last, at) + excess
-      if has_limit and rng.chance(0.05) { dial = too_high }
-      if has_limit and rng.chance(0.01) { false_number = too_high }
-      if last.dial > 0 and rng.chance(0.02) { false_number = 0 }
-    }
-
-    reading = false_number else dial
-    new_dial = if is_faulty and rng.chance(0.2) { reading } else { rng.below(100_000) }
-    if is_read {
-      @files.readings.add("{name},{@time(at)},{reading},\n")
-      if last_shown is some((since, number)) {
-        for done in since..at { pipe.is_still[done] = reading == number }
-      }
-
-      if last_good is some(last) {
-        has_jumped = reading < last.dial or (has_limit and reading > @highest_after(last, at))
-        if has_jumped {
-          for done in last.previous..last.at { pipe.is_trusted[done] = false }
-        }
-
-        is_copy = is_replaced and last.dial < reading == new_dial
-        is_trusted = not (is_copy or has_jumped or last.is_doubtful)
-        for done in last.at..at { pipe.is_trusted[done] = is_trusted }
-        is_doubtful = has_jumped or (last.is_doubtful and reading == last.dial)
-        last_good = Seen { at, dial: reading, previous: last.at, is_doubtful }
-      } else if not is_dead {
-        last_good = Seen { at, dial: reading, previous: at }
-      }
-    }
-
-    if is_dead and ((is_unreported and (is_read or is_replaced)) or rng.chance(0.1)) {
-      @files.readings.add("{name},{@time(at)},,failed\n")
-      is_unreported = false
-    }
-
-    if is_replaced {
-      @files.readings.add("{name},{@time(at)},{new_dial},replaced\n")
-      (dial, is_dead, last_good) = (new_dial, false, Seen { at, dial: new_dial, previous: at })
-      false_number = none
-    }
-
-    if is_read or is_replaced {
-      pipe.read_at.add(at)
-      last_shown = (at, if is_replaced { new_dial } else { reading })
-    }
-
-    if is_faulty and rng.chance(0.02) { (is_dead, is_unreported, last_good) = (true, true, none) }
-    flow = if @is_exact { min(rng.below(1000), greatest_flow) } else { 100 * rng.below(10) }
-    shown = if at % cycle == busy_hour { flow } else { 0 }
-    dial += if is_dead { rng.between(0, shown) } else { shown }
-    pipe.passed.push(shown + shown * bias / 100)
+    visits.push(meter.visit(edit rng, at))
+    meter.maybe_break(edit rng)
+    if_busy = if @is_exact { min(rng.below(1000), greatest_flow) } else { 100 * rng.below(10) }
+    flow = if at % cycle == busy_hour { if_busy } else { 0 }
+    meter.turn(edit rng, flow)
+    flows.push(flow)
   }
 
-  @pipes.push(pipe)
+  (flows, visits)
+}
+
+fn World.write_rows(edit self, name: Str, visit: Visit) {
+  start = "{name},{@time(visit.at)}"
+  if visit.reading is some(liters) { @files.readings.add("{start},{liters},\n") }
+  if visit.is_reported_failed { @files.readings.add("{start},,failed\n") }
+  if visit.new_dial is some(liters) { @files.readings.add("{start},{liters},replaced\n") }
+}
+
+// Two successive readings of one dial. `is_broken` and `new_dial` are those of the second's visit.
+data DialStep { start: Reading, end: Reading, is_broken: Bool, new_dial: Int? }
+
+fn DialStep.rise(self) -> Int { @end.liters - @start.liters }
+
+fn DialStep.is_jump(self, max_rise: Int?) -> Bool {
+  is_too_fast = max_rise is some(hourly) and @rise() > hourly * (@end.at - @start.at)
+  not @is_broken and (@rise() < 0 or is_too_fast)
+}
+
+// Each replacement starts another dial.
+fn steps_by_dial(visits: [Visit]) -> List<List<DialStep>> {
+  var dials: List<List<DialStep>> = [[]], latest: Reading? = none
+  for visit in visits {
+    Visit { at, is_broken, reading, new_dial, .. } = visit
+    if reading is some(liters) {
+      end = Reading { at, liters }
+      if latest is some(start) {
+        dials[dials.size - 1].push(DialStep { start, end, is_broken, new_dial })
+      }
+
+      latest = end
+    }
+
+    if new_dial is some(liters) {
+      dials.push([])
+      latest = Reading { at, liters }
+    }
+  }
+
+  dials
+}
+
+// Picks out one dial's good steps. A jump, up or down, spoils the steps on each side too.
+fn trusted(steps: [DialStep], max_rise: Int?) -> List<DialStep> {
+  var found = List<DialStep>()
+  var is_doubtful = false  // The dial jumped to the number that it shows.
+  for at, step in steps {
+    is_copy = step.rise() > 0 and step.new_dial == step.end.liters
+    is_near_jump = steps[at..].first_items(2).any(each => each.is_jump(max_rise))
+    if not (step.is_broken or is_copy or is_near_jump or is_doubtful) { found.push(step) }
+    is_doubtful = step.is_jump(max_rise) or (is_doubtful and step.rise() == 0)
+  }
+
+  found
+}
+
+// Says of each hour whether it's in one of the steps.
+fn hours_in(steps: [DialStep]) -> List<Bool> {
+  var is_in = List.filled(hour_count, false)
+  for step in steps {
+    for at in step.start.at..step.end.at { is_in[at] = true }
+  }
+
+  is_in
 }
 
 fn World.add_load(edit self, edit rng: Rng) {
@@ -231,9 +238,10 @@ fn World.add_zone(edit self, edit rng: Rng) {
   (lowest, highest) = (gains.min() else 0, gains.max() else 0)
   zone.levels = gains.map(gain => gain - lowest + error)
   @files.tanks.add("t{number},p{number},{highest - lowest + 2 * error},{error}\n")
-  (is_logged, is_ignored) = (rng.chance(0.8), not @is_exact and rng.chance(0.05))
+  schedule = @schedule(is_logged: rng.chance(0.8))
+  is_ignored = not @is_exact and rng.chance(0.05)
   for at, level in zone.levels {
-    if is_ignored or not @is_read(edit rng, at, is_logged) { continue }
+    if is_ignored or not schedule.is_read(edit rng, at) { continue }
     @files.levels.add("t{number},{@time(at)},{level + error * rng.between(-1, 1)}\n")
     zone.read_at.add(at)
   }

@@ -17,7 +17,7 @@ import ./runs { Marks }
 import ./survey { Survey }
 import ./units { Rupees }
 import ./usage { Blend }
-import ./world { Pipe, Stretch, World }
+import ./world { Pipe, Stretch, World, name_of }
 
 data Case { truth: World, site: Campus, period: Period, days: List<Period>, text: Text }
 
@@ -215,8 +215,6 @@ fn Case.leaks(self) -> List<Run> {
   found.sorted_by(leak => (-leak.excess, leak.period.start, leak.zones))
 }
 
-fn name_of(zones: [Size]) -> Text { zones.map(zone => "p{zone}").join(" + ") }
-
 fn Case.leak_row(self, rank: Int, leak: Run) -> Text {
   rows = @ordinary(leak.period, "LOSSES").map(row => split_row(row.cut(' ').1 else ""))
   (name, figures) =
@@ -224,8 +222,10 @@ fn Case.leak_row(self, rank: Int, leak: Run) -> Text {
   "{rank} {name} {leak.period.start} {leak.period.end} {figures.join(" ")}"
 }
 
-// Tries every two of the meter's readings in the period.
-fn Case.standstill(self, pipe: Pipe, run: Period) -> Period? {
+// Tries every two of the meter's readings in the period. This goes by the dial, where model.tests
+// goes by the real flow. A leak's meter only has to work during the run, so its standstill may take
+// in hours when it was broken or had dropped out, and water was passing.
+fn Case.shown_standstill(self, pipe: Pipe, run: Period) -> Period? {
   times = pipe.read_at.keys().filter(at => @truth.period.start <= at <= @truth.period.end)
   times
     .flat_map(start => times.map(end => Stretch { start, end }))
@@ -240,7 +240,7 @@ fn Case.meter_cautions(self, leak: Run) -> List<Text> {
   var lines = List<Text>()
   for number, pipe in @truth.pipes {
     if not leak.zones.has(pipe.from) or leak.zones.has(pipe.to) { continue }
-    still = @standstill(pipe, leak.period) else continue
+    still = @shown_standstill(pipe, leak.period) else continue
     lines.push(
       "Before digging in {name_of(leak.zones)}, check meter m{number}."
         + " It didn't move from {still.start} to {still.end}."
@@ -271,7 +271,7 @@ test "each meter's longest standstill goes by what its dial showed" (seed: u64) 
   for number, pipe in case.truth.pipes {
     found = case.site.meters[number].history.longest_standstill(case.period)
     is_long = (found?.seconds() else 0) >= 24 * 3600
-    expect case.standstill(pipe, case.period) == if is_long { found } else { none }
+    expect case.shown_standstill(pipe, case.period) == if is_long { found } else { none }
   }
 }
 

@@ -7,7 +7,7 @@ import ./helpers { hour, hours, section }
 import ./input
 import ./night
 import ./report
-import ./world { Load, Pipe, Stretch, World }
+import ./world { Load, Pipe, Stretch, World, name_of }
 
 // The report on a campus, and the nights that lie in its period.
 data Case { truth: World, nights: List<Stretch>, night_length: Int, text: Text }
@@ -24,8 +24,6 @@ fn new_case(seed: u64, is_exact: Bool) -> Case {
   text = report.write(input.load(truth.files), hours(truth.period.start, truth.period.end), quiet)
   Case { truth, nights, night_length: length, text }
 }
-
-fn name_of(places: [Int]) -> Text { places.map(place => "p{place}").join(" + ") }
 
 fn numbers(values: [Int]) -> Text { values.map(value => value.with_commas()).join(" ") }
 
@@ -147,8 +145,10 @@ fn World.ranking(self) -> List<List<Int>> {
   })
 }
 
-// Tries every two of the meter's readings in the period.
-fn World.standstill(self, pipe: Pipe) -> Stretch? {
+// Tries every two of the meter's readings in the period. This goes by the real flow, which checks
+// more than the dial would. It can, because a caution in this report, or a warning of a standstill,
+// is about a meter that worked for the whole period, so its dial and its flow agree.
+fn World.real_standstill(self, pipe: Pipe) -> Stretch? {
   times = pipe.read_at.keys().filter(at => @period.start <= at <= @period.end)
   times
     .flat_map(start => times.map(end => Stretch { start, end }))
@@ -159,7 +159,7 @@ fn World.standstill(self, pipe: Pipe) -> Stretch? {
 fn World.cautions(self, zones: [Int]) -> List<Text> {
   var lines = List<Text>()
   for number, pipe in @pipes {
-    if zones.has(pipe.from) and not zones.has(pipe.to) and @standstill(pipe) is some(still) {
+    if zones.has(pipe.from) and not zones.has(pipe.to) and @real_standstill(pipe) is some(still) {
       lines.push(
         "Before digging in {name_of(zones)}, check meter m{number}."
           + " It didn't move from {hour(still.start)} to {hour(still.end)}."
@@ -212,7 +212,8 @@ fn World.idle_warnings(self) -> List<Text> {
     if not pipe.works(@period) { continue }
     if pipe.liters(@period) == 0 {
       lines.push("Meter m{number} didn't move. If it's stuck, record that it failed.")
-    } else if @is_a(pipe.from, [:well, :treatment_plant]) and @standstill(pipe) is some(still) {
+    } else if @is_a(pipe.from, [:well, :treatment_plant])
+        and @real_standstill(pipe) is some(still) {
       lines.push(
         "Meter m{number} didn't move from {hour(still.start)} to {hour(still.end)}."
           + " If it's stuck, record that it failed."
@@ -236,7 +237,8 @@ test "either report names each well's or plant's meter that stood still for a da
   Case { truth, text, .. } = new_case(seed, is_exact)
   by_day = day_report.write(input.load(truth.files), hours(truth.period.start, truth.period.end))
   for number, pipe in truth.pipes {
-    if truth.is_a(pipe.from, [:well, :treatment_plant]) and truth.standstill(pipe) is not none {
+    if truth.is_a(pipe.from, [:well, :treatment_plant])
+        and truth.real_standstill(pipe) is not none {
       expect [text, by_day].all(each => {
         section(each, "WARNINGS").any(line => line.contains("Meter m{number} "))
       })

@@ -8,7 +8,7 @@ import ./night
 import ./report
 import ./survey { Survey }
 import ./usage { Totals }
-import ./world { World }
+import ./world { World, name_of }
 
 test "a sound zone is never flagged, and a real loss is within the tolerance of the one found" (
   seed: u64,
@@ -45,7 +45,7 @@ fn dug_up_for_nothing(truth: World, lines: [Text]) -> List<Text> {
     words = line.words().list()
     if words[0].to_int() is none or line.contains("couldn't be checked") { return none }
     zones = words.filter_map(word => word.strip_prefix("p")?.to_int())
-    name = zones.map(zone => "p{zone}").join(" + ")
+    name = name_of(zones)
     has_caution = lines.has("Before digging in {name}, check the times of its slips.")
     if has_caution or truth.leak(zones, truth.period) > 0 { none } else { name }
   })

@@ -69,6 +69,9 @@ pub fn World.new(edit rng: Rng, is_exact: Bool, step: Int = 1) -> World {
 
 fn World.time(self, at: Int) -> LocalTime { hour(at * @step) }
 
+// The name that the reports give to an area or a building.
+pub fn name_of(places: [Int]) -> Text { places.map(place => "p{place}").join(" + ") }
+
 pub fn rupees(paise: Int) -> Text {
   "{if paise < 0 { "-" } else { "" }}{paise.abs() / 100}.{(paise.abs() % 100).zero_pad(2)}"
 }
